@@ -1,0 +1,45 @@
+// The styles and small drawings that the parts of the screen share.
+import extra/tui { Style }
+import ./room
+
+pub const plain = Style {}
+pub const faint = Style { dim: true }
+pub const strong = Style { bold: true }
+pub const good = Style { color: :green }
+pub const caution = Style { color: :yellow }
+pub const alarm = Style { color: :red, bold: true }
+
+// Pads or shortens the text to exactly this many columns.
+pub fn fit(text: Str, columns: Int) -> Text {
+  if columns <= 0 { return "" }
+  shown = tui.truncate(text, columns)
+  shown + " ".repeat(columns - tui.display_width(shown))
+}
+
+// Green is comfortable, yellow is above 80% of the limit, and red is over it.
+pub fn load_style(load: Int, limit: Int) -> Style {
+  if room.is_over(load, limit) { alarm } else if load * 5 > limit * 4 { caution } else { good }
+}
+
+// Draws a load against its limit, as in "1750/4000 W ━━━──". An overload is also marked with "!",
+// for terminals that have no color.
+pub fn gauge(
+  edit frame: tui.Frame,
+  column: Int,
+  row: Int,
+  width: Int,
+  load: Int,
+  limit: Int,
+  unit: Str,
+) {
+  style = load_style(load, limit)
+  mark = if room.is_over(load, limit) { "!" } else { " " }
+  figures = "{load}/{limit} {unit}{mark}".pad_end(12)
+  frame.put(column, row, fit(figures, width), style)
+
+  cells = width - figures.size
+  if cells <= 0 { return }
+  filled = if load >= limit { cells } else { (load * cells).ceil_div(limit) }
+  frame.put(column + figures.size, row, "─".repeat(cells), faint)
+  frame.put(column + figures.size, row, "━".repeat(filled), style)
+}
