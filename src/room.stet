@@ -4,12 +4,17 @@
 pub const max_watts = 1_000_000_000
 pub const max_kg = 100_000
 pub const max_units = 99
+pub const max_sockets = 999
+pub const max_cm = 100_000
 
 pub type Name = Text
   where is_name(it), "must be 1 to 24 printable characters, with no space at either end"
 
 pub type Watts = Int where 0 <= it <= max_watts
 pub type Kilograms = Int where 0 <= it <= max_kg
+
+pub type Sockets = Int where 0 <= it <= max_sockets
+pub type Centimeters = Int where 1 <= it <= max_cm
 
 // A height in rack units, or the number of a slot. Slot 1 is at the bottom of a rack.
 pub type Units = Int where 1 <= it <= max_units
@@ -22,6 +27,19 @@ pub fn is_name(text: Str) -> Bool {
 
 pub data Rack { name: Name, units: Units, limit_kg: Kilograms, limit_watts: Watts }
 
+// A mains supply, a UPS or a circuit. One with nothing upstream is a mains supply.
+pub data Feed { limit_watts: Watts, upstream: Name? = none }
+
+// `to` names the feed, strip or switch that the cable is plugged into.
+pub data Cable { cm: Centimeters, to: Name? = none }
+
+// Where a cable leaves its device.
+pub table Jack | title: Str {
+  first_cord   | "cord 1"
+  second_cord  | "cord 2"
+  network      | "network cable"
+}
+
 pub type Kind = server | switch | strip
 
 // `rack` is a position in the row, and `slot` is the lowest one that the device fills.
@@ -33,16 +51,42 @@ pub data Device {
   place: Place,
   units: Units,
   kg: Kilograms,
-  watts: Watts,  // What a machine draws, or what a strip's breaker allows.
+  watts: Watts,          // What a machine draws, or what a strip's breaker allows.
+  sockets: Sockets = 0,  // A strip's outlets, or a switch's ports.
+  first_cord: Cable,
+  second_cord: Cable? = none,
+  network: Cable? = none,
 }
 
-// The racks stand in one row, from left to right.
-pub data Room { racks: List<Rack>, devices: Map<Name, Device> = Map() }
+// The racks stand in one row, from left to right. Feeds and devices are known by their names.
+pub data Room {
+  racks: List<Rack>,
+  feeds: Map<Name, Feed> = Map(),
+  devices: Map<Name, Device> = Map(),
+}
 
 // A machine is a device that uses power, where a strip only passes it on.
 pub fn Device.is_machine(self) -> Bool { @kind is not :strip }
 
 pub fn Device.top_slot(self) -> Int { @place.slot + @units - 1 }
+
+pub fn Device.cable(self, jack: Jack) -> Cable? {
+  match jack {
+    :first_cord => @first_cord
+    :second_cord => @second_cord
+    :network => @network
+  }
+}
+
+pub fn Room.is_mains(self, name: Str) -> Bool {
+  @feeds.get(name) is some(feed) and feed.upstream is none
+}
+
+// Returns what a feed or a strip takes its power from.
+pub fn Room.upstream(self, source: Str) -> Name? {
+  if @feeds.get(source) is some(feed) { return feed.upstream }
+  (try @devices.get(source)).first_cord.to
+}
 
 pub data RackLoad { kg: Int, watts: Int }
 

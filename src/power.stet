@@ -1,0 +1,102 @@
+// Follows power upstream from each machine, to find what it depends on.
+import ./room { Device, Name, Room, Watts }
+
+// Feeds and strips, in order from a cord's plug to the mains.
+pub type Chain = List<Name>
+
+// Whether going upstream from `source` comes to `target` within this many steps.
+pub spec fn leads_to(wiring: Room, source: Name, target: Name, steps: Int) -> Bool {
+  source == target
+    or (steps > 0
+      and wiring.upstream(source) is some(next)
+      and leads_to(wiring, next, target, steps - 1))
+}
+
+// Whether nothing is left out upstream of these sources.
+spec fn is_complete(wiring: Room, sources: [Name]) -> Bool {
+  every source in sources {
+    if wiring.upstream(source) is some(next) { sources.has(next) }
+  }
+}
+
+// Returns `source` and all that's upstream of it. If the wiring has a loop, this goes round once.
+pub fn trace_upstream(wiring: Room, source: Name) -> Chain {
+  claim result.size > 0 and result[0] == source
+  claim every i in 1..result.size { wiring.upstream(result[i - 1]) == result[i] }
+  claim is_complete(wiring, result)
+  claim every name in result { result.count(other => other == name) == 1 }
+
+  var chain: Chain = [source]
+  while wiring.upstream(chain[chain.size - 1]) is some(next) and not chain.has(next) {
+    chain.push(next)
+  }
+
+  chain
+}
+
+// Returns the chain that powers a cord, which is empty if the cord doesn't lead to the mains.
+pub fn chain_from(wiring: Room, plug: Name?) -> Chain {
+  source = plug else return []
+  chain = trace_upstream(wiring, source)
+  if wiring.is_mains(chain[chain.size - 1]) { chain } else { [] }
+}
+
+// How one machine gets its power, with a chain for each cord.
+pub data Supply { watts: Watts, first: Chain, second: Chain }
+
+pub fn supply_of(wiring: Room, machine: Device) -> Supply {
+  Supply {
+    watts: machine.watts,
+    first: chain_from(wiring, machine.first_cord.to),
+    second: chain_from(wiring, machine.second_cord?.to),
+  }
+}
+
+// `shared` has the nearest feed or strip that both cords depend on.
+pub type Redundancy = unpowered | one_cord | shared(Name) | redundant
+
+pub fn Supply.redundancy(self) -> Redundancy {
+  claim (result is :redundant)
+    == (@first.size > 0 and @second.size > 0 and every name in @first { not @second.has(name) })
+
+  if @first.is_empty() and @second.is_empty() { return :unpowered }
+  if @first.is_empty() or @second.is_empty() { return :one_cord }
+  if @first.first_where(name => @second.has(name)) is some(name) {
+    :shared(name)
+  } else {
+    :redundant
+  }
+}
+
+proof fn nothing_upstream_is_missed(
+  wiring: Room,
+  chain: [Name],
+  source: Name,
+  target: Name,
+  steps: Int,
+) {
+  require is_complete(wiring, chain), chain.has(source), leads_to(wiring, source, target, steps)
+  claim chain.has(target)
+  decreases steps
+
+  if source != target and wiring.upstream(source) is some(next) {
+    nothing_upstream_is_missed(wiring, chain, next, target, steps - 1)
+  }
+}
+
+// Two cords that lead to the same feed never count as redundant, however far upstream they meet.
+pub proof fn same_feed_is_never_redundant(
+  wiring: Room,
+  machine: Device,
+  first: Name,
+  second: Name,
+  feed: Name,
+  steps: Int,
+) {
+  require machine.first_cord.to == first, machine.second_cord?.to == second
+  require leads_to(wiring, first, feed, steps), leads_to(wiring, second, feed, steps)
+  claim supply_of(wiring, machine).redundancy() is not :redundant
+
+  nothing_upstream_is_missed(wiring, trace_upstream(wiring, first), first, feed, steps)
+  nothing_upstream_is_missed(wiring, trace_upstream(wiring, second), second, feed, steps)
+}
