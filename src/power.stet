@@ -1,8 +1,8 @@
 // Follows power upstream from each machine, to find what it depends on.
 import ./room { Device, Name, Room, Watts }
 
-// Feeds and strips, in order from a cord's plug to the mains.
-pub type Chain = List<Name>
+// Feeds and strips, in order from a cord's plug to the mains. None is there twice.
+pub type Chain = List<Name> where every i in 0..it.size { not it[..i].has(it[i]) }
 
 // Whether going upstream from `source` comes to `target` within this many steps.
 pub spec fn leads_to(wiring: Room, source: Name, target: Name, steps: Int) -> Bool {
@@ -24,14 +24,13 @@ pub fn trace_upstream(wiring: Room, source: Name) -> Chain {
   claim result.size > 0 and result[0] == source
   claim every i in 1..result.size { wiring.upstream(result[i - 1]) == result[i] }
   claim is_complete(wiring, result)
-  claim every name in result { result.count(other => other == name) == 1 }
 
-  var chain: Chain = [source]
+  var chain: List<Name> = [source]
   while wiring.upstream(chain[chain.size - 1]) is some(next) and not chain.has(next) {
     chain.push(next)
   }
 
-  chain
+  chain  // allow(slow-guard): a chain has a handful of sources.
 }
 
 // Returns the chain that powers a cord, which is empty if the cord doesn't lead to the mains.

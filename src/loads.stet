@@ -1,0 +1,106 @@
+// Works out the load on each feed and strip, when some of them are off.
+import ./power { Chain, Supply }
+import ./room { Name, Room, Watts }
+
+// A room's wiring, traced once: each feed's and strip's limit, and each machine's supply.
+pub data Grid { limits: Map<Name, Watts>, supplies: Map<Name, Supply> }
+
+pub fn Grid.new(wiring: Room) -> Grid {
+  claim every name, feed in wiring.feeds {
+    wiring.devices.has(name) or result.limits.get(name) == feed.limit_watts
+  }
+
+  claim every name, _ in result.supplies {
+    wiring.devices.get(name) is some(device) and device.is_machine()
+  }
+
+  claim every name, device in wiring.devices {
+    if device.is_machine() {
+      result.supplies.get(name) == power.supply_of(wiring, device)
+    } else {
+      result.limits.get(name) == device.watts
+    }
+  }
+
+  var limits = Map<Name, Watts>(), supplies = Map<Name, Supply>()
+  for name, feed in wiring.feeds { limits[name] = feed.limit_watts }
+  for name, device in wiring.devices {
+    if device.is_machine() {
+      supplies[name] = power.supply_of(wiring, device)
+    } else {
+      limits[name] = device.watts
+    }
+  }
+
+  Grid { limits, supplies }
+}
+
+pub fn is_live(chain: Chain, off: Set<Name>) -> Bool {
+  claim result == (chain.size > 0 and every source in chain { not off.has(source) })
+
+  not chain.is_empty() and not chain.any(source => off.has(source))
+}
+
+// Returns the watts on each of a machine's cords. Two live cords take half each.
+pub fn shares(supply: Supply, off: Set<Name>) -> (Watts, Watts) {
+  // A machine that runs draws all of its power, and none of it through a dead cord.
+  claim if is_live(supply.first, off) or is_live(supply.second, off) {
+    result.0 + result.1 == supply.watts
+  }
+
+  claim is_live(supply.first, off) or result.0 == 0
+  claim is_live(supply.second, off) or result.1 == 0
+  claim if is_live(supply.first, off) and is_live(supply.second, off) {
+    0 <= result.0 - result.1 <= 1
+  }
+
+  match (is_live(supply.first, off), is_live(supply.second, off)) {
+    (true, true) => (supply.watts - supply.watts / 2, supply.watts / 2)
+    (true, false) => (supply.watts, 0)
+    (false, true) => (0, supply.watts)
+    (false, false) => (0, 0)
+  }
+}
+
+// Returns the part of one machine's power that passes through a feed or a strip.
+pub fn watts_through(supply: Supply, source: Name, off: Set<Name>) -> Int {
+  (first, second) = shares(supply, off)
+  (if supply.first.has(source) { first } else { 0 })
+    + (if supply.second.has(source) { second } else { 0 })
+}
+
+pub spec fn load_on(grid: Grid, source: Name, off: Set<Name>) -> Int {
+  grid.supplies.values().sum(supply => watts_through(supply, source, off))
+}
+
+// A source that no machine depends on has no entry.
+pub type Loads { by_source: Map<Name, Int> }
+
+pub fn Loads.on(self, source: Str) -> Int { @by_source.get(source) else 0 }
+
+fn Loads.add(edit self, chain: Chain, watts: Watts) {
+  claim every source: Name {
+    @on(source) == (old self).on(source) + if chain.has(source) { watts } else { 0 }
+  }
+
+  for at, source in chain {
+    invariant every other: Name {
+      @on(other) == (old self).on(other) + if chain[..at].has(other) { watts } else { 0 }
+    }
+
+    @by_source.get_or_insert(source, 0) += watts
+  }
+}
+
+pub fn Grid.loads(self, off: Set<Name>) -> Loads {
+  claim every source: Name { result.on(source) == load_on(self, source, off) }
+
+  var loads = Loads { by_source: Map() }
+  for _, supply in @supplies {
+    (first, second) = shares(supply, off)
+    loads.add(supply.first, first)
+    loads.add(supply.second, second)
+  }
+
+  loads
+}
