@@ -13,7 +13,7 @@ pub spec fn leads_to(wiring: Room, source: Name, target: Name, steps: Int) -> Bo
 }
 
 // Whether nothing is left out upstream of these sources.
-spec fn is_complete(wiring: Room, sources: [Name]) -> Bool {
+pub spec fn is_complete(wiring: Room, sources: [Name]) -> Bool {
   every source in sources {
     if wiring.upstream(source) is some(next) { sources.has(next) }
   }
@@ -67,7 +67,7 @@ pub fn Supply.redundancy(self) -> Redundancy {
   }
 }
 
-proof fn nothing_upstream_is_missed(
+pub proof fn nothing_upstream_is_missed(
   wiring: Room,
   chain: [Name],
   source: Name,
