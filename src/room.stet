@@ -88,6 +88,18 @@ pub fn Room.upstream(self, source: Str) -> Name? {
   (try @devices.get(source)).first_cord.to
 }
 
+// Counts the cables that are plugged into each feed, strip and switch.
+pub fn Room.sockets_used(self) -> Map<Name, Int> {
+  var used = Map<Name, Int>()
+  for _, device in @devices {
+    for jack in Jack.all {
+      if device.cable(jack)?.to is some(target) { used.increment(target) }
+    }
+  }
+
+  used
+}
+
 pub data RackLoad { kg: Int, watts: Int }
 
 // Returns the weight of a rack's devices, and the power that its machines draw when they all run.
