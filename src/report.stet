@@ -1,0 +1,194 @@
+// Puts a plan's problems, and the result of a failure test, into words.
+import ./cables
+import ./loads { Grid }
+import ./outage { Fate, Outage, Trip }
+import ./power
+import ./room { Device, Jack, Name, Room, is_over }
+
+pub type Tone = alarm | caution | good | plain
+pub data Line { tone: Tone, text: Text }
+
+fn alarm(take text: Text) -> Line { Line { tone: :alarm, text } }
+fn caution(take text: Text) -> Line { Line { tone: :caution, text } }
+
+// Returns what's wrong with a plan while nothing is cut, with the alarms first.
+pub fn problems(built: Room, grid: Grid) -> List<Line> {
+  var lines = List<Line>()
+  normal = grid.loads(Set())
+  for source, limit in grid.limits {
+    if is_over(normal.on(source), limit) {
+      lines.push(alarm("{source} carries {normal.on(source)} W, over its {limit} W limit."))
+    }
+  }
+
+  for position, rack in built.racks {
+    load = built.rack_load(position)
+    if is_over(load.kg, rack.limit_kg) {
+      lines.push(alarm("Rack {rack.name} holds {load.kg} kg, over its {rack.limit_kg} kg limit."))
+    }
+
+    if is_over(load.watts, rack.limit_watts) {
+      lines.push(
+        alarm("Rack {rack.name} draws {load.watts} W, over its {rack.limit_watts} W limit.")
+      )
+    }
+  }
+
+  for name, device in built.devices {
+    lines.extend(short_cables(built, name, device))
+    if power_problem(built, grid, name, device) is some(line) { lines.push(line) }
+  }
+
+  lines.sorted_by(line => Int(line.tone))
+}
+
+fn short_cables(built: Room, name: Name, device: Device) -> List<Line> {
+  var lines = List<Line>()
+  for jack in Jack.all {
+    cable = device.cable(jack) else continue
+    if cable.to is some(target) and cables.is_short(built, device, cable) {
+      needed = cables.meters(cables.needed_cm(built, device, target))
+      lines.push(
+        alarm(
+          "{name}'s {jack.title} is too short: {cables.meters(cable.cm)}, and {target} is {needed} away."
+        )
+      )
+    }
+  }
+
+  lines
+}
+
+fn power_problem(built: Room, grid: Grid, name: Name, device: Device) -> Line? {
+  supply = grid.supplies.get(name) else {
+    return if power.chain_from(built, name).is_empty() {
+      caution("{name} has no power.")
+    } else {
+      none
+    }
+  }
+
+  match supply.redundancy() {
+    :unpowered => caution("{name} has no power.")
+    :one_cord if device.second_cord is not none =>
+      caution("{name} has power on only one of its two cords.")
+    :shared(source) => caution("{name} isn't redundant: both cords lead to {source}.")
+    :one_cord | :redundant => none
+  }
+}
+
+fn machines_that(fate: Fate, grid: Grid, outcome: Outage) -> List<Name> {
+  grid.supplies.filter_map((name, supply) => if outage.fate_of(supply, outcome.off) == fate {
+    copy name
+  } else {
+    none
+  })
+}
+
+pub fn headline(grid: Grid, outcome: Outage) -> Text {
+  dark = machines_that(:dark, grid, outcome).size
+  survivors = machines_that(:lost_cord, grid, outcome).size
+  "{dark} dark, {survivors} on one cord, {outcome.trips.size.with_noun("overload", "overloads")}"
+}
+
+// Returns what a test found, with the worst first.
+pub fn findings(built: Room, grid: Grid, outcome: Outage) -> List<Line> {
+  var lines = outcome.trips.map(trip => alarm(describe_trip(trip, outcome)))
+  for causes, names in dark_by_cause(grid, outcome) {
+    lines.push(alarm("DARK: {names.join(", ")} (lost {causes})."))
+  }
+
+  if lines.is_empty() { lines.push(Line { tone: :good, text: "Nothing goes dark." }) }
+  add_names(
+    edit lines,
+    :alarm,
+    "Running only if a short cord is replaced",
+    on_short_cords(built, grid, outcome),
+  )
+  add_names(edit lines, :caution, "On one cord", machines_that(:lost_cord, grid, outcome))
+  add_names(edit lines, :caution, "Running, but the switch is dark", cut_off(built, grid, outcome))
+  add_names(
+    edit lines,
+    :plain,
+    "Had no power before the cut",
+    machines_that(:never_on, grid, outcome),
+  )
+  lines
+}
+
+fn add_names(edit lines: List<Line>, tone: Tone, title: Str, names: [Name]) {
+  if not names.is_empty() {
+    lines.push(Line { tone, text: "{title}: {names.join(", ")}." })
+  }
+}
+
+fn describe_trip(trip: Trip, outcome: Outage) -> Text {
+  var text = "OVERLOAD: {trip.source} trips at {trip.load} W, over its {trip.limit} W limit."
+  if is_over(trip.normal_load, trip.limit) {
+    text.add(" It already carried {trip.normal_load} W before the cut.")
+  }
+
+  if not trip.shift.causes.is_empty() {
+    causes = trip.shift.causes.map(
+      cause => "{cause} ({if outcome.cuts.has(cause) { "cut" } else { "tripped" }})"
+    )
+    text.add(
+      " Cause: load shifted from {causes.join(" and ")} by {trip.shift.machines.join(", ")}."
+    )
+  }
+
+  text
+}
+
+// Groups the dark machines by what went off upstream of them.
+fn dark_by_cause(grid: Grid, outcome: Outage) -> Map<Text, List<Name>> {
+  var groups = Map<Text, List<Name>>()
+  for name in machines_that(:dark, grid, outcome) {
+    supply = grid.supplies[name]
+    var lost = (supply.first + supply.second).filter(source => outcome.off.has(source)).sorted()
+    lost.dedup()
+    groups.get_or_insert(lost.join(" and "), []).push(name)
+  }
+
+  groups
+}
+
+fn is_running(supply: power.Supply, outcome: Outage) -> Bool {
+  outage.fate_of(supply, outcome.off) is :unaffected | :lost_cord
+}
+
+// Returns the running machines that have a short cord on every path that's still live.
+fn on_short_cords(built: Room, grid: Grid, outcome: Outage) -> List<Name> {
+  grid.supplies.filter_map((name, supply) => {
+    machine = built.devices[name]
+    reaches = (loads.is_live(supply.first, outcome.off)
+        and all_reach(built, machine, :first_cord, supply.first))
+      or (loads.is_live(supply.second, outcome.off)
+        and all_reach(built, machine, :second_cord, supply.second))
+    if is_running(supply, outcome) and not reaches { copy name } else { none }
+  })
+}
+
+// Whether a machine's cord is long enough, and so is that of each strip upstream of it.
+fn all_reach(built: Room, machine: Device, jack: Jack, chain: power.Chain) -> Bool {
+  if machine.cable(jack) is some(cord) and cables.is_short(built, machine, cord) { return false }
+  not chain.any(
+    source => built.devices.get(source) is some(strip)
+      and cables.is_short(built, strip, strip.first_cord)
+  )
+}
+
+// Whether a machine's network cable goes to a switch that the test has darkened.
+pub fn has_dark_switch(machine: Device, grid: Grid, off: Set<Name>) -> Bool {
+  machine.network?.to is some(switch) and outage.fate_of(grid.supplies[switch], off) is :dark
+}
+
+fn cut_off(built: Room, grid: Grid, outcome: Outage) -> List<Name> {
+  grid.supplies.filter_map((name, supply) => {
+    if is_running(supply, outcome) and has_dark_switch(built.devices[name], grid, outcome.off) {
+      copy name
+    } else {
+      none
+    }
+  })
+}

@@ -1,0 +1,82 @@
+import ./room { Cable }
+import ./sample { made_up_room }
+
+fn problems_of(built: Room) -> List<Text> {
+  problems(built, Grid.new(built)).map(line => line.text)
+}
+
+fn findings_of(built: Room, cuts: [Name]) -> List<Text> {
+  grid = Grid.new(built)
+  findings(built, grid, outage.cut(grid, Set.of(cuts))).map(line => line.text)
+}
+
+test "the made-up room has a short cable and a false redundancy" {
+  expect problems_of(made_up_room()) == [
+    "gpu-2's network cable is too short: 2 m, and sw-core is 2.05 m away.",
+    "billing isn't redundant: both cords lead to UPS A.",
+  ]
+}
+
+test "a load is a problem once it's above its limit" {
+  var built = made_up_room()
+  (built.racks[0].limit_kg, built.racks[0].limit_watts) = (86, 2210)
+  built.feeds["A3"].limit_watts = 2400
+  expect problems_of(built).size == 2
+  (built.racks[0].limit_kg, built.racks[0].limit_watts) = (85, 2209)
+  built.feeds["A3"].limit_watts = 2399
+  expect problems_of(built)[..3] == [
+    "A3 carries 2400 W, over its 2399 W limit.",
+    "Rack Web holds 86 kg, over its 85 kg limit.",
+    "Rack Web draws 2210 W, over its 2209 W limit.",
+  ]
+}
+
+test "an unplugged strip is a problem, as are the machines on it" {
+  var built = made_up_room()
+  built.devices["pdu-1b"].first_cord.to = none
+  found = problems_of(built)
+  expect found.has("pdu-1b has no power.") and found.has("dns has no power.")
+  expect found.has("web-1 has power on only one of its two cords.")
+  expect findings_of(built, ["B2"]).has("Had no power before the cut: dns.")
+}
+
+test "a second outage is reported with its cause" {
+  expect findings_of(made_up_room(), ["A3"]) == [
+    "OVERLOAD: B3 trips at 4950 W, over its 4600 W limit. Cause: load shifted from A3 (cut) by gpu-1, gpu-2.",
+    "DARK: gpu-1, gpu-2 (lost A3 and B3).",
+    "DARK: console (lost B3).",
+  ]
+}
+
+test "a trip that follows a trip names it" {
+  var built = made_up_room()
+  built.devices["db-1"].second_cord = Cable { cm: 300, to: "pdu-3b" }
+  built.feeds["A2"].limit_watts = 2000
+  expect findings_of(built, ["A3"])[1].ends_with("Cause: load shifted from B3 (tripped) by db-1.")
+}
+
+test "an overload from before the cut says so" {
+  var built = made_up_room()
+  built.feeds["B3"].limit_watts = 2000
+  expect findings_of(built, ["A1"])[0]
+    == "OVERLOAD: B3 trips at 2550 W, over its 2000 W limit. It already carried 2550 W before the cut."
+}
+
+test "survivors are listed, and so are those that lose their switch" {
+  expect findings_of(made_up_room(), ["A1"]) == [
+    "DARK: sw-web (lost A1).",
+    "On one cord: web-1, web-2, web-3, billing.",
+    "Running, but the switch is dark: web-1, web-2, dns, billing.",
+  ]
+}
+
+test "a survivor is flagged if its cord, or its strip's, is too short" {
+  var built = made_up_room()
+  built.devices["db-1"].first_cord.cm = 50
+  expect findings_of(built, ["B2"])[..2]
+    == ["Nothing goes dark.", "Running only if a short cord is replaced: db-1."]
+  expect not findings_of(built, ["A2"]).any(text => text.contains("short"))
+  built.devices["pdu-2b"].first_cord.cm = 50
+  expect findings_of(built, ["A2"])
+    .has("Running only if a short cord is replaced: sw-core, db-1, db-2, archive.")
+}
