@@ -6,7 +6,8 @@ import io
 import screen_io { ScreenIo }
 import terminal
 import extra/term_ui as ui
-import ./room { Room }
+import ./app { App }
+import ./plan { Plan }
 import ./sample
 import ./view
 
@@ -17,11 +18,13 @@ data Options is cli.Cli {}
 const time_to_stop = 5s
 
 // Takes over the terminal, runs the view until it ends, and then puts the terminal back.
-fn run_on_screen(edit shown: Room) -> ui.Ending {
+fn run_on_screen(edit state: App) -> ui.Ending {
   (ending, received) = terminal.full_screen(time_to_stop, screen => with ScreenIo = screen.io() {
-    ui.run(edit shown, (edit draft, edit provider) => with ui.View = edit provider {
-      view.show(draft)
-    })
+    ui.run(
+      edit state,
+      ui.Options { uses_mouse: false, uses_alt: false },
+      (edit draft, edit provider) => with ui.View = edit provider { view.show(edit draft) },
+    )
   })
 
   // If a signal stopped the program, it exits by that signal once main has returned.
@@ -31,8 +34,8 @@ fn run_on_screen(edit shown: Room) -> ui.Ending {
 
 fn main() -> u8 {
   _ = cli.read<Options>("rackplan") catch e { return cli.report(e) }
-  var shown = sample.made_up_room()
-  ending = run_on_screen(edit shown) catch e {
+  var state = App.new(Plan.new(sample.made_up_room()))
+  ending = run_on_screen(edit state) catch e {
     return io.report(1, "rackplan: can't use the terminal: {e}")
   }
 

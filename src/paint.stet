@@ -1,6 +1,7 @@
 // The styles and small drawings that the parts of the screen share.
 import extra/tui { Style }
-import ./room
+import ./room { Name }
+import ./scene { Scene }
 
 pub const plain = Style {}
 pub const faint = Style { dim: true }
@@ -14,6 +15,17 @@ pub fn fit(text: Str, columns: Int) -> Text {
   if columns <= 0 { return "" }
   shown = tui.truncate(text, columns)
   shown + " ".repeat(columns - tui.display_width(shown))
+}
+
+// Returns the first of `total` items to show, so that `focus` is near the middle of those shown.
+pub fn scroll_start(focus: Int, shown: Int, total: Int) -> Size {
+  max(min(focus - shown / 2, total - shown), 0)
+}
+
+// Returns a feed's or a strip's load against its limit.
+pub fn source_status(shown: Scene, source: Name) -> (Text, Style) {
+  (load, limit) = (shown.loads.on(source), shown.grid.limits[source])
+  ("{if room.is_over(load, limit) { "!" } else { "" }}{load}/{limit}", load_style(load, limit))
 }
 
 // Green is comfortable, yellow is above 80% of the limit, and red is over it.

@@ -1,9 +1,10 @@
 // Draws the row of racks from the front.
 import extra/tui { Frame, Style }
 import ./paint
-import ./room { Device, Kind, Room }
+import ./room { Device, Kind, Name, Room }
+import ./scene { Scene }
 
-pub const min_rack_width = 19
+const min_rack_width = 19
 const max_rack_width = 36
 
 // The cable tray and a rack's top are above its slots. Its base and two gauges are below them.
@@ -13,16 +14,29 @@ const rows_below = 3
 // Where the racks are on the frame. The width includes a gap of two columns on the right.
 type Layout { racks: List<Size>, width: Int, rows_per_unit: Int, top_slot: Int, bottom_slot: Int }
 
-fn Layout.new(shown: Room, columns: Size, rows: Size) -> Layout {
+fn tallest(shown: Room) -> Int {
+  shown.racks.map(rack => rack.units).max() else panic("a room has a rack")
+}
+
+// Returns how many of these rows the racks fill. On a tall screen, a slot has several.
+pub fn rows_used(shown: Room, rows: Int) -> Int {
+  slot_rows = rows - rows_above - rows_below
+  if slot_rows < tallest(shown) { rows } else { rows - slot_rows % tallest(shown) }
+}
+
+// Scrolls so that `focus` is in view.
+fn Layout.new(shown: Room, focus: room.Place, columns: Size, rows: Size) -> Layout {
   count = (columns / min_rack_width).clamp(1, shown.racks.size)
-  tallest = shown.racks.map(rack => rack.units).max() else panic("a room has a rack")
-  slot_rows = max(rows - rows_above - rows_below, 1)
+  first = paint.scroll_start(focus.rack, count, shown.racks.size)
+  slot_rows = rows - rows_above - rows_below
+  slots = min(slot_rows, tallest(shown))
+  hidden_below = paint.scroll_start(focus.slot - 1, slots, tallest(shown))
   Layout {
-    racks: List.filled_by(count, at => Size(at)),
+    racks: List.filled_by(count, at => Size(first + at)),
     width: min(columns / count, max_rack_width),
-    rows_per_unit: max(slot_rows / tallest, 1),
-    top_slot: min(slot_rows, tallest),
-    bottom_slot: 1,
+    rows_per_unit: slot_rows / slots,
+    top_slot: hidden_below + slots,
+    bottom_slot: hidden_below + 1,
   }
 }
 
@@ -36,12 +50,30 @@ fn Layout.base_row(self) -> Int { @row(@bottom_slot - 1) }
 // A device's face lies between the slot numbers and the rack's right side.
 fn Layout.face_width(self) -> Int { @width - 6 }
 
-pub fn draw(edit frame: Frame, shown: Room) {
-  layout = Layout.new(shown, frame.columns, frame.rows)
-  for rack in layout.racks { draw_cabinet(edit frame, layout, shown, rack) }
-  for name, device in shown.devices {
+pub fn draw(edit frame: Frame, shown: Scene) {
+  layout = Layout.new(shown.room, shown.cursor.place, frame.columns, frame.rows)
+  for rack in layout.racks { draw_cabinet(edit frame, layout, shown.room, rack) }
+  for name, device in shown.room.devices {
     if layout.racks.has(device.place.rack) { draw_device(edit frame, layout, name, device) }
   }
+
+  if shown.cursor.feed is none { draw_cursor(edit frame, layout, shown) }
+}
+
+// Lights up the numbers of the slots that the cursor covers.
+fn draw_cursor(edit frame: Frame, layout: Layout, shown: Scene) {
+  place = shown.cursor.place
+  device = shown.selected.map(name => shown.room.devices[name])
+  top = min(device?.top_slot() else place.slot, layout.top_slot)
+  bottom = max(device?.place.slot else place.slot, layout.bottom_slot)
+  left = layout.left(place.rack) + 1
+  style = Style { reverse: true, bold: true }
+  for row in layout.row(top)..layout.row(bottom - 1) { frame.put(left, row, "   ", style) }
+  for slot in bottom..=top {
+    frame.put(left, layout.row(slot), "{slot}".pad_start(2), style)
+  }
+
+  frame.put(left + 2, layout.row(top), "▶", style)
 }
 
 fn draw_cabinet(edit frame: Frame, layout: Layout, shown: Room, position: Size) {
@@ -66,6 +98,20 @@ fn draw_cabinet(edit frame: Frame, layout: Layout, shown: Room, position: Size) 
 
   base = layout.base_row()
   frame.put(left, base, "└{"─".repeat(inside)}┘", border)
+
+  // Arrows show that the rack, or the row, goes on beyond the screen.
+  if rack.units > layout.top_slot { frame.put(left + inside, top_row, "▲", paint.strong) }
+  if layout.bottom_slot > 1 { frame.put(left + inside, base, "▼", paint.strong) }
+  if position == layout.racks[0] and position > 0 {
+    frame.put(left + 1, base, "◀ {position} more ", paint.strong)
+  }
+
+  beyond = shown.racks.size - 1 - position
+  if position == layout.racks.last() and beyond > 0 {
+    more = " {beyond} more ▶"
+    frame.put(left + inside - more.char_count(), base, more, paint.strong)
+  }
+
   paint.gauge(edit frame, left, base + 1, inside + 2, load.kg, rack.limit_kg, "kg")
   paint.gauge(edit frame, left, base + 2, inside + 2, load.watts, rack.limit_watts, "W")
 }
@@ -76,7 +122,7 @@ table face_style(kind: Kind) -> Style {
   :strip  => Style { color: :numbered(255), background: :numbered(58) }
 }
 
-fn draw_device(edit frame: Frame, layout: Layout, name: Str, device: Device) {
+fn draw_device(edit frame: Frame, layout: Layout, name: Name, device: Device) {
   left = layout.left(device.place.rack) + 3
   width = layout.face_width()
   first_row = layout.row(min(device.top_slot(), layout.top_slot))

@@ -78,6 +78,35 @@ pub fn Device.cable(self, jack: Jack) -> Cable? {
   }
 }
 
+pub fn Room.device_at(self, place: Place) -> Name? {
+  for name, device in @devices {
+    if device.place.rack == place.rack and device.place.slot <= place.slot <= device.top_slot() {
+      return name
+    }
+  }
+
+  none
+}
+
+// A feed, and how many feeds are upstream of it.
+pub data Branch { name: Name, depth: Int }
+
+// Lists each mains feed, followed by all that hang from it.
+pub fn Room.feed_tree(self) -> List<Branch> {
+  below = @feeds.keys().group_by(name => @feeds[name].upstream)
+  var tree = List<Branch>()
+  var waiting = (below.get(none) else []).reversed().map(name => Branch { name, depth: 0 })
+  while waiting.pop() is some(branch) {
+    for _, name in reverse (below.get(branch.name) else []) {
+      waiting.push(Branch { name, depth: branch.depth + 1 })
+    }
+
+    tree.push(branch)
+  }
+
+  tree
+}
+
 pub fn Room.is_mains(self, name: Str) -> Bool {
   @feeds.get(name) is some(feed) and feed.upstream is none
 }

@@ -1,10 +1,77 @@
-// What the screen shows, and what each key does.
+// Lays out the screen, and passes keys to the app.
 import extra/term_ui as ui
+import extra/tui { Frame, Style }
+import ./app { App }
+import ./feed_view
+import ./paint
 import ./rack_view
-import ./room { Room }
+import ./scene { Scene }
 
-pub fn show(shown: Room) {
-  ui.canvas((edit frame) => rack_view.draw(edit frame, shown))
-  if ui.is_pressed(:char('q'), help: "quit") { ui.quit() }
-  ui.key_help()
+const min_columns = 44
+const min_rows = 14
+
+pub fn show(edit state: App) {
+  ui.canvas((edit frame) => draw(edit frame, state))
+  ui.on_event(event => {
+    :key(key, :plain) = event else return false
+    state.press(key)
+    if state.has_quit { ui.quit() }
+    true
+  })
+}
+
+fn draw(edit frame: Frame, state: App) {
+  if frame.columns < min_columns or frame.rows < min_rows {
+    return frame.put(0, 0, "Needs {min_columns}x{min_rows}.", paint.caution)
+  }
+
+  shown = Scene.new(state)
+  draw_title(edit frame)
+
+  room_rows = rack_view.rows_used(shown.room, frame.rows - 2)
+  feed_columns = (frame.columns / 5).clamp(23, 36)
+  draw_part(
+    edit frame,
+    0,
+    1,
+    (feed_columns, room_rows),
+    (edit part) => feed_view.draw(edit part, shown),
+  )
+  draw_part(
+    edit frame,
+    feed_columns,
+    1,
+    (frame.columns - feed_columns, room_rows),
+    (edit part) => rack_view.draw(edit part, shown),
+  )
+  draw_keys(edit frame, [("←↑↓→", "move"), ("Tab", "feeds"), ("q", "quit")])
+}
+
+fn draw_part(
+  edit frame: Frame,
+  column: Size,
+  row: Size,
+  size: (Int, Int),
+  draw_in: fn(edit Frame),
+) {
+  var part = Frame.new(size)
+  draw_in(edit part)
+  frame.put_frame(column, row, part)
+}
+
+fn draw_title(edit frame: Frame) {
+  frame.put(0, 0, paint.fit(" Rack and Power Planner", frame.columns), Style {
+    reverse: true,
+    bold: true,
+  })
+}
+
+fn draw_keys(edit frame: Frame, keys: [(Str, Str)]) {
+  var runs = List<tui.Run>()
+  for (key, action) in keys {
+    runs.push(tui.Run { text: key, style: Style { color: :cyan, bold: true } })
+    runs.push(tui.Run { text: " {action}  ", style: paint.faint })
+  }
+
+  frame.put_row(0, frame.rows - 1, runs)
 }

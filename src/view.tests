@@ -1,19 +1,41 @@
-import ./sample
-
-fn screen(shown: Room) -> Text {
-  var session = ui.Session.new((80, 24))
-  session.render((edit provider) => with ui.View = edit provider { show(shown) }).text()
-}
+import ./driver { Driver, red_text, screen_after }
+import ./sample { made_up_room }
 
 test "each rack shows its devices, and its weight and power against their limits" {
-  text = screen(sample.made_up_room())
+  text = screen_after("")
   expect text.contains(" Web ") and text.contains(" 7▌web-1")
   expect text.contains("86/200 kg ") and text.contains("2210/4000 W ")
 }
 
-test "a load is marked only once it's above its limit" {
-  var shown = sample.made_up_room()
-  shown.racks[0].limit_kg = 86
-  shown.racks[0].limit_watts = 2209
-  expect screen(shown).contains("86/86 kg ") and screen(shown).contains("2210/2209 W!")
+test "a load is marked, in red, only once it's above its limit" {
+  var built = made_up_room()
+  (built.racks[0].limit_kg, built.racks[0].limit_watts) = (86, 2209)
+  (built.racks[1].limit_kg, built.racks[1].limit_watts) = (145, 2550)
+  var driver = Driver.new(built)
+  expect driver.press().contains("86/86 kg ") and driver.press().contains("2550/2550 W ")
+  expect red_text(driver.frame())
+      .filter(text => text.contains("/"))
+      .map(text => Text(text.cut('!').0))
+    == ["146/145 kg", "2210/2209 W"]
+}
+
+test "the feeds are a tree, with their loads" {
+  expect screen_after("").contains(" A Feed A")
+    and screen_after("").contains("  └ B3       2550/4600")
+  expect screen_after("\tj").contains("▶└ UPS A")
+}
+
+test "the racks scroll to follow the cursor" {
+  expect not screen_after("").contains("Spare") and screen_after("lll").contains("12▶pdu-4")
+
+  var built = made_up_room()
+  built.racks[0].units = 42
+  var driver = Driver.new(built)
+  expect driver.press().contains("42▶") and not driver.press().contains("billing")
+  expect driver.press("j".repeat(41)).contains("▶billing")
+}
+
+test "it can be drawn at any size" {
+  var driver = Driver.new(size: (each(1, 43, 44, 61, 200), each(1, 13, 14, 25, 70)))
+  expect not driver.press("lj").is_empty()
 }

@@ -1,0 +1,38 @@
+// Runs the whole screen with no terminal, for the tests of the view.
+import extra/term_ui as ui
+import extra/tui { Frame, Style }
+import ./app { App }
+import ./plan { Plan }
+import ./room { Room }
+import ./sample { made_up_room }
+import ./view
+
+pub data Driver { state: App, session: ui.Session }
+
+pub fn Driver.new(built: Room = made_up_room(), size: (Int, Int) = (80, 24)) -> Driver {
+  Driver { state: App.new(Plan.new(built)), session: ui.Session.new(size) }
+}
+
+// Types the keys, and returns what's then on the screen.
+pub fn Driver.frame(edit self, keys: Str = "") -> Frame {
+  @session.send_keys(keys, uses_alt: false)
+  @session.render((edit provider) => with ui.View = edit provider { view.show(edit @state) })
+}
+
+pub fn Driver.press(edit self, keys: Str = "") -> ignorable Text { @frame(keys).text() }
+
+// Returns the made-up room's screen after these keys.
+pub fn screen_after(keys: Str) -> Text {
+  var driver = Driver.new()
+  driver.press(keys)
+}
+
+// Returns the text of each piece of the frame that has such a style.
+pub fn text_where(frame: Frame, is_wanted: fn(Style) -> Bool) -> List<Text> {
+  frame.runs()
+    .flat_map(row => row.filter(run => is_wanted(run.style)).map(run => Text(run.text.trim())))
+}
+
+pub fn red_text(frame: Frame) -> List<Text> {
+  text_where(frame, style => style.color is :red or style.background is :red)
+}
