@@ -3,9 +3,12 @@ import extra/tui { Key }
 import ./cursor { Cursor, Direction }
 import ./plan { Plan }
 
+pub type Dialog = report
+
 pub type App {
   pub readonly plan: Plan,
   pub readonly cursor: Cursor,
+  pub readonly dialog: Dialog? = none,
   pub readonly has_quit: Bool = false,
 }
 
@@ -20,9 +23,14 @@ table direction_of(key: Key) -> Direction? {
 }
 
 pub fn App.press(edit self, key: Key) {
-  if key is :char('q') { @has_quit = true }
-  @move_cursor(key)
+  match key {
+    :char('q') => @has_quit = true
+    :char('v') => @dialog = :report
+    else => @move_cursor(key)
+  }
 }
+
+pub fn App.close_dialog(edit self) { @dialog = none }
 
 fn App.move_cursor(edit self, key: Key) {
   if key is :tab { @cursor.switch_side(@plan.room) }

@@ -1,5 +1,6 @@
 // The styles and small drawings that the parts of the screen share.
 import extra/tui { Style }
+import ./report { Line, Tone }
 import ./room { Name }
 import ./scene { Scene }
 
@@ -9,6 +10,16 @@ pub const strong = Style { bold: true }
 pub const good = Style { color: :green }
 pub const caution = Style { color: :yellow }
 pub const alarm = Style { color: :red, bold: true }
+pub const red_block = Style { color: :numbered(231), background: :red, bold: true }
+
+table tone_style(tone: Tone) -> Style {
+  :alarm   => alarm
+  :caution => caution
+  :good    => good
+  :plain   => plain
+}
+
+pub fn line_run(line: Line) -> tui.Run { tui.Run { text: line.text, style: tone_style(line.tone) } }
 
 // Pads or shortens the text to exactly this many columns.
 pub fn fit(text: Str, columns: Int) -> Text {

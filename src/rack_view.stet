@@ -1,7 +1,8 @@
 // Draws the row of racks from the front.
 import extra/tui { Frame, Style }
+import ./face_view
 import ./paint
-import ./room { Device, Kind, Name, Room }
+import ./room { Device, Name, Room }
 import ./scene { Scene }
 
 const min_rack_width = 19
@@ -54,7 +55,7 @@ pub fn draw(edit frame: Frame, shown: Scene) {
   layout = Layout.new(shown.room, shown.cursor.place, frame.columns, frame.rows)
   for rack in layout.racks { draw_cabinet(edit frame, layout, shown.room, rack) }
   for name, device in shown.room.devices {
-    if layout.racks.has(device.place.rack) { draw_device(edit frame, layout, name, device) }
+    if layout.racks.has(device.place.rack) { draw_device(edit frame, layout, shown, name, device) }
   }
 
   if shown.cursor.feed is none { draw_cursor(edit frame, layout, shown) }
@@ -116,26 +117,11 @@ fn draw_cabinet(edit frame: Frame, layout: Layout, shown: Room, position: Size) 
   paint.gauge(edit frame, left, base + 2, inside + 2, load.watts, rack.limit_watts, "W")
 }
 
-table face_style(kind: Kind) -> Style {
-  :server => Style { color: :numbered(255), background: :numbered(239) }
-  :switch => Style { color: :numbered(255), background: :numbered(24) }
-  :strip  => Style { color: :numbered(255), background: :numbered(58) }
-}
-
-fn draw_device(edit frame: Frame, layout: Layout, name: Name, device: Device) {
-  left = layout.left(device.place.rack) + 3
-  width = layout.face_width()
+fn draw_device(edit frame: Frame, layout: Layout, shown: Scene, name: Name, device: Device) {
   first_row = layout.row(min(device.top_slot(), layout.top_slot))
   end_row = layout.row(max(device.place.slot, layout.bottom_slot) - 1)
-  for row in first_row..end_row {
-    text = match row - first_row {
-      0 => "▌{name}"
-      1 => "▌{if device.model.size < width { device.model[..] } else { "" }}"
-      else => "▌{"░".repeat(width - 2)}"
-    }
-
-    // The underline parts a device from the one below it.
-    style = Style { ..face_style(device.kind), underline: row == end_row - 1 }
-    frame.put(left, row, paint.fit(text, width), style)
-  }
+  if end_row <= first_row { return }
+  var face = Frame.new((layout.face_width(), end_row - first_row))
+  face_view.draw(edit face, shown, name, device)
+  frame.put_frame(layout.left(device.place.rack) + 3, first_row, face)
 }

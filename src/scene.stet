@@ -3,6 +3,7 @@ import extra/tui { Color, Style }
 import ./app { App }
 import ./cursor { Cursor }
 import ./loads { Grid, Loads }
+import ./report { Line }
 import ./room { Name, Room }
 
 // The letter and color that stand for a mains feed, on each cord that leads to it.
@@ -12,6 +13,7 @@ pub data Scene {
   room: Frozen<Room>,
   grid: Grid,
   loads: Loads,
+  problems: List<Line>,
   badges: Map<Name, Badge>,
   cursor: Cursor,
   selected: Name?,
@@ -23,6 +25,7 @@ pub fn Scene.new(state: App) -> Scene {
   Scene {
     room: shown,
     loads: grid.loads(Set()),
+    problems: report.problems(shown, grid),
     grid,
     badges: badges_of(shown),
     cursor: state.cursor,

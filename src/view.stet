@@ -2,6 +2,8 @@
 import extra/term_ui as ui
 import extra/tui { Frame, Style }
 import ./app { App }
+import ./detail_view
+import ./dialog_view
 import ./feed_view
 import ./paint
 import ./rack_view
@@ -9,6 +11,7 @@ import ./scene { Scene }
 
 const min_columns = 44
 const min_rows = 14
+const min_detail_rows = 5
 
 pub fn show(edit state: App) {
   ui.canvas((edit frame) => draw(edit frame, state))
@@ -18,6 +21,8 @@ pub fn show(edit state: App) {
     if state.has_quit { ui.quit() }
     true
   })
+
+  dialog_view.show(edit state)
 }
 
 fn draw(edit frame: Frame, state: App) {
@@ -26,9 +31,11 @@ fn draw(edit frame: Frame, state: App) {
   }
 
   shown = Scene.new(state)
-  draw_title(edit frame)
+  draw_title(edit frame, shown)
 
-  room_rows = rack_view.rows_used(shown.room, frame.rows - 2)
+  // The title and the keys take a row each, and the details get whatever the racks leave.
+  body_rows = frame.rows - 2
+  room_rows = rack_view.rows_used(shown.room, body_rows - max(frame.rows / 6, min_detail_rows))
   feed_columns = (frame.columns / 5).clamp(23, 36)
   draw_part(
     edit frame,
@@ -44,7 +51,14 @@ fn draw(edit frame: Frame, state: App) {
     (frame.columns - feed_columns, room_rows),
     (edit part) => rack_view.draw(edit part, shown),
   )
-  draw_keys(edit frame, [("←↑↓→", "move"), ("Tab", "feeds"), ("q", "quit")])
+  draw_part(
+    edit frame,
+    0,
+    1 + room_rows,
+    (frame.columns, body_rows - room_rows),
+    (edit part) => detail_view.draw(edit part, shown),
+  )
+  draw_keys(edit frame, [("←↑↓→", "move"), ("Tab", "feeds"), ("v", "problems"), ("q", "quit")])
 }
 
 fn draw_part(
@@ -59,11 +73,9 @@ fn draw_part(
   frame.put_frame(column, row, part)
 }
 
-fn draw_title(edit frame: Frame) {
-  frame.put(0, 0, paint.fit(" Rack and Power Planner", frame.columns), Style {
-    reverse: true,
-    bold: true,
-  })
+fn draw_title(edit frame: Frame, shown: Scene) {
+  title = " Rack and Power Planner · {shown.problems.size.with_noun("problem", "problems")}"
+  frame.put(0, 0, paint.fit(title, frame.columns), Style { reverse: true, bold: true })
 }
 
 fn draw_keys(edit frame: Frame, keys: [(Str, Str)]) {

@@ -31,11 +31,34 @@ test "the racks scroll to follow the cursor" {
   var built = made_up_room()
   built.racks[0].units = 42
   var driver = Driver.new(built)
-  expect driver.press().contains("42▶") and not driver.press().contains("billing")
+  expect driver.press().contains("42▶") and not driver.press().contains("▌billing")
   expect driver.press("j".repeat(41)).contains("▶billing")
 }
 
 test "it can be drawn at any size" {
   var driver = Driver.new(size: (each(1, 43, 44, 61, 200), each(1, 13, 14, 25, 70)))
   expect not driver.press("lj").is_empty()
+}
+
+test "a device's face has the letter of the mains feed that each cord leads to" {
+  text = screen_after("")
+  expect text.contains("web-1    AB•")
+    and text.contains("billing  AA•")
+    and text.contains("dns      B •")
+}
+
+test "the details follow each cord upstream, and say where two meet" {
+  text = screen_after("j".repeat(10))
+  expect text.contains("NOT redundant: shares UPS A")
+  expect text.contains("pdu-1a ← A1 ← UPS A ← Feed A")
+    and text.contains("pdu-2a ← A2 ← UPS A ← Feed A")
+  expect screen_after("").contains("1060/3600 W · 5/8 outlets")
+  expect screen_after("\tjj").contains("feeds 5 machines")
+}
+
+test "v lists the problems" {
+  expect screen_after("").contains("2 problems")
+  expect screen_after("v").contains("Problems in the plan")
+    and screen_after("v").contains("billing isn't redundant")
+  expect not screen_after("v\x1b").contains("Problems in the plan")
 }

@@ -1,0 +1,116 @@
+// The panel below the racks, which describes what the cursor is on and lists the plan's problems.
+import extra/tui { Frame, Run, Style }
+import ./cables
+import ./paint
+import ./power
+import ./report { Line }
+import ./room { Cable, Device, Jack, Name }
+import ./scene { Scene }
+
+pub fn draw(edit frame: Frame, shown: Scene) {
+  var rows = match shown.selected {
+    none => describe_rack(shown)
+    some(name) if shown.room.feeds.has(name) => describe_feed(shown, name)
+    some(name) => describe_device(shown, name, shown.room.devices[name])
+  }
+
+  frame.put(0, 0, "─".repeat(frame.columns), paint.faint)
+  frame.put_row(1, 0, [run(" ")] + rows.remove(0) + [run(" ")])
+  for at, row in rows { frame.put_row(1, at + 1, row) }
+  draw_lines(edit frame, rows.size + 1, shown.problems)
+}
+
+fn run(take text: Text, style: Style = paint.plain) -> Run { Run { text, style } }
+
+// Draws as many of the lines as fit, and says so if there are more.
+fn draw_lines(edit frame: Frame, first_row: Int, lines: [Line]) {
+  space = frame.rows - first_row
+  if space <= 0 { return }
+  rows = lines.first_items(space + 1)
+    .flat_map(line => tui.wrap([paint.line_run(line)], frame.columns - 2))
+  for at, row in rows.first_items(space) { frame.put_row(1, first_row + at, row) }
+  if rows.size > space {
+    more = "… v shows all"
+    frame.put(frame.columns - more.char_count(), frame.rows - 1, more, paint.strong)
+  }
+}
+
+fn describe_rack(shown: Scene) -> List<List<Run>> {
+  place = shown.cursor.place
+  rack = shown.room.racks[place.rack]
+  [[run("Rack {rack.name}", paint.strong), run(" · {rack.units}U · slot {place.slot} is free")]]
+}
+
+fn describe_feed(shown: Scene, name: Name) -> List<List<Run>> {
+  upstream = power.chain_from(shown.room, name)[1..].join(" ← ")
+  machines =
+    shown.grid.supplies.count((_, supply) => supply.first.has(name) or supply.second.has(name))
+  [
+    [
+      run(name, paint.strong),
+      run(" · "),
+      load_run(shown, name),
+      run(" · feeds {machines.with_noun("machine", "machines")}"),
+    ],
+    [run("Fed from {if upstream.is_empty() { "the mains" } else { upstream[..] }}")],
+  ]
+}
+
+fn load_run(shown: Scene, source: Name) -> Run {
+  (status, style) = paint.source_status(shown, source)
+  run("{status} W", style)
+}
+
+fn describe_device(shown: Scene, name: Name, device: Device) -> List<List<Run>> {
+  var title: List<Run> = [
+    run(name, paint.strong),
+    run(" · {device.model} · {device.units}U · {device.kg} kg · "),
+  ]
+  title.push(if device.is_machine() { run("{device.watts} W") } else { load_run(shown, name) })
+  if device.kind is not :server {
+    used = shown.room.sockets_used().get(name) else 0
+    title.push(
+      run(" · {used}/{device.sockets} {if device.kind is :strip { "outlets" } else { "ports" }}")
+    )
+  }
+
+  if shown.grid.supplies.get(name) is some(supply) {
+    title += [run(" · "), redundancy_run(supply.redundancy())]
+  }
+
+  var rows: List<List<Run>> = [title]
+  for jack in Jack.all {
+    if device.cable(jack) is some(cable) { rows.push(describe_cable(shown, device, jack, cable)) }
+  }
+
+  rows
+}
+
+fn redundancy_run(redundancy: power.Redundancy) -> Run {
+  match redundancy {
+    :unpowered => run("no power", paint.caution)
+    :one_cord => run("one cord", paint.caution)
+    :shared(source) => run("NOT redundant: shares {source}", paint.caution)
+    :redundant => run("redundant", paint.good)
+  }
+}
+
+// The row begins with the key that picks the cable up.
+fn describe_cable(shown: Scene, device: Device, jack: Jack, cable: Cable) -> List<Run> {
+  label = run("{Int(jack) + 1} {if jack is :network { "net " } else { "cord" }} ", paint.faint)
+  length = cables.meters(cable.cm)
+  target = cable.to else return [label, run("{length}, unplugged")]
+  needed = cables.meters(cables.needed_cm(shown.room, device, target))
+  reach = if cables.is_short(shown.room, device, cable) {
+    run("{length} TOO SHORT, needs {needed}  ", paint.alarm)
+  } else {
+    run("{length}, needs {needed}".pad_end(19) + "  ")
+  }
+
+  if jack is :network { return [label, reach, run(target)] }
+  path = power.trace_upstream(shown.room, target).join(" ← ")
+  match shown.badge(power.chain_from(shown.room, target)) {
+    some(badge) => [label, reach, run(path, Style { color: badge.color })]
+    none => [label, reach, run("{path} (no power)", paint.caution)]
+  }
+}
