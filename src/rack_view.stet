@@ -1,14 +1,18 @@
 // Draws the row of racks from the front.
 import extra/tui { Frame, Style }
+import ./cables
 import ./face_view
 import ./paint
-import ./room { Device, Name, Room }
+import ./power
+import ./room { Device, Jack, Name, Room }
 import ./scene { Scene }
+import ./wires { Point, Wires }
 
 const min_rack_width = 19
 const max_rack_width = 36
 
 // The cable tray and a rack's top are above its slots. Its base and two gauges are below them.
+const tray_row = 0
 const rows_above = 2
 const rows_below = 3
 
@@ -58,6 +62,7 @@ pub fn draw(edit frame: Frame, shown: Scene) {
     if layout.racks.has(device.place.rack) { draw_device(edit frame, layout, shown, name, device) }
   }
 
+  draw_cables(edit frame, layout, shown)
   if shown.cursor.feed is none { draw_cursor(edit frame, layout, shown) }
 }
 
@@ -124,4 +129,56 @@ fn draw_device(edit frame: Frame, layout: Layout, shown: Scene, name: Name, devi
   var face = Frame.new((layout.face_width(), end_row - first_row))
   face_view.draw(edit face, shown, name, device)
   frame.put_frame(layout.left(device.place.rack) + 3, first_row, face)
+}
+
+// Draws the cables at either end of what's selected, and over them all that are too short.
+fn draw_cables(edit frame: Frame, layout: Layout, shown: Scene) {
+  frame.put(0, tray_row, "┄".repeat(layout.racks.size * layout.width - 1), paint.faint)
+  var lines = Wires.new(), short_routes = List<List<Point>>()
+  for name, device in shown.room.devices {
+    for jack in Jack.all {
+      cable = device.cable(jack) else continue
+      target = cable.to else continue
+      if cables.is_short(shown.room, device, cable) {
+        short_routes.push(layout.route(device, shown.room.devices.get(target)))
+      } else if shown.selected == name or shown.selected == target {
+        badge =
+          shown.badge(if jack is :network { [] } else { power.chain_from(shown.room, target) })
+        style = Style { color: badge?.color else :usual }
+        lines.add(layout.route(device, shown.room.devices.get(target)), style, is_heavy: false)
+      }
+    }
+  }
+
+  for route in short_routes { lines.add(route, paint.alarm, is_heavy: true) }
+  lines.draw(edit frame)
+}
+
+// Returns the corners of a cable's route to a device, or to a feed's tap if there's none.
+fn Layout.route(self, from: Device, to: Device?) -> List<Point> {
+  start = @lead(from)
+  end = to else return start + [(@lane(from), tray_row)]
+  over: List<Point> = if end.place.rack == from.place.rack {
+    []
+  } else {
+    [(@lane(from), tray_row), (@lane(end), tray_row)]
+  }
+
+  start + over + @lead(end).reversed()
+}
+
+// Returns the column beside a device's rack that its cables run in. All the racks that are out of
+// view to one side share a column there.
+fn Layout.lane(self, device: Device) -> Int {
+  (@left(device.place.rack) + @width - 2).clamp(-1, (@racks.size + 2) * @width)
+}
+
+// Returns the way from a device into its lane. If it's scrolled out of view, that's just the end of
+// the lane.
+fn Layout.lead(self, device: Device) -> List<Point> {
+  (lane, slot) = (@lane(device), device.top_slot())
+  if not @racks.has(device.place.rack) { return [(lane, tray_row)] }
+  if slot > @top_slot { return [(lane, rows_above - 1)] }
+  if slot < @bottom_slot { return [(lane, @base_row())] }
+  [(lane - 1, @row(slot)), (lane, @row(slot))]
 }

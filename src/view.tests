@@ -1,3 +1,4 @@
+import ./room
 import ./driver { Driver, red_text, screen_after }
 import ./sample { made_up_room }
 
@@ -61,4 +62,16 @@ test "v lists the problems" {
   expect screen_after("v").contains("Problems in the plan")
     and screen_after("v").contains("billing isn't redundant")
   expect not screen_after("v\x1b").contains("Problems in the plan")
+}
+
+test "a cable that's too short is red along its route, and no other is" {
+  var built = made_up_room()
+  var driver = Driver.new(built)
+  red = red_text(driver.frame())
+  expect red.has("•") and red.has("┃") and red.any(text => text.contains("━━━"))
+
+  built.devices["gpu-2"].network = room.Cable { cm: 205, to: "sw-core" }
+  driver = Driver.new(built)
+  expect red_text(driver.frame("ll" + "j".repeat(5))).is_empty()
+  expect driver.press().contains("▶gpu-2    AB•╶")
 }
