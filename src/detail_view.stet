@@ -1,4 +1,5 @@
-// The panel below the racks, which describes what the cursor is on and lists the plan's problems.
+// The panel below the racks. It describes what the cursor is on, and then lists the plan's problems
+// or a test's findings.
 import extra/tui { Frame, Run, Style }
 import ./cables
 import ./paint
@@ -14,10 +15,14 @@ pub fn draw(edit frame: Frame, shown: Scene) {
     some(name) => describe_device(shown, name, shown.room.devices[name])
   }
 
-  frame.put(0, 0, "─".repeat(frame.columns), paint.faint)
-  frame.put_row(1, 0, [run(" ")] + rows.remove(0) + [run(" ")])
+  title =
+    [run("─ ", paint.faint)] + rows.remove(0) + [run(" " + "─".repeat(frame.columns), paint.faint)]
+  frame.put_row(0, 0, title)
+
+  // On a small screen, a test's findings need all the room.
+  if shown.is_testing() and frame.rows < 10 { rows.clear() }
   for at, row in rows { frame.put_row(1, at + 1, row) }
-  draw_lines(edit frame, rows.size + 1, shown.problems)
+  draw_lines(edit frame, rows.size + 1, shown.lines)
 }
 
 fn run(take text: Text, style: Style = paint.plain) -> Run { Run { text, style } }
@@ -57,8 +62,8 @@ fn describe_feed(shown: Scene, name: Name) -> List<List<Run>> {
 }
 
 fn load_run(shown: Scene, source: Name) -> Run {
-  (status, style) = paint.source_status(shown, source)
-  run("{status} W", style)
+  (status, style) = paint.source_status(shown.state_of(source), unit: " W")
+  run(status, style)
 }
 
 fn describe_device(shown: Scene, name: Name, device: Device) -> List<List<Run>> {

@@ -17,8 +17,10 @@ fn close_on_escape(edit state: App) {
 }
 
 fn show_report(edit state: App) {
-  lines = Scene.new(state).problems
-  ui.dialog("report", "Problems in the plan", width: :percent(90), height: :percent(80), () => {
+  shown = Scene.new(state)
+  lines = shown.lines
+  title = if shown.is_testing() { shown.headline() } else { "Problems in the plan" }
+  ui.dialog("report", title, width: :percent(90), height: :percent(80), () => {
     if lines.is_empty() { ui.label("None.", style: paint.good) }
     ui.scroll_list("lines", lines.size, at => ui.styled_text([paint.line_run(lines[at])]))
     close_on_escape(edit state)

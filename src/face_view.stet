@@ -1,8 +1,11 @@
 // Draws the front of one device: its name, and a mark for each cable.
 import extra/tui { Frame, Run, Style }
 import ./cables
+import ./loads
+import ./outage
 import ./paint
 import ./power
+import ./report
 import ./room { Device, Jack, Kind, Name }
 import ./scene { Scene }
 
@@ -15,16 +18,41 @@ table face_style(kind: Kind) -> Style {
   :strip  => Style { color: :numbered(255), background: :numbered(58) }
 }
 
+const dark_face = Style { color: :numbered(167), background: :numbered(233) }
+
+// Returns a face's style, and the word that a test puts in place of its marks.
+fn look(shown: Scene, name: Name, device: Device) -> (Style, Text?) {
+  usual = face_style(device.kind)
+  if shown.grid.supplies.get(name) is some(supply) {
+    return match outage.fate_of(supply, shown.outage.off) {
+      :dark => (dark_face, "DARK")
+      :lost_cord => (paint.yellow_block, none)
+      :never_on => (Style { ..usual, dim: true }, none)
+      :unaffected => (usual, none)
+    }
+  }
+
+  state = shown.state_of(name)
+  match state {
+    :carrying(load, limit) =>
+      (if room.is_over(load, limit) { paint.red_block } else { usual }, none)
+    :cut | :tripped => (paint.red_block, paint.source_status(state).0)
+    :dead => (dark_face, paint.source_status(state).0)
+  }
+}
+
 pub fn draw(edit frame: Frame, shown: Scene, name: Name, device: Device) {
   width = frame.columns
-  is_overloaded =
-    shown.grid.limits.get(name) is some(limit) and room.is_over(shown.loads.on(name), limit)
-  base = if is_overloaded { paint.red_block } else { face_style(device.kind) }
+  (base, word) = look(shown, name, device)
   for row in 0..frame.rows {
     // The underline parts a device from the one below it.
     style = Style { ..base, underline: row == frame.rows - 1 }
     if row == 0 {
-      tail = marks(shown, name, device, style, width >= wide_face)
+      tail: List<Run> = match word {
+        some(text) => [Run { text, style: Style { ..style, bold: true } }]
+        none => marks(shown, name, device, style, width >= wide_face)
+      }
+
       frame.put(0, 0, paint.fit("▌{name}", width - tui.row_width(tail)), style)
       frame.put_row(width - tui.row_width(tail), 0, tail)
     } else {
@@ -37,7 +65,12 @@ pub fn draw(edit frame: Frame, shown: Scene, name: Name, device: Device) {
 fn marks(shown: Scene, name: Name, device: Device, style: Style, is_wide: Bool) -> List<Run> {
   var runs = List<Run>()
   if is_wide {
-    figure = if device.is_machine() { "{device.watts}" } else { paint.source_status(shown, name).0 }
+    figure = if device.is_machine() {
+      "{device.watts}"
+    } else {
+      paint.source_status(shown.state_of(name)).0
+    }
+
     runs.push(Run { text: " {figure} W ", style: Style { ..style, dim: true } })
   }
 
@@ -45,16 +78,26 @@ fn marks(shown: Scene, name: Name, device: Device, style: Style, is_wide: Bool) 
   runs
 }
 
-// A cord shows the letter of its mains feed. A cable that's too short is on red.
+// A live cord shows the letter of its mains feed, and a dead cable shows a cross. One that's too
+// short is on red.
 fn mark(shown: Scene, device: Device, jack: Jack, style: Style) -> Run {
   cable = device.cable(jack) else return Run { text: " ", style }
   if cable.to is none { return Run { text: "-", style } }
-  var run = if jack is :network {
-    Run { text: "•", style }
-  } else if shown.badge(power.chain_from(shown.room, cable.to)) is some(badge) {
-    Run { text: "{badge.letter}", style: Style { ..style, color: badge.color, bold: true } }
+  var run = Run { text: "×", style }
+  if jack is :network {
+    if not report.has_dark_switch(device, shown.grid, shown.outage.off) { run.text = "•" }
   } else {
-    Run { text: "×", style }
+    chain = power.chain_from(shown.room, cable.to)
+    if loads.is_live(chain, shown.outage.off) and shown.badge(chain) is some(badge) {
+      // A badge's pale color can't be read on yellow.
+      color = if style.background == paint.yellow_block.background {
+        style.color
+      } else {
+        badge.color
+      }
+
+      run = Run { text: "{badge.letter}", style: Style { ..style, color, bold: true } }
+    }
   }
 
   if cables.is_short(shown.room, device, cable) { run.style = paint.red_block }

@@ -27,7 +27,7 @@ pub fn draw(edit frame: Frame, shown: Scene) {
 fn draw_feed(edit frame: Frame, row: Int, width: Int, shown: Scene, branch: Branch) {
   badge =
     shown.badge(power.chain_from(shown.room, branch.name)) else panic("a feed leads to the mains")
-  (status, status_style) = paint.source_status(shown, branch.name)
+  (status, status_style) = paint.source_status(shown.state_of(branch.name))
   is_selected = shown.cursor.feed == branch.name
   if is_selected { frame.put(0, row, "▶", paint.strong) }
 

@@ -1,8 +1,8 @@
 // The styles and small drawings that the parts of the screen share.
 import extra/tui { Style }
 import ./report { Line, Tone }
-import ./room { Name }
-import ./scene { Scene }
+import ./room
+import ./scene { SourceState }
 
 pub const plain = Style {}
 pub const faint = Style { dim: true }
@@ -10,6 +10,7 @@ pub const strong = Style { bold: true }
 pub const good = Style { color: :green }
 pub const caution = Style { color: :yellow }
 pub const alarm = Style { color: :red, bold: true }
+pub const yellow_block = Style { color: :numbered(16), background: :numbered(220) }
 pub const red_block = Style { color: :numbered(231), background: :red, bold: true }
 
 table tone_style(tone: Tone) -> Style {
@@ -33,10 +34,17 @@ pub fn scroll_start(focus: Int, shown: Int, total: Int) -> Size {
   max(min(focus - shown / 2, total - shown), 0)
 }
 
-// Returns a feed's or a strip's load against its limit.
-pub fn source_status(shown: Scene, source: Name) -> (Text, Style) {
-  (load, limit) = (shown.loads.on(source), shown.grid.limits[source])
-  ("{if room.is_over(load, limit) { "!" } else { "" }}{load}/{limit}", load_style(load, limit))
+// Returns a feed's or a strip's load against its limit, or why it has none.
+pub fn source_status(state: SourceState, unit: Str = "") -> (Text, Style) {
+  match state {
+    :carrying(load, limit) => (
+      "{if room.is_over(load, limit) { "!" } else { "" }}{load}/{limit}{unit}",
+      load_style(load, limit),
+    )
+    :cut => ("CUT", red_block)
+    :tripped => ("TRIP", red_block)
+    :dead => ("dead", Style { color: :red })
+  }
 }
 
 // Green is comfortable, yellow is above 80% of the limit, and red is over it.

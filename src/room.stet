@@ -107,6 +107,11 @@ pub fn Room.feed_tree(self) -> List<Branch> {
   tree
 }
 
+// Feeds and strips are the sources that power passes through.
+pub fn Room.is_source(self, name: Str) -> Bool {
+  @feeds.has(name) or @devices.get(name)?.kind == Kind.strip
+}
+
 pub fn Room.is_mains(self, name: Str) -> Bool {
   @feeds.get(name) is some(feed) and feed.upstream is none
 }

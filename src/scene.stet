@@ -2,7 +2,9 @@
 import extra/tui { Color, Style }
 import ./app { App }
 import ./cursor { Cursor }
-import ./loads { Grid, Loads }
+import ./loads { Grid }
+import ./outage { Outage }
+import ./power
 import ./report { Line }
 import ./room { Name, Room }
 
@@ -12,25 +14,55 @@ pub data Badge { letter: Char, color: Color }
 pub data Scene {
   room: Frozen<Room>,
   grid: Grid,
-  loads: Loads,
-  problems: List<Line>,
+  outage: Outage,
+  lines: List<Line>,  // What the test found, or else the plan's problems.
   badges: Map<Name, Badge>,
   cursor: Cursor,
   selected: Name?,
 }
 
 pub fn Scene.new(state: App) -> Scene {
-  shown = state.plan.room
+  shown = state.shown().room
   grid = Grid.new(shown)
+  is_testing = state.work.is_testing()
+
+  // Outside a test nothing trips, so that an overload can be seen and mended.
+  outcome = if is_testing {
+    outage.cut(grid, state.work.cuts)
+  } else {
+    Outage { cuts: Set(), trips: [], off: Set(), loads: grid.loads(Set()) }
+  }
+
   Scene {
     room: shown,
-    loads: grid.loads(Set()),
-    problems: report.problems(shown, grid),
+    lines: if is_testing {
+      report.findings(shown, grid, outcome)
+    } else {
+      report.problems(shown, grid)
+    },
+    outage: outcome,
     grid,
     badges: badges_of(shown),
     cursor: state.cursor,
     selected: state.cursor.target(shown),
   }
+}
+
+pub fn Scene.is_testing(self) -> Bool { not @outage.cuts.is_empty() }
+
+// `dead` is a source that lost its power because of something upstream.
+pub type SourceState = carrying(load: Int, limit: Int) | cut | tripped | dead
+
+pub fn Scene.state_of(self, source: Name) -> SourceState {
+  if @outage.cuts.has(source) { return :cut }
+  if @outage.off.has(source) { return :tripped }
+  if power.chain_from(@room, source).any(name => @outage.off.has(name)) { return :dead }
+  :carrying(@outage.loads.on(source), @grid.limits[source])
+}
+
+pub fn Scene.headline(self) -> Text {
+  if not @is_testing() { return @lines.size.with_noun("problem", "problems") }
+  "{report.headline(@grid, @outage)} · cut {@outage.cuts.keys().join(", ")}"
 }
 
 // Red and yellow are left out, since they mean trouble.

@@ -58,7 +58,8 @@ fn draw(edit frame: Frame, state: App) {
     (frame.columns, body_rows - room_rows),
     (edit part) => detail_view.draw(edit part, shown),
   )
-  draw_keys(edit frame, [("←↑↓→", "move"), ("Tab", "feeds"), ("v", "problems"), ("q", "quit")])
+  if state.notice.is_empty() { return draw_keys(edit frame, key_hints(state)) }
+  frame.put(0, frame.rows - 1, paint.fit(state.notice, frame.columns), paint.yellow_block)
 }
 
 fn draw_part(
@@ -74,8 +75,32 @@ fn draw_part(
 }
 
 fn draw_title(edit frame: Frame, shown: Scene) {
-  title = " Rack and Power Planner · {shown.problems.size.with_noun("problem", "problems")}"
-  frame.put(0, 0, paint.fit(title, frame.columns), Style { reverse: true, bold: true })
+  (title, style) = if shown.is_testing() {
+    ("FAILURE TEST", paint.red_block)
+  } else {
+    ("Rack and Power Planner", Style { reverse: true, bold: true })
+  }
+
+  frame.put(0, 0, paint.fit(" {title} · {shown.headline()}", frame.columns), style)
+}
+
+// Returns the keys that are of most use just now.
+fn key_hints(state: App) -> List<(Str, Str)> {
+  if state.work.is_testing() {
+    return [
+      ("c", "cut or restore"),
+      ("Esc", "end the test"),
+      ("v", "full report"),
+      ("Tab", "feeds or racks"),
+      ("q", "quit"),
+    ]
+  }
+
+  if state.cursor.feed is not none {
+    return [("c", "cut"), ("Tab", "racks"), ("v", "problems"), ("q", "quit")]
+  }
+
+  [("Tab", "feeds"), ("v", "problems"), ("q", "quit")]
 }
 
 fn draw_keys(edit frame: Frame, keys: [(Str, Str)]) {

@@ -75,3 +75,30 @@ test "a cable that's too short is red along its route, and no other is" {
   expect red_text(driver.frame("ll" + "j".repeat(5))).is_empty()
   expect driver.press().contains("▶gpu-2    AB•╶")
 }
+
+test "cutting a feed shows what dies, and what survives on one cord" {
+  text = screen_after("\tjjc")
+  expect text.contains("FAILURE TEST · 1 dark, 4 on one cord, 0 overloads · cut A1")
+  expect text.contains("sw-web  DARK") and text.contains("pdu-1a  dead")
+  expect text.contains("web-1    ×B×")
+    and text.contains("web-3    ×B•")
+    and text.contains("db-1     AB•")
+  expect text.contains("On one cord: web-1, web-2, web-3, billing.")
+}
+
+test "the second outage and its cause are on the screen" {
+  text = screen_after("\tjjjj ")
+  expect text.contains("└ A3             CUT") and text.contains("└ B3            TRIP")
+  expect text.contains("OVERLOAD: B3 trips at 4950 W")
+    and text.contains("Cause: load shifted from\n A3 (cut) by gpu-1, gpu-2.")
+  expect text.contains("gpu-1   DARK") and text.contains("DARK: console (lost B3).")
+}
+
+test "cuts add up, and a strip can be cut too" {
+  expect screen_after("cjc").contains("5 dark, 1 on one cord, 0 overloads · cut pdu-1a, pdu-1b")
+  expect screen_after("jjc").contains("Point at a feed or a strip")
+}
+
+test "after a test, the screen is as it was" {
+  expect screen_after("\tjjjjc" + each("c", "\x1b")) == screen_after("\tjjjj")
+}
