@@ -18,10 +18,12 @@ table face_style(kind: Kind) -> Style {
   :strip  => Style { color: :numbered(255), background: :numbered(58) }
 }
 
+const held_face = Style { color: :numbered(231), background: :numbered(27), bold: true }
 const dark_face = Style { color: :numbered(167), background: :numbered(233) }
 
 // Returns a face's style, and the word that a test puts in place of its marks.
 fn look(shown: Scene, name: Name, device: Device) -> (Style, Text?) {
+  if shown.held == name { return (held_face, none) }
   usual = face_style(device.kind)
   if shown.grid.supplies.get(name) is some(supply) {
     return match outage.fate_of(supply, shown.outage.off) {

@@ -7,6 +7,8 @@ import ./room { Device, Jack, Name, Room }
 pub type Plan { pub readonly room: Frozen<Room> }
   claim @room.racks.size > 0 and all_fit(@room) and none_overlap(@room) and all_have_sockets(@room)
 
+pub Plan is Equal
+
 spec fn all_fit(built: Room) -> Bool {
   every _, device in built.devices {
     device.place.rack < built.racks.size

@@ -19,6 +19,7 @@ pub data Scene {
   badges: Map<Name, Badge>,
   cursor: Cursor,
   selected: Name?,
+  held: Name?,  // The device that's being carried.
 }
 
 pub fn Scene.new(state: App) -> Scene {
@@ -45,6 +46,7 @@ pub fn Scene.new(state: App) -> Scene {
     badges: badges_of(shown),
     cursor: state.cursor,
     selected: state.cursor.target(shown),
+    held: if state.mode is :carrying(name, _) { name } else { none },
   }
 }
 

@@ -86,6 +86,10 @@ fn draw_title(edit frame: Frame, shown: Scene) {
 
 // Returns the keys that are of most use just now.
 fn key_hints(state: App) -> List<(Str, Str)> {
+  if state.mode is :carrying(_, _) {
+    return [("←↑↓→", "slide"), ("Space", "put down"), ("Esc", "cancel")]
+  }
+
   if state.work.is_testing() {
     return [
       ("c", "cut or restore"),
@@ -100,7 +104,7 @@ fn key_hints(state: App) -> List<(Str, Str)> {
     return [("c", "cut"), ("Tab", "racks"), ("v", "problems"), ("q", "quit")]
   }
 
-  [("Tab", "feeds"), ("v", "problems"), ("q", "quit")]
+  [("Space", "pick up"), ("u", "undo"), ("Tab", "feeds"), ("v", "problems"), ("q", "quit")]
 }
 
 fn draw_keys(edit frame: Frame, keys: [(Str, Str)]) {

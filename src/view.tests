@@ -102,3 +102,12 @@ test "cuts add up, and a strip can be cut too" {
 test "after a test, the screen is as it was" {
   expect screen_after("\tjjjjc" + each("c", "\x1b")) == screen_after("\tjjjj")
 }
+
+test "as a device is carried, the racks' loads follow it and its cords turn red" {
+  var driver = Driver.new()
+  text = driver.press("jjjjj \x1b[C")
+  expect text.contains("72/200 kg")
+    and text.contains("160/200 kg")
+    and text.contains("Space put down")
+  expect red_text(driver.frame()).has("1 m TOO SHORT, needs 1.78 m")
+}

@@ -1,9 +1,17 @@
-// The plan that's being worked on, and the cuts that are being tried on it.
-import ./plan { Plan }
+// The plan that's being worked on, its history, and the cuts that are being tried on it.
+import ./plan { Plan, Refusal }
 import ./room { Name }
 
+// Each step holds a whole room, so the oldest are dropped.
+const max_undo_steps = 200
+
 // A failure test is on for as long as anything is cut.
-pub type Workspace { pub readonly plan: Plan, pub readonly cuts: Set<Name> = Set() }
+pub type Workspace {
+  pub readonly plan: Plan,
+  pub readonly cuts: Set<Name> = Set(),
+  past: List<Plan> = [],
+  future: List<Plan> = [],
+}
   // Nothing changes the plan as a test starts, while it's on, or as it ends.
   claim every method {
     if (old @cuts).size > 0 or @cuts.size > 0 { identical(@plan, old @plan) }
@@ -19,3 +27,32 @@ pub fn Workspace.toggle_cut(edit self, source: Name) {
 }
 
 pub fn Workspace.restore_power(edit self) { @cuts.clear() }
+
+pub fn Workspace.check_unlocked(self) {
+  if @is_testing() {
+    fail Refusal { reason: "The plan is locked during a test. Esc ends the test." }
+  }
+}
+
+pub fn Workspace.apply(edit self, take edited: Plan) {
+  claim succeeds == (old @cuts).is_empty()
+  claim if succeeds { @plan == old edited }
+
+  @check_unlocked()
+  if edited == @plan { return }
+  @past.push(replace(edit @plan, edited))
+  if @past.size > max_undo_steps { _ = @past.remove(0) }
+  @future.clear()
+}
+
+pub fn Workspace.undo(edit self) {
+  @check_unlocked()
+  earlier = @past.pop() else fail Refusal { reason: "There's nothing to undo." }
+  @future.push(replace(edit @plan, earlier))
+}
+
+pub fn Workspace.redo(edit self) {
+  @check_unlocked()
+  later = @future.pop() else fail Refusal { reason: "There's nothing to redo." }
+  @past.push(replace(edit @plan, later))
+}
