@@ -1,13 +1,17 @@
 // The planner's state, and what each key does to it.
 import extra/tui { Key }
+import ./cables
 import ./cursor { Cursor, Direction }
 import ./edits
 import ./plan { Plan, Refusal }
-import ./room { Name }
+import ./room { Cable, Centimeters, Jack, Name }
 import ./workspace { Workspace }
 
+// The loose end of a cable, which follows the cursor.
+pub data Lead { device: Name, jack: Jack, cm: Centimeters }
+
 // While a device is carried, `draft` is the plan as it would be if it were put down.
-pub type Mode = browsing | carrying(name: Name, draft: Plan)
+pub type Mode = browsing | carrying(name: Name, draft: Plan) | plugging(Lead)
 
 pub type Dialog = report
 
@@ -29,6 +33,10 @@ pub fn App.shown(self) -> Plan {
   match @mode {
     :browsing => @work.plan
     :carrying(_, draft) => draft
+    // Over something that it can't go into, the cable hangs loose.
+    :plugging(lead) => @with_lead_in(lead, @target()) catch _ {
+      @with_lead_in(lead, none) catch _ { panic("any cable can be unplugged") }
+    }
   }
 }
 
@@ -36,15 +44,20 @@ fn App.target(self) -> Name? { @cursor.target(@work.plan.room) }
 
 pub fn App.press(edit self, key: Key) {
   @notice.clear()
-  match @mode {
-    :browsing => @browse(key) catch refusal { @notice = refusal.reason }
-    :carrying(name, draft) => @carry(key, name, draft) catch refusal { @notice = refusal.reason }
-  }
+  @handle(key) catch refusal { @notice = refusal.reason }
+  if @mode is :browsing { @cursor.settle(@work.plan.room) }
+}
 
-  @cursor.settle(@shown().room)
+fn App.handle(edit self, key: Key) {
+  match @mode {
+    :browsing => @browse(key)
+    :carrying(name, draft) => @carry(key, name, draft)
+    :plugging(lead) => @plug(key, lead)
+  }
 }
 
 fn App.browse(edit self, key: Key) {
+  if jack_of(key) is some(jack) { return @take_cable(jack) }
   match key {
     :char('q') => @has_quit = true
     :char('v') => @dialog = :report
@@ -97,4 +110,68 @@ fn App.carry(edit self, key: Key, name: Name, draft: Plan) {
   }
 
   if @shown().room.devices.has(name) { @cursor.point_at(@shown().room, name) }
+}
+
+table jack_of(key: Key) -> Jack? {
+  :char('1') => :first_cord
+  :char('2') => :second_cord
+  :char('3') => :network
+  else       => none
+}
+
+fn App.take_cable(edit self, jack: Jack) {
+  @work.check_unlocked()
+  built = @work.plan.room
+  pointed_at = if @cursor.feed is none { @target() } else { none }
+  name = pointed_at else fail Refusal { reason: "Point at a device to plug it in." }
+  cable = built.devices[name].cable(jack)
+    else fail Refusal { reason: "{name} has no {jack.title}." }
+  @mode = :plugging(Lead { device: name, jack, cm: cable.cm })
+  if (cable.to else edits.sockets_for(built, name, jack).first()) is some(target) {
+    @cursor.point_at(built, target)
+  }
+}
+
+fn App.with_lead_in(self, lead: Lead, target: Name?) -> Plan {
+  edits.set_cable(@work.plan, lead.device, lead.jack, Cable { cm: lead.cm, to: target })
+}
+
+fn App.plug(edit self, key: Key, lead: Lead) {
+  if jack_of(key) == lead.jack { return @point_at_next_socket(lead) }
+  match key {
+    :char('+' | '=') => @mode = :plugging(Lead { ..lead, cm: cables.longer(lead.cm) })
+    :char('-') => @mode = :plugging(Lead { ..lead, cm: cables.shorter(lead.cm) })
+    :char(' ') | :enter => {
+      target = @target() else fail Refusal { reason: "There's nothing here to plug it into." }
+      @work.apply(@with_lead_in(lead, target))
+      @let_go(lead)
+    }
+    :char('x') | :backspace | :delete => {
+      @work.apply(@with_lead_in(lead, none))
+      @let_go(lead)
+    }
+    :escape => @let_go(lead)
+    else => @move_cursor(key)
+  }
+}
+
+fn App.let_go(edit self, lead: Lead) {
+  @mode = :browsing
+  @cursor.point_at(@work.plan.room, lead.device)
+}
+
+fn App.point_at_next_socket(edit self, lead: Lead) {
+  sockets = edits.sockets_for(@work.plan.room, lead.device, lead.jack)
+  if sockets.is_empty() {
+    fail Refusal { reason: "There's no free socket for it. Esc cancels." }
+  }
+
+  target = @target()
+  next = if sockets.find_where(name => name == target) is some(at) {
+    (at + 1) % sockets.size
+  } else {
+    0
+  }
+
+  @cursor.point_at(@work.plan.room, sockets[next])
 }

@@ -1,4 +1,4 @@
-import ./room { Place, Room }
+import ./room { Cable, Place, Room }
 import ./sample { made_up_room }
 
 // Presses each character as a key, where "~" stands for Esc and "<" for Backspace.
@@ -54,7 +54,41 @@ test "a move can be undone and redone, until another is made" {
 }
 
 test "during a test, the plan is locked" {
-  state = after(to_web_1 + " k \tc\t" + each(" ", "u"))
+  state = after(to_web_1 + " k \tc\t" + each(" ", "u", "1"))
   expect state.notice.contains("locked") and state.mode is :browsing
   expect state.work.plan.room.value == room_after(to_web_1 + " k ")
+}
+
+const to_billing = "jjjjjjjjjj"
+
+test "moving a cord to the other side makes a machine redundant" {
+  state = after(to_billing + "2hj\r")
+  expect state.work.plan.room.devices["billing"].second_cord == Cable { cm: 300, to: "pdu-1b" }
+  expect state.mode is :browsing and state.target() == "billing"
+}
+
+test "a cable's key goes round the sockets, from the nearest" {
+  expect after(to_web_1 + "2").target() == "pdu-1b"
+  expect after(to_web_1 + "22").target() == "pdu-1a"
+  expect after(to_web_1 + "333").target() == "sw-web"
+  expect after("11").target() == "A2"
+}
+
+test "a cable can be swapped for a longer one, or unplugged" {
+  expect room_after(to_web_1 + "1++- ").devices["web-1"].first_cord
+    == Cable { cm: 150, to: "pdu-1a" }
+  expect room_after(to_web_1 + "3<").devices["web-1"].network == Cable { cm: 100 }
+  expect room_after(to_web_1 + "1+j~") == made_up_room()
+}
+
+test "a plug that doesn't fit is refused, and stays in hand" {
+  state = after(to_web_1 + "1jj ")
+  expect state.notice == "web-1's cord 1 has to go to a power strip." and state.mode is :plugging(_)
+  expect state.work.plan.room.value == made_up_room()
+  expect after("2").notice == "pdu-1a has no cord 2."
+}
+
+test "a strip can go into another, but not so as to make a loop" {
+  expect room_after("1lj ").devices["pdu-1a"].first_cord.to == "pdu-1b"
+  expect after("1lj j1lk ").notice == "pdu-1a would take its power from itself."
 }

@@ -1,7 +1,8 @@
 // The changes that can be made to a plan. Each returns a new plan, or fails with a Refusal.
+import ./cables
 import ./cursor { Direction }
 import ./plan { Plan }
-import ./room { Name, Place, Room, Units }
+import ./room { Cable, Jack, Name, Place, Room, Units }
 
 fn changed<E>(current: Plan, change: fn(edit Room) fails E) -> Plan {
   var draft = copy current.room.value
@@ -58,4 +59,23 @@ pub fn next_place(built: Room, name: Name, direction: Direction) -> Place? {
 // A device keeps its cables as it moves, even if they no longer reach.
 pub fn move(current: Plan, name: Name, place: Place) -> Plan {
   changed(current, (edit draft) => draft.devices[name].place = place)
+}
+
+pub fn set_cable(current: Plan, name: Name, jack: Jack, cable: Cable) -> Plan {
+  changed(current, (edit draft) => draft.devices[name].set_cable(jack, cable))
+}
+
+// Returns the likely places to plug a cable in: the feeds for a strip, and otherwise the strips or
+// switches that have a socket for it, with the nearest first.
+pub fn sockets_for(built: Room, name: Name, jack: Jack) -> List<Name> {
+  device = built.devices[name]
+  if device.kind is :strip { return built.feed_tree().map(branch => branch.name) }
+  used = built.sockets_used()
+  open = built.devices.keys().filter(target => {
+    has_socket =
+      device.cable(jack)?.to == target or (used.get(target) else 0) < built.devices[target].sockets
+    has_socket and plan.accepts(built, target, device, jack)
+  })
+
+  open.sorted_by(target => cables.needed_cm(built, device, target))
 }

@@ -69,7 +69,7 @@ pub fn draw(edit frame: Frame, shown: Scene) {
 // Lights up the numbers of the slots that the cursor covers.
 fn draw_cursor(edit frame: Frame, layout: Layout, shown: Scene) {
   place = shown.cursor.place
-  device = shown.selected.map(name => shown.room.devices[name])
+  device = shown.room.device_at(place).map(name => shown.room.devices[name])
   top = min(device?.top_slot() else place.slot, layout.top_slot)
   bottom = max(device?.place.slot else place.slot, layout.bottom_slot)
   left = layout.left(place.rack) + 1

@@ -78,6 +78,14 @@ pub fn Device.cable(self, jack: Jack) -> Cable? {
   }
 }
 
+pub fn Device.set_cable(edit self, jack: Jack, take cable: Cable) {
+  match jack {
+    :first_cord => @first_cord = cable
+    :second_cord => @second_cord = cable
+    :network => @network = cable
+  }
+}
+
 pub fn Room.device_at(self, place: Place) -> Name? {
   for name, device in @devices {
     if device.place.rack == place.rack and device.place.slot <= place.slot <= device.top_slot() {

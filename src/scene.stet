@@ -18,8 +18,8 @@ pub data Scene {
   lines: List<Line>,  // What the test found, or else the plan's problems.
   badges: Map<Name, Badge>,
   cursor: Cursor,
-  selected: Name?,
-  held: Name?,  // The device that's being carried.
+  selected: Name?,  // What the details and the drawn cables are about.
+  held: Name?,      // The device that's being carried or plugged in.
 }
 
 pub fn Scene.new(state: App) -> Scene {
@@ -45,8 +45,12 @@ pub fn Scene.new(state: App) -> Scene {
     grid,
     badges: badges_of(shown),
     cursor: state.cursor,
-    selected: state.cursor.target(shown),
-    held: if state.mode is :carrying(name, _) { name } else { none },
+    selected: if state.mode is :plugging(lead) { lead.device } else { state.cursor.target(shown) },
+    held: match state.mode {
+      :browsing => none
+      :carrying(name, _) => name
+      :plugging(lead) => lead.device
+    },
   }
 }
 

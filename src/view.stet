@@ -85,9 +85,20 @@ fn draw_title(edit frame: Frame, shown: Scene) {
 }
 
 // Returns the keys that are of most use just now.
-fn key_hints(state: App) -> List<(Str, Str)> {
+fn key_hints(state: App) -> List<(Text, Text)> {
   if state.mode is :carrying(_, _) {
     return [("←↑↓→", "slide"), ("Space", "put down"), ("Esc", "cancel")]
+  }
+
+  if state.mode is :plugging(lead) {
+    return [
+      ("←↑↓→", "aim"),
+      ("{Int(lead.jack) + 1}", "next socket"),
+      ("+ -", "length"),
+      ("Space", "plug in"),
+      ("x", "unplug"),
+      ("Esc", "cancel"),
+    ]
   }
 
   if state.work.is_testing() {
@@ -104,10 +115,17 @@ fn key_hints(state: App) -> List<(Str, Str)> {
     return [("c", "cut"), ("Tab", "racks"), ("v", "problems"), ("q", "quit")]
   }
 
-  [("Space", "pick up"), ("u", "undo"), ("Tab", "feeds"), ("v", "problems"), ("q", "quit")]
+  [
+    ("Space", "pick up"),
+    ("1 2 3", "plug"),
+    ("u", "undo"),
+    ("Tab", "feeds"),
+    ("v", "problems"),
+    ("q", "quit"),
+  ]
 }
 
-fn draw_keys(edit frame: Frame, keys: [(Str, Str)]) {
+fn draw_keys(edit frame: Frame, keys: [(Text, Text)]) {
   var runs = List<tui.Run>()
   for (key, action) in keys {
     runs.push(tui.Run { text: key, style: Style { color: :cyan, bold: true } })

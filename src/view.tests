@@ -111,3 +111,9 @@ test "as a device is carried, the racks' loads follow it and its cords turn red"
     and text.contains("Space put down")
   expect red_text(driver.frame()).has("1 m TOO SHORT, needs 1.78 m")
 }
+
+test "while a cable is aimed, the screen shows where it would lead" {
+  text = screen_after("jjjjj22")
+  expect text.contains("web-1    AA•") and text.contains("NOT redundant: shares pdu-1a")
+  expect text.contains("12▶pdu-1a")
+}
