@@ -1,6 +1,7 @@
 // The planner's state, and what each key does to it.
 import extra/tui { Key }
 import ./cables
+import ./catalog { Model }
 import ./cursor { Cursor, Direction }
 import ./edits
 import ./plan { Plan, Refusal }
@@ -13,14 +14,14 @@ pub data Lead { device: Name, jack: Jack, cm: Centimeters }
 // While a device is carried, `draft` is the plan as it would be if it were put down.
 pub type Mode = browsing | carrying(name: Name, draft: Plan) | plugging(Lead)
 
-pub type Dialog = report
+pub type Dialog = report | catalog(selected: Size) | confirm_new_room
 
 pub type App {
   pub readonly work: Workspace,
   pub readonly cursor: Cursor,
   pub readonly mode: Mode = :browsing,
   pub readonly dialog: Dialog? = none,
-  pub readonly notice: Text = "",  // Why the last key did nothing.
+  pub readonly notice: Text = "",  // A word about the last key, such as why it was refused.
   pub readonly has_quit: Bool = false,
 }
 
@@ -65,13 +66,66 @@ fn App.browse(edit self, key: Key) {
     :char(' ') | :enter if @cursor.feed is not none => @cut()
     :escape => @work.restore_power()
     :char(' ') | :enter => @pick_up()
+    :char('a') => @open_to_edit(:catalog(0))
+    :char('r') => @add_rack()
+    :char('f') => @add_feed(@cursor.feed)
+    :char('F') => @add_feed(none)
+    :char('d') | :delete => @delete()
+    :char('N') => @open_to_edit(:confirm_new_room)
     :char('u') => @work.undo()
     :char('U') => @work.redo()
     else => @move_cursor(key)
   }
 }
 
+fn App.open_to_edit(edit self, take dialog: Dialog) {
+  @work.check_unlocked()
+  @dialog = dialog
+}
+
 pub fn App.close_dialog(edit self) { @dialog = none }
+
+pub fn App.select_model(edit self, selected: Size) { @dialog = :catalog(selected) }
+
+// The new device starts out being carried, so it's only in the plan once it's put down.
+pub fn App.add_device(edit self, model: Model) {
+  @close_dialog()
+  (draft, name) = edits.add_device(@work.plan, model, @cursor.place) catch refusal {
+    @notice = refusal.reason
+    return
+  }
+
+  @cursor.point_at(draft.room, name)
+  @mode = :carrying(name, draft)
+}
+
+pub fn App.start_new_room(edit self) {
+  @close_dialog()
+  @work.apply(edits.empty_room()) catch refusal { @notice = refusal.reason }
+  @cursor = Cursor.new(@work.plan.room)
+}
+
+fn App.add_rack(edit self) {
+  @work.apply(edits.add_rack(@work.plan, @cursor.place.rack))
+  @cursor = Cursor { place: room.Place { ..@cursor.place, rack: @cursor.place.rack + 1 } }
+}
+
+fn App.add_feed(edit self, upstream: Name?) {
+  (edited, name) = edits.add_feed(@work.plan, upstream)
+  @work.apply(edited)
+  @cursor.point_at(@work.plan.room, name)
+}
+
+fn App.delete(edit self) {
+  @work.check_unlocked()
+  match @target() {
+    some(name) => {
+      @work.apply(edits.remove(@work.plan, name))
+      @notice = "Deleted {name}. u undoes that."
+    }
+    none => @work.apply(edits.remove_rack(@work.plan, @cursor.place.rack))
+  }
+}
 
 table direction_of(key: Key) -> Direction? {
   :up or :char('k')    => :up

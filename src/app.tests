@@ -54,7 +54,7 @@ test "a move can be undone and redone, until another is made" {
 }
 
 test "during a test, the plan is locked" {
-  state = after(to_web_1 + " k \tc\t" + each(" ", "u", "1"))
+  state = after(to_web_1 + " k \tc\t" + each(" ", "u", "1", "a", "r", "f", "d", "N"))
   expect state.notice.contains("locked") and state.mode is :browsing
   expect state.work.plan.room.value == room_after(to_web_1 + " k ")
 }
@@ -91,4 +91,45 @@ test "a plug that doesn't fit is refused, and stays in hand" {
 test "a strip can go into another, but not so as to make a loop" {
   expect room_after("1lj ").devices["pdu-1a"].first_cord.to == "pdu-1b"
   expect after("1lj j1lk ").notice == "pdu-1a would take its power from itself."
+}
+
+test "a new device goes in the nearest rack that has room, and Esc takes it back" {
+  var state = after("")
+  state.add_device(:gpu)
+  expect state.shown().room.devices["srv-1"].place == Place { rack: 3, slot: 5 }
+  state.type_keys("~")
+  expect state.shown().room.value == made_up_room()
+
+  for _ in 0..3 {
+    state.add_device(:gpu)
+    state.type_keys("\r")
+  }
+
+  expect state.work.plan.room.devices.has("srv-2") and not state.work.plan.room.devices.has("srv-3")
+}
+
+test "deleting a strip or a circuit unplugs what was in it" {
+  expect room_after("d").devices["web-1"].first_cord == Cable { cm: 100 }
+  expect room_after("\tjjd").devices["pdu-1a"].first_cord.to is none
+  expect after("\tjd").notice.starts_with("Other feeds hang from UPS A.")
+}
+
+test "the devices stay in their racks as others come and go" {
+  built = room_after("r")
+  expect built.racks[1].name == "R1"
+    and built.racks[built.devices["db-1"].place.rack].name == "Data"
+  expect room_after("rd") == made_up_room()
+  expect after("jjjd").notice == "Rack Web has to be empty before it's deleted."
+}
+
+test "a new feed hangs from the one that's selected, or from the mains" {
+  expect room_after("\tjf").feeds["C1"].upstream == "UPS A"
+  expect room_after(each("f", "\tjF")).is_mains("Feed 1")
+}
+
+test "an empty room keeps its last rack, and can lose all its feeds" {
+  var state = after("lll")
+  state.start_new_room()
+  state.type_keys("\tddd")
+  expect state.work.plan.room.feeds.is_empty() and state.notice == "A room needs at least one rack."
 }

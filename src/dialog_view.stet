@@ -1,6 +1,7 @@
 // The dialogs. While one is open, it takes every key.
 import extra/term_ui as ui
 import ./app { App }
+import ./catalog { Model }
 import ./paint
 import ./scene { Scene }
 
@@ -8,6 +9,8 @@ pub fn show(edit state: App) {
   match state.dialog {
     none => {}
     some(:report) => show_report(edit state)
+    some(:catalog(selected)) => show_catalog(edit state, selected)
+    some(:confirm_new_room) => confirm_new_room(edit state)
   }
 }
 
@@ -23,6 +26,46 @@ fn show_report(edit state: App) {
   ui.dialog("report", title, width: :percent(90), height: :percent(80), () => {
     if lines.is_empty() { ui.label("None.", style: paint.good) }
     ui.scroll_list("lines", lines.size, at => ui.styled_text([paint.line_run(lines[at])]))
+    close_on_escape(edit state)
+  })
+}
+
+fn show_catalog(edit state: App, selected: Size) {
+  ui.dialog("catalog", "Add equipment", width: :fixed(60), () => {
+    chosen = ui.list(
+      "models",
+      Model.all.size,
+      selected,
+      height: :fixed(Model.all.size),
+      at => ui.label(describe(Model.all[at])),
+    )
+    if chosen != selected { state.select_model(chosen) }
+    if ui.is_pressed(:char('j')) { state.select_model(min(chosen + 1, Model.all.size - 1)) }
+    if ui.is_pressed(:char('k')) { state.select_model(max(chosen - 1, 0)) }
+    if ui.is_pressed(:enter, help: "add") or ui.is_pressed(:char(' ')) {
+      state.add_device(Model.all[chosen])
+    }
+
+    close_on_escape(edit state)
+  })
+}
+
+fn describe(model: Model) -> Text {
+  cords = model.cords.with_noun("cord", "cords")
+  sockets = match model.kind {
+    :server => cords
+    :switch => "{cords}, {model.sockets} ports"
+    :strip => "limit, {model.sockets} outlets"
+  }
+
+  "{model.title.pad_end(14)}{model.units}U {"{model.kg}".pad_start(3)} kg {"{model.watts}".pad_start(5)} W {sockets}"
+}
+
+fn confirm_new_room(edit state: App) {
+  ui.dialog("new room", "Start an empty room?", () => {
+    ui.text("It replaces this one. Until you quit, u can bring this one back.")
+    if ui.is_pressed(:char('y'), help: "replace it") { state.start_new_room() }
+    if ui.is_pressed(:char('n')) { state.close_dialog() }
     close_on_escape(edit state)
   })
 }

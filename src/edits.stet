@@ -1,8 +1,9 @@
 // The changes that can be made to a plan. Each returns a new plan, or fails with a Refusal.
 import ./cables
+import ./catalog { Model }
 import ./cursor { Direction }
-import ./plan { Plan }
-import ./room { Cable, Jack, Name, Place, Room, Units }
+import ./plan { Plan, Refusal }
+import ./room { Cable, Feed, Jack, Kind, Name, Place, Rack, Room, Units }
 
 fn changed<E>(current: Plan, change: fn(edit Room) fails E) -> Plan {
   var draft = copy current.room.value
@@ -78,4 +79,105 @@ pub fn sockets_for(built: Room, name: Name, jack: Jack) -> List<Name> {
   })
 
   open.sorted_by(target => cables.needed_cm(built, device, target))
+}
+
+// Returns the first of "stem1", "stem2" and so on that isn't in use.
+fn unused_name(built: Room, stem: Str) -> Name {
+  var number = 1
+  loop {
+    name: Name = "{stem}{number}"
+    if not (built.has(name) or built.racks.any(rack => rack.name == name)) { return name }
+    number += 1
+  }
+}
+
+table name_stem(kind: Kind) -> Str {
+  :server => "srv-"
+  :switch => "sw-"
+  :strip  => "pdu-"
+}
+
+// Puts a new device as near to `wanted` as it fits. Returns the new plan and the device's name.
+pub fn add_device(current: Plan, model: Model, wanted: Place) -> (Plan, Name) {
+  built = current.room
+  places = List
+    .filled_by(built.racks.size, rack => Place { ..wanted, rack })
+    .filter_map(place => nearest_place(built, place, model.units))
+  place = places.min_by(free => (free.rack - wanted.rack).abs())
+    else fail Refusal { reason: "No rack has {model.units}U free in one piece. r adds a rack." }
+  name = unused_name(built, name_stem(model.kind))
+  (changed(current, (edit draft) => draft.devices[name] = model.device(place)), name)
+}
+
+// Adds an empty rack just like this one, on its right.
+pub fn add_rack(current: Plan, beside: Size) -> Plan {
+  changed(current, (edit draft) => {
+    draft.racks.insert(beside + 1, Rack { ..draft.racks[beside], name: unused_name(draft, "R") })
+    for _, edit device in draft.devices {
+      if device.place.rack > beside { device.place.rack += 1 }
+    }
+  })
+}
+
+pub fn remove_rack(current: Plan, rack: Size) -> Plan {
+  if current.room.devices.any((_, device) => device.place.rack == rack) {
+    fail Refusal {
+      reason: "Rack {current.room.racks[rack].name} has to be empty before it's deleted.",
+    }
+  }
+
+  changed(current, (edit draft) => {
+    _ = draft.racks.remove(rack)
+    for _, edit device in draft.devices {
+      if device.place.rack > rack { device.place.rack -= 1 }
+    }
+  })
+}
+
+const new_mains = Feed { limit_watts: 20_000 }
+const new_circuit_watts = 7300
+
+// With nothing upstream, it's a mains feed. Returns the new plan and the feed's name.
+pub fn add_feed(current: Plan, upstream: Name?) -> (Plan, Name) {
+  name = unused_name(current.room, if upstream is none { "Feed " } else { "C" })
+  feed = if upstream is none {
+    new_mains
+  } else {
+    Feed { limit_watts: new_circuit_watts, upstream }
+  }
+
+  (changed(current, (edit draft) => draft.feeds[name] = feed), name)
+}
+
+// Removes a feed or a device, and unplugs what was plugged into it.
+pub fn remove(current: Plan, name: Name) -> Plan {
+  // A feed that was left with nothing upstream would pass for a mains supply of its own.
+  if current.room.feeds.any((_, feed) => feed.upstream == name) {
+    fail Refusal { reason: "Other feeds hang from {name}. Move or delete those first." }
+  }
+
+  changed(current, (edit draft) => {
+    draft.feeds.retain((other, _) => other != name)
+    draft.devices.retain((other, _) => other != name)
+    repoint_cables(edit draft, name, none)
+  })
+}
+
+fn repoint_cables(edit draft: Room, from: Name, to: Name?) {
+  for _, edit device in draft.devices {
+    for jack in Jack.all {
+      if device.cable(jack) is some(cable) and cable.to == from {
+        device.set_cable(jack, Cable { ..cable, to })
+      }
+    }
+  }
+}
+
+// Where an operator's own room starts: one full-height rack, and two mains feeds.
+pub fn empty_room() -> Plan {
+  rack = Rack { name: "R1", units: 42, limit_kg: 900, limit_watts: 7300 }
+  Plan.new(Room {
+    racks: [rack],
+    feeds: Map.of_pairs([("Feed A", new_mains), ("Feed B", new_mains)]),
+  })
 }

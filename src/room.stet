@@ -115,6 +115,8 @@ pub fn Room.feed_tree(self) -> List<Branch> {
   tree
 }
 
+pub fn Room.has(self, name: Str) -> Bool { @feeds.has(name) or @devices.has(name) }
+
 // Feeds and strips are the sources that power passes through.
 pub fn Room.is_source(self, name: Str) -> Bool {
   @feeds.has(name) or @devices.get(name)?.kind == Kind.strip

@@ -112,12 +112,20 @@ fn key_hints(state: App) -> List<(Text, Text)> {
   }
 
   if state.cursor.feed is not none {
-    return [("c", "cut"), ("Tab", "racks"), ("v", "problems"), ("q", "quit")]
+    return [
+      ("c", "cut"),
+      ("f", "add below"),
+      ("F", "add mains"),
+      ("Tab", "racks"),
+      ("v", "problems"),
+      ("q", "quit"),
+    ]
   }
 
   [
     ("Space", "pick up"),
     ("1 2 3", "plug"),
+    ("a", "add"),
     ("u", "undo"),
     ("Tab", "feeds"),
     ("v", "problems"),

@@ -117,3 +117,14 @@ test "while a cable is aimed, the screen shows where it would lead" {
   expect text.contains("web-1    AA•") and text.contains("NOT redundant: shares pdu-1a")
   expect text.contains("12▶pdu-1a")
 }
+
+test "equipment is added from the catalog" {
+  expect screen_after("a").contains("GPU server    4U  62 kg  2400 W 2 cords")
+  expect screen_after("a\x1b[B\r ").contains(" 9▶srv-1    ---")
+  expect screen_after("a\x1b[B\r ").contains("114/200 kg")
+}
+
+test "an empty room is only started after a yes, and can be undone" {
+  expect screen_after("N" + each("n", "\x1b")) == screen_after("")
+  expect screen_after("Ny").contains("0/900 kg") and screen_after("Nyu").contains("web-1")
+}
