@@ -4,6 +4,7 @@ import ./cables
 import ./catalog { Model }
 import ./cursor { Cursor, Direction }
 import ./edits
+import ./form { Form, Subject }
 import ./plan { Plan, Refusal }
 import ./room { Cable, Centimeters, Jack, Name }
 import ./workspace { Workspace }
@@ -14,7 +15,7 @@ pub data Lead { device: Name, jack: Jack, cm: Centimeters }
 // While a device is carried, `draft` is the plan as it would be if it were put down.
 pub type Mode = browsing | carrying(name: Name, draft: Plan) | plugging(Lead)
 
-pub type Dialog = report | catalog(selected: Size) | confirm_new_room
+pub type Dialog = report | catalog(selected: Size) | form(Form) | confirm_new_room
 
 pub type App {
   pub readonly work: Workspace,
@@ -67,6 +68,8 @@ fn App.browse(edit self, key: Key) {
     :escape => @work.restore_power()
     :char(' ') | :enter => @pick_up()
     :char('a') => @open_to_edit(:catalog(0))
+    :char('e') => @open_form(@subject())
+    :char('E') => @open_form(:rack(@cursor.place.rack))
     :char('r') => @add_rack()
     :char('f') => @add_feed(@cursor.feed)
     :char('F') => @add_feed(none)
@@ -97,6 +100,30 @@ pub fn App.add_device(edit self, model: Model) {
 
   @cursor.point_at(draft.room, name)
   @mode = :carrying(name, draft)
+}
+
+// On a free slot, it's the rack that's meant.
+fn App.subject(self) -> Subject {
+  name = @target() else return :rack(@cursor.place.rack)
+  if @cursor.feed is none { :device(name) } else { :feed(name) }
+}
+
+fn App.open_form(edit self, subject: Subject) {
+  @open_to_edit(:form(Form.new(@work.plan.room, subject)))
+}
+
+pub fn App.update_form(edit self, take typed: Form) { @dialog = :form(typed) }
+
+// If an entry is refused, the form stays open and says why.
+pub fn App.submit_form(edit self, typed: Form) {
+  @apply_form(typed) catch refusal { @update_form(Form { ..typed, error: refusal.reason }) }
+}
+
+fn App.apply_form(edit self, typed: Form) {
+  @work.apply(typed.applied_to(@work.plan))
+  if typed.subject is not :rack(_) { @cursor.point_at(@work.plan.room, typed.name_in(:name)) }
+  @cursor.settle(@work.plan.room)
+  @close_dialog()
 }
 
 pub fn App.start_new_room(edit self) {

@@ -54,7 +54,7 @@ test "a move can be undone and redone, until another is made" {
 }
 
 test "during a test, the plan is locked" {
-  state = after(to_web_1 + " k \tc\t" + each(" ", "u", "1", "a", "r", "f", "d", "N"))
+  state = after(to_web_1 + " k \tc\t" + each(" ", "u", "1", "a", "r", "f", "d", "e", "N"))
   expect state.notice.contains("locked") and state.mode is :browsing
   expect state.work.plan.room.value == room_after(to_web_1 + " k ")
 }

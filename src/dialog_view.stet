@@ -2,6 +2,7 @@
 import extra/term_ui as ui
 import ./app { App }
 import ./catalog { Model }
+import ./form { Form }
 import ./paint
 import ./scene { Scene }
 
@@ -10,6 +11,7 @@ pub fn show(edit state: App) {
     none => {}
     some(:report) => show_report(edit state)
     some(:catalog(selected)) => show_catalog(edit state, selected)
+    some(:form(opened)) => show_form(edit state, opened)
     some(:confirm_new_room) => confirm_new_room(edit state)
   }
 }
@@ -59,6 +61,31 @@ fn describe(model: Model) -> Text {
   }
 
   "{model.title.pad_end(14)}{model.units}U {"{model.kg}".pad_start(3)} kg {"{model.watts}".pad_start(5)} W {sockets}"
+}
+
+fn show_form(edit state: App, opened: Form) {
+  title = match opened.subject {
+    :rack(_) => "Edit the rack"
+    :feed(_) => "Edit the feed"
+    :device(_) => "Edit the device"
+  }
+
+  ui.dialog("form", title, () => {
+    var typed = copy opened, is_submitted = false
+    for field, edit text in typed.entries {
+      ui.row(() => {
+        ui.label(field.label, width: :fixed(19))
+        placeholder = if field is :upstream { "the mains" } else { "" }
+        if ui.text_input(field.name, edit text, placeholder: placeholder) { is_submitted = true }
+      })
+    }
+
+    if not typed.error.is_empty() { ui.text(typed.error, style: paint.alarm) }
+    ui.label("Tab next  Ctrl-U clear  Enter save  Esc cancel", style: paint.faint)
+    if typed != opened { state.update_form(typed) }
+    if is_submitted { state.submit_form(typed) }
+    if ui.is_pressed(:escape) { state.close_dialog() }
+  })
 }
 
 fn confirm_new_room(edit state: App) {

@@ -3,7 +3,7 @@ import ./cables
 import ./catalog { Model }
 import ./cursor { Direction }
 import ./plan { Plan, Refusal }
-import ./room { Cable, Feed, Jack, Kind, Name, Place, Rack, Room, Units }
+import ./room { Cable, Device, Feed, Jack, Kind, Name, Place, Rack, Room, Units }
 
 fn changed<E>(current: Plan, change: fn(edit Room) fails E) -> Plan {
   var draft = copy current.room.value
@@ -161,6 +161,42 @@ pub fn remove(current: Plan, name: Name) -> Plan {
     draft.devices.retain((other, _) => other != name)
     repoint_cables(edit draft, name, none)
   })
+}
+
+pub fn set_rack(current: Plan, position: Size, rack: Rack) -> Plan {
+  changed(current, (edit draft) => draft.racks[position] = rack)
+}
+
+pub fn set_feed(current: Plan, name: Name, feed: Feed) -> Plan {
+  changed(current, (edit draft) => draft.feeds[name] = feed)
+}
+
+pub fn set_device(current: Plan, name: Name, device: Device) -> Plan {
+  changed(current, (edit draft) => draft.devices[name] = device)
+}
+
+// Renames a feed or a device, which keeps all that's connected to it.
+pub fn rename(current: Plan, from: Name, to: Name) -> Plan {
+  if to != from and current.room.has(to) { fail plan.name_is_taken(to) }
+  changed(current, (edit draft) => {
+    draft.feeds = with_key_renamed(draft.feeds, from, to)
+    draft.devices = with_key_renamed(draft.devices, from, to)
+    for _, edit feed in draft.feeds {
+      if feed.upstream == from { feed.upstream = to }
+    }
+
+    repoint_cables(edit draft, from, to)
+  })
+}
+
+// The entries stay in their order.
+fn with_key_renamed<T: Copy + Owned>(entries: Map<Name, T>, from: Name, to: Name) -> Map<Name, T> {
+  var renamed = Map<Name, T>()
+  for name, value in entries {
+    renamed[if name == from { to } else { name }] = value
+  }
+
+  renamed
 }
 
 fn repoint_cables(edit draft: Room, from: Name, to: Name?) {

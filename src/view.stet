@@ -116,6 +116,7 @@ fn key_hints(state: App) -> List<(Text, Text)> {
       ("c", "cut"),
       ("f", "add below"),
       ("F", "add mains"),
+      ("e", "edit"),
       ("Tab", "racks"),
       ("v", "problems"),
       ("q", "quit"),
@@ -126,7 +127,7 @@ fn key_hints(state: App) -> List<(Text, Text)> {
     ("Space", "pick up"),
     ("1 2 3", "plug"),
     ("a", "add"),
-    ("u", "undo"),
+    ("e", "edit"),
     ("Tab", "feeds"),
     ("v", "problems"),
     ("q", "quit"),

@@ -128,3 +128,12 @@ test "an empty room is only started after a yes, and can be undone" {
   expect screen_after("N" + each("n", "\x1b")) == screen_after("")
   expect screen_after("Ny").contains("0/900 kg") and screen_after("Nyu").contains("web-1")
 }
+
+test "raising a circuit's limit in its form stops it from tripping" {
+  var driver = Driver.new()
+  expect driver.press("\t" + "j".repeat(9) + "e2\t\x15lots\r").contains("must be a whole number")
+  expect driver.press("\x155000\r").contains("▶ └ B32      2550/5000")
+  expect driver.press("kkkkkc").contains("0 dark, 2 on one cord, 0 overloads")
+}
+
+test "Esc leaves a form without applying it" { expect screen_after("Eq\x1b") == screen_after("") }
