@@ -16,7 +16,9 @@ pub fn Driver.new(built: Room = made_up_room(), size: (Int, Int) = (80, 24)) -> 
 // Types the keys, and returns what's then on the screen.
 pub fn Driver.frame(edit self, keys: Str = "") -> Frame {
   @session.send_keys(keys, uses_alt: false)
-  @session.render((edit provider) => with ui.View = edit provider { view.show(edit @state) })
+  @session.render((edit provider) => with ui.View = edit provider {
+    view.show(edit @state, :fine("saved"))
+  })
 }
 
 pub fn Driver.press(edit self, keys: Str = "") -> ignorable Text { @frame(keys).text() }

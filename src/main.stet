@@ -1,30 +1,54 @@
-// rackplan
+// rackplan [FILE]
 //
-// Shows a machine room on the terminal until the user quits.
+// Plans a machine room on the terminal, and keeps it in FILE.
 import cli
 import io
 import screen_io { ScreenIo }
+import system
 import terminal
 import extra/term_ui as ui
 import ./app { App }
-import ./plan { Plan }
-import ./sample
+import ./plan { Refusal }
+import ./storage { RoomFile }
 import ./view
 
-// Plans racks and their power.
-data Options is cli.Cli {}
+// Plans racks, and shows what goes dark when a feed is cut. The room is kept in FILE, or room.json.
+data Options { file: cli.File? }
+
+Options is cli.Cli { file as "FILE" }
 
 // How long the program has to finish after a signal such as SIGTERM.
 const time_to_stop = 5s
 
+// How soon a change is saved, and how often a save that failed is tried again.
+const save_interval = 300ms
+
+type State { app: App, file: RoomFile }
+
+fn show(path: Path, edit state: State) {
+  current = state.app.work.plan
+  if ui.is_pressed(:char('s')) { state.file.save(path, current) }
+  if ui.is_pressed(:char('S')) { state.file.save(path, current, overwrites: true) }
+  if state.file.is_behind(current) and ui.every("save", save_interval) {
+    state.file.save(path, current)
+  }
+
+  view.show(edit state.app, save_status(path, state))
+}
+
+fn save_status(path: Path, state: State) -> view.SaveStatus {
+  if state.file.problem is some(problem) { return :failed(problem) }
+  if state.file.is_behind(state.app.work.plan) { return :fine("saving") }
+  :fine(if state.file.exists() { "saved in {path.display()}" } else { "made-up room" })
+}
+
 // Takes over the terminal, runs the view until it ends, and then puts the terminal back.
-fn run_on_screen(edit state: App) -> ui.Ending {
+fn run_on_screen(path: Path, edit state: State) -> ui.Ending {
+  options = ui.Options { uses_mouse: false, uses_alt: false }
   (ending, received) = terminal.full_screen(time_to_stop, screen => with ScreenIo = screen.io() {
-    ui.run(
-      edit state,
-      ui.Options { uses_mouse: false, uses_alt: false },
-      (edit draft, edit provider) => with ui.View = edit provider { view.show(edit draft) },
-    )
+    ui.run(edit state, options, (edit draft, edit provider) => with ui.View = edit provider {
+      show(path, edit draft)
+    })
   })
 
   // If a signal stopped the program, it exits by that signal once main has returned.
@@ -32,16 +56,45 @@ fn run_on_screen(edit state: App) -> ui.Ending {
   ending
 }
 
+// Saves the last changes. If that fails, it prints the room so that they aren't lost, and fails.
+fn finish_saving(path: Path, edit state: State) {
+  current = state.app.work.plan
+  if state.file.is_behind(current) { state.file.save(path, current) }
+  if state.file.problem is some(problem) {
+    Console.print(storage.to_json(current.room))
+    fail Refusal { reason: problem }
+  }
+}
+
 fn main() -> u8 {
-  _ = cli.read<Options>("rackplan") catch e { return cli.report(e) }
-  var state = App.new(Plan.new(sample.made_up_room()))
-  ending = run_on_screen(edit state) catch e {
-    return io.report(1, "rackplan: can't use the terminal: {e}")
+  options = cli.read<Options>("rackplan") catch e { return cli.report(e) }
+  path: Path = if options.file is some(named) { named.path() } else { "room.json" }
+  (file, opened) = storage.open(path) catch e {
+    return match e {
+      io.Error(error) => io.report(1, "rackplan: can't read {error}")
+      Refusal(refusal) => io.report(
+        1,
+        "rackplan: {path.display()} doesn't hold a room: {system.unquoted_line(refusal.reason)}",
+      )
+    }
   }
 
-  // Save the user's work however it ended, but act on what they chose only after a quit.
+  var state = State { app: App.new(opened), file }
+  ending: ui.Ending? = run_on_screen(path, edit state) catch e {
+    _ = io.report(1, "rackplan: can't use the terminal: {e}")
+    none
+  }
+
+  finish_saving(path, edit state) catch refusal {
+    return io.report(
+      1,
+      "rackplan: the room is printed above, as it wasn't saved: {system.unquoted_line(refusal.reason)}",
+    )
+  }
+
   match ending {
-    :quit => 0
-    :interrupted => 130  // as a shell reports Ctrl-C
+    some(:quit) => 0
+    some(:interrupted) => 130  // as a shell reports Ctrl-C
+    none => 1
   }
 }

@@ -1,9 +1,10 @@
 // These tests run the real main on a fake terminal. Time is simulated, so waiting takes no time.
 import sockets { FakeSignals }
-import system { FakeEnv, FakeLog, FakeStdin, FakeStdout }
+import system { FakeDisk, FakeEnv, FakeLog, FakeStdin, FakeStdout }
 import unix { FakeTerminal }
 
 with Env = FakeEnv.new(),
+  Fs, Disk, FileInfo, FileControl = FakeDisk.new(),
   Log = FakeLog.new(),
   Signals = FakeSignals.new(),
   Stdin = FakeStdin { input: [], stays_open: true },
@@ -34,4 +35,55 @@ test "the terminal is put back after SIGTERM" {
 test "it says so if there's no terminal" {
   Terminal.attached = false
   expect main() == 1 and Log.lines.any(line => line.contains("can't use the terminal"))
+}
+
+fn has_saved_device(name: Str) -> Bool { storage.open("room.json").1.room.devices.has(name) }
+
+test "a change is saved by itself, and is there next time" {
+  run_as_written()
+  Stdin.after(1s, "d")
+  Stdin.after(2s, "q")
+  expect main() == 0 and Stdout.out.contains("saved in room.json")
+  Stdin.after(1s, "jdq")
+  expect main() == 0
+  expect not has_saved_device("pdu-1a")
+    and not has_saved_device("pdu-1b")
+    and has_saved_device("dns")
+}
+
+test "a change just before a hangup is saved" {
+  run_as_written()
+  Stdin.after(1s, "d")
+  Signals.after(1100ms, :hup)
+  _ = main()
+  expect not has_saved_device("pdu-1a")
+}
+
+test "testing neither creates the file nor changes it" {
+  run_as_written()
+  Stdin.after(1s, "\tjjjjcdf")
+  Stdin.after(2s, "q")
+  expect main() == 0 and Stdout.out.contains("OVERLOAD") and Fs.files.is_empty()
+
+  Stdin.after(1s, "sq")
+  expect main() == 0
+  before = copy Fs.files["room.json"]
+  Stdin.after(1s, "\tjjjjcdfs")
+  Stdin.after(2s, "q")
+  expect main() == 0 and Fs.files["room.json"] == before
+}
+
+test "a room that can't be saved is printed at the end" {
+  run_as_written()
+  Fs.free_bytes = 0
+  Stdin.after(1s, "d")
+  Stdin.after(2s, "q")
+  expect main() == 1 and Stdout.out.contains("NOT SAVED") and Stdout.out.contains(`"racks"`)
+}
+
+test "a file that isn't a room is left alone" {
+  run_as_written()
+  Fs.files["room.json"] = copy "shopping list".bytes
+  expect main() == 1 and Fs.files["room.json"] == "shopping list"
+  expect Log.lines.any(line => line.contains("doesn't hold a room"))
 }

@@ -1,4 +1,5 @@
 // What a machine room is made of.
+import json { Json }
 
 // These ranges are far beyond any real equipment. They keep totals from overflowing.
 pub const max_watts = 1_000_000_000
@@ -64,6 +65,8 @@ pub data Room {
   feeds: Map<Name, Feed> = Map(),
   devices: Map<Name, Device> = Map(),
 }
+
+pub Room is Json { is_saved = true }
 
 // A machine is a device that uses power, where a strip only passes it on.
 pub fn Device.is_machine(self) -> Bool { @kind is not :strip }

@@ -13,8 +13,10 @@ const min_columns = 44
 const min_rows = 14
 const min_detail_rows = 5
 
-pub fn show(edit state: App) {
-  ui.canvas((edit frame) => draw(edit frame, state))
+pub type SaveStatus = fine(Text) | failed(Text)
+
+pub fn show(edit state: App, saving: SaveStatus) {
+  ui.canvas((edit frame) => draw(edit frame, state, saving))
   ui.on_event(event => {
     :key(key, :plain) = event else return false
     state.press(key)
@@ -25,13 +27,13 @@ pub fn show(edit state: App) {
   dialog_view.show(edit state)
 }
 
-fn draw(edit frame: Frame, state: App) {
+fn draw(edit frame: Frame, state: App, saving: SaveStatus) {
   if frame.columns < min_columns or frame.rows < min_rows {
     return frame.put(0, 0, "Needs {min_columns}x{min_rows}.", paint.caution)
   }
 
   shown = Scene.new(state)
-  draw_title(edit frame, shown)
+  draw_title(edit frame, shown, saving)
 
   // The title and the keys take a row each, and the details get whatever the racks leave.
   body_rows = frame.rows - 2
@@ -74,14 +76,17 @@ fn draw_part(
   frame.put_frame(column, row, part)
 }
 
-fn draw_title(edit frame: Frame, shown: Scene) {
-  (title, style) = if shown.is_testing() {
-    ("FAILURE TEST", paint.red_block)
-  } else {
-    ("Rack and Power Planner", Style { reverse: true, bold: true })
+fn draw_title(edit frame: Frame, shown: Scene, saving: SaveStatus) {
+  (title, style) = match saving {
+    :failed(problem) => ("NOT SAVED: {problem}", paint.red_block)
+    _ if shown.is_testing() => ("FAILURE TEST · {shown.headline()}", paint.red_block)
+    :fine(status) => (
+      "Rack and Power Planner · {shown.headline()} · {status}",
+      Style { reverse: true, bold: true },
+    )
   }
 
-  frame.put(0, 0, paint.fit(" {title} · {shown.headline()}", frame.columns), style)
+  frame.put(0, 0, paint.fit(" {title}", frame.columns), style)
 }
 
 // Returns the keys that are of most use just now.

@@ -1,0 +1,61 @@
+// Keeps the plan in a JSON file.
+import io
+import json
+import ./plan { Plan, Refusal }
+import ./room { Room }
+import ./sample
+
+pub type RoomFile {
+  contents: List<u8>?,  // What the file held when it was last read or written, if it was there.
+  settled: Plan,  // The plan that needs no saving.
+  pub readonly problem: Text? = none,  // Why the last save failed.
+}
+
+pub fn to_json(saved: Room) -> Text {
+  claim json.try_decode<Room>(result) == saved
+
+  json.pretty(json.encode(saved)) + "\n"
+}
+
+fn from_json(bytes: [u8]) -> Plan {
+  Plan.new(json.decode_saved<Room>(bytes) catch e { fail Refusal { reason: "{e}" } })
+}
+
+// If there's no file yet, the plan is the made-up room, which isn't written until it's changed.
+pub fn open(path: Path) -> (RoomFile, Plan) {
+  contents: List<u8>? = io.read(path) catch io.Error { reason: :missing, .. } { none }
+  opened = if contents is some(bytes) { from_json(bytes) } else { Plan.new(sample.made_up_room()) }
+  (RoomFile { contents, settled: opened }, opened)
+}
+
+pub fn RoomFile.exists(self) -> Bool { @contents is not none }
+
+pub fn RoomFile.is_behind(self, current: Plan) -> Bool {
+  @problem is not none or current != @settled
+}
+
+// Saves the plan, or else sets `problem`. Changes that something else has made to the file are
+// only replaced if `overwrites` is set, and then only if the file still holds a room.
+pub fn RoomFile.save(edit self, path: Path, current: Plan, overwrites: Bool = false) {
+  bytes = to_json(current.room).into_bytes()
+  io.update(path, wait: 2s, found => {
+    // It already holds these bytes if an earlier save failed at its very end.
+    if found is some(other) and other != bytes and @contents != other {
+      _ = from_json(other) catch _ { fail Refusal { reason: "the file no longer holds a room" } }
+      if not overwrites {
+        fail Refusal { reason: "the file was changed elsewhere, and S overwrites it" }
+      }
+    }
+
+    copy bytes
+  }) catch e {
+    @problem = match e {
+      Refusal(refusal) => refusal.reason
+      io.Error(error) => "{error.unquoted()}"
+    }
+
+    return
+  }
+
+  self = RoomFile { contents: bytes, settled: current }
+}

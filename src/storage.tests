@@ -1,0 +1,74 @@
+import sim
+import system { FakeDisk }
+import tasks
+import ./edits
+
+with Fs, Disk, FileInfo, FileControl = FakeDisk.new()
+
+fn write(text: Str) { Fs.files["room.json"] = copy text.bytes }
+
+test "a saved room comes back as it was, in the same order" {
+  var (file, opened) = open("room.json")
+  edited = edits.rename(opened, "UPS A", "Zé \"1\"")
+  file.save("room.json", edited)
+  expect not file.is_behind(edited)
+  (_, reopened) = open("room.json")
+  expect reopened == edited and reopened.room.feeds.keys() == edited.room.feeds.keys()
+}
+
+test "a file that's damaged, or breaks a rule, isn't opened" {
+  (right, wrong) = each(
+    (`"slot": 7`, `"slot": 6`),
+    (`"slot": 7`, `"slot": 0`),
+    (`"rack": 3`, `"rack": 4`),
+    (`"to": "A1"`, `"to": "A9"`),
+    (`"upstream": "Feed A"`, `"upstream": "A1"`),
+    (`"upstream"`, `"upstraem"`),
+    (`"web-2"`, `"web-1"`),
+    (`"dns"`, `"\u001b[2J"`),
+    (`"racks"`, ""),
+  )
+  write(to_json(sample.made_up_room()).replace(right, wrong))
+  expect open("room.json") fails Refusal { .. }
+}
+
+test "of two planners that save at once, one wins and the other is told" {
+  (file, opened) = open("room.json")
+  plans = [edits.remove(opened, "dns"), edits.remove(opened, "db-1")]
+  saves = tasks.map(plans, edited => {
+    var own = copy file
+    own.save("room.json", edited)
+    own.problem is none
+  })
+
+  expect saves.count(is_saved => is_saved) == 1
+  expect open("room.json").1 == plans[if saves[0] { 0 } else { 1 }]
+}
+
+test "another's room is overwritten when asked, but not what isn't a room" {
+  var (file, opened) = open("room.json")
+  write(to_json(edits.empty_room().room))
+  file.save("room.json", opened)
+  expect file.problem is not none and open("room.json").1 == edits.empty_room()
+  file.save("room.json", opened, overwrites: true)
+  expect file.problem is none and open("room.json").1 == opened
+
+  write("shopping list")
+  file.save("room.json", opened, overwrites: true)
+  expect file.problem is not none and Fs.files["room.json"] == "shopping list"
+}
+
+test "whatever fails during a save, the file has the old room or the new one" {
+  var (first, opened) = open("room.json")
+  first.save("room.json", opened)
+  edited = edits.empty_room()
+  is_saved = simulate(() => sim.with_crashes(() => {
+    var file = copy first
+    file.save("room.json", edited)
+    file.problem is none
+  }))
+
+  Disk.restart(Sim.below(9))
+  found = from_json(Fs.files["room.json"])
+  expect found == edited or (found == opened and not is_saved)
+}
