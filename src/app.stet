@@ -15,7 +15,7 @@ pub data Lead { device: Name, jack: Jack, cm: Centimeters }
 // While a device is carried, `draft` is the plan as it would be if it were put down.
 pub type Mode = browsing | carrying(name: Name, draft: Plan) | plugging(Lead)
 
-pub type Dialog = report | catalog(selected: Size) | form(Form) | confirm_new_room
+pub type Dialog = help | report | catalog(selected: Size) | form(Form) | confirm_new_room
 
 pub type App {
   pub readonly work: Workspace,
@@ -62,6 +62,7 @@ fn App.browse(edit self, key: Key) {
   if jack_of(key) is some(jack) { return @take_cable(jack) }
   match key {
     :char('q') => @has_quit = true
+    :char('?') => @dialog = :help
     :char('v') => @dialog = :report
     :char('c') => @cut()
     :char(' ') | :enter if @cursor.feed is not none => @cut()

@@ -9,6 +9,7 @@ import ./scene { Scene }
 pub fn show(edit state: App) {
   match state.dialog {
     none => {}
+    some(:help) => show_help(edit state)
     some(:report) => show_report(edit state)
     some(:catalog(selected)) => show_catalog(edit state, selected)
     some(:form(opened)) => show_form(edit state, opened)
@@ -19,6 +20,38 @@ pub fn show(edit state: App) {
 fn close_on_escape(edit state: App) {
   if ui.is_pressed(:escape, help: "close") or ui.is_pressed(:char('q')) { state.close_dialog() }
   ui.key_help()
+}
+
+const help_lines: List<(Text, Text)> = [
+  ("←↑↓→ hjkl", "Move. Tab switches between the racks and the feeds."),
+  ("c", "Cut a feed or a strip, or restore it. Esc restores all."),
+  ("v", "List the plan's problems, or all that a test found."),
+  ("Space", "Pick a device up. Slide it, and Space puts it down."),
+  ("1 2 3", "Take cord 1, cord 2 or the network cable. Aim at a"),
+  ("", "socket, and Space plugs it in. + and - set its length."),
+  ("a r f F", "Add equipment, a rack, a feed below this one, a mains feed."),
+  ("e E", "Edit what's under the cursor, or its rack."),
+  ("d", "Delete what's under the cursor, or an empty rack."),
+  ("u U", "Undo, redo."),
+  ("N", "Start an empty room."),
+  ("s q", "Save now, quit. Changes are also saved as you go."),
+  ("", ""),
+  ("AB•", "A device's cords, by mains feed, and its network cable."),
+  ("AA", "Both cords lead to one feed, so it isn't redundant."),
+  ("- ×", "Unplugged, dead. A cable in red is too short."),
+]
+
+fn show_help(edit state: App) {
+  ui.dialog("help", "Keys", width: :fixed(76), () => {
+    for (keys, meaning) in help_lines {
+      ui.row(() => {
+        ui.label(keys, style: paint.key, width: :fixed(11))
+        ui.label(meaning)
+      })
+    }
+
+    close_on_escape(edit state)
+  })
 }
 
 fn show_report(edit state: App) {

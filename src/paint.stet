@@ -7,6 +7,7 @@ import ./scene { SourceState }
 pub const plain = Style {}
 pub const faint = Style { dim: true }
 pub const strong = Style { bold: true }
+pub const key = Style { color: :cyan, bold: true }
 pub const good = Style { color: :green }
 pub const caution = Style { color: :yellow }
 pub const alarm = Style { color: :red, bold: true }

@@ -118,23 +118,23 @@ fn key_hints(state: App) -> List<(Text, Text)> {
 
   if state.cursor.feed is not none {
     return [
+      ("?", "help"),
       ("c", "cut"),
+      ("e", "edit"),
       ("f", "add below"),
       ("F", "add mains"),
-      ("e", "edit"),
       ("Tab", "racks"),
-      ("v", "problems"),
       ("q", "quit"),
     ]
   }
 
   [
+    ("?", "help"),
+    ("Tab", "cut feeds"),
     ("Space", "pick up"),
     ("1 2 3", "plug"),
     ("a", "add"),
     ("e", "edit"),
-    ("Tab", "feeds"),
-    ("v", "problems"),
     ("q", "quit"),
   ]
 }
@@ -142,7 +142,7 @@ fn key_hints(state: App) -> List<(Text, Text)> {
 fn draw_keys(edit frame: Frame, keys: [(Text, Text)]) {
   var runs = List<tui.Run>()
   for (key, action) in keys {
-    runs.push(tui.Run { text: key, style: Style { color: :cyan, bold: true } })
+    runs.push(tui.Run { text: key, style: paint.key })
     runs.push(tui.Run { text: " {action}  ", style: paint.faint })
   }
 

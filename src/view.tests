@@ -137,3 +137,9 @@ test "raising a circuit's limit in its form stops it from tripping" {
 }
 
 test "Esc leaves a form without applying it" { expect screen_after("Eq\x1b") == screen_after("") }
+
+test "the help fits on a standard terminal" {
+  expect screen_after("").contains("? help") and screen_after("").contains("q quit")
+  expect screen_after("?").contains("a mains feed.")
+    and screen_after("?").contains("A cable in red")
+}
