@@ -1,0 +1,37 @@
+// Presses keys at random on the whole screen, and checks the rules after each.
+import json
+import random
+import ./driver { Driver }
+import ./room { Room }
+import ./storage
+
+// The common keys are there more than once, so that a run gets somewhere.
+const keys: List<Text> = "h j j j k k l l c c 1 2 3 + - x a r f F d e E u u U N y v ? 7".words()
+    .map(key => Text(key))
+  + [" ", " ", " ", "\r", "\r", "\t", "\t", "\x1b", "\x1b", "\x1b", "\x7f"]
+
+fn press_all(choices: [u8], size: (Int, Int)) -> Int {
+  var driver = Driver.new(size: size), edit_count = 0
+  for choice in choices {
+    before = copy driver.state.work
+    driver.press(keys[choice % keys.size])
+    now = driver.state.work
+    if now.plan == before.plan { continue }
+    expect not before.is_testing() and not now.is_testing()
+    expect json.decode_saved<Room>(storage.to_json(now.plan.room)) == now.plan.room.value
+    edit_count += 1
+  }
+
+  edit_count
+}
+
+test "no keys crash it, or change the plan during a test" (choices: List<u8>) {
+  set_time_limit(120s)
+  _ = press_all(choices, (80, 24))
+}
+
+test "nor do long runs of keys, on a small screen or a large one" {
+  set_time_limit(120s)
+  var rng = random.new(each(0..4))
+  expect press_all(List.filled_by(1500, _ => u8(rng.below(256))), each((44, 14), (130, 50))) > 20
+}
