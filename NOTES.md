@@ -17,3 +17,21 @@
    that isn't there.
 6. A rack that's over its weight or power limit is red, and so is a cable that's too short.
 7. My room comes back as I left it, and a file that the planner can't read is never overwritten.
+
+## Other rules
+- A machine is redundant only if its cords lead to different mains feeds. A feed with nothing upstream is a mains feed.
+- A machine has one cord or two. Two live cords take half of its draw each, and cord 1 takes an odd watt.
+- A load that's exactly at its limit is allowed. There's no derating, so enter the limit that you want kept. Gauges turn yellow above 80%.
+- Feeds and strips trip only in a test. One that was overloaded beforehand trips too, and the report says so.
+- A rack's limits never trip anything or refuse an edit. Its power is the full draw of its machines, plugged in or not, and its weight leaves out the cabinet.
+- A machine's cord goes to a strip, a strip's to a feed or another strip, and a server's network cable to a switch, in any rack.
+- A test also lists the running servers whose own switch is dark. Links between switches aren't modeled.
+- A cable needs 40 cm of slack, 4.5 cm for each slot and 60 cm for each rack along the row. To leave a rack, it climbs to 30 cm above the tallest one on its way, where feeds have their taps.
+- A device keeps its cables when it's moved. Deleting something unplugs what was in it.
+- A feed with feeds below it can't be deleted, nor can a rack that isn't empty, or the last rack.
+- Edits and undo are refused during a test. Cuts are never saved.
+- Undo goes back 200 steps, and isn't kept after quitting.
+- Names have 1 to 24 characters, and no two feeds or devices share one. A rack has up to 99 slots.
+- The made-up room isn't written to the file until it's changed, or `s` is pressed.
+- If the file was changed elsewhere, saving stops and the title says so. `S` overwrites it, if it still holds a room.
+- A room that can't be saved is printed on quitting, with exit code 1.

@@ -9,8 +9,8 @@ import ./report
 import ./room { Device, Jack, Kind, Name }
 import ./scene { Scene }
 
-// A face that's this wide has room for a figure beside its name.
-const wide_face = 24
+// A face with this many columns beside its name has room for a figure.
+const room_for_figure = 17
 
 table face_style(kind: Kind) -> Style {
   :server => Style { color: :numbered(255), background: :numbered(238) }
@@ -52,7 +52,8 @@ pub fn draw(edit frame: Frame, shown: Scene, name: Name, device: Device) {
     if row == 0 {
       tail: List<Run> = match word {
         some(text) => [Run { text, style: Style { ..style, bold: true } }]
-        none => marks(shown, name, device, style, width >= wide_face)
+        none =>
+          marks(shown, name, device, style, width - tui.display_width(name) >= room_for_figure)
       }
 
       frame.put(0, 0, paint.fit("▌{name}", width - tui.row_width(tail)), style)

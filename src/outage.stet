@@ -116,6 +116,8 @@ pub fn cut(grid: Grid, cuts: Set<Name>) -> Outage {
   }
 
   claim every trip in result.trips { is_explained(trip, result.off) }
+  claim every trip in result.trips { grid.limits.get(trip.source) == trip.limit }
+  claim every source: Name { result.loads.on(source) == load_on(grid, source, result.off) }
 
   var off = copy cuts, trips = List<Trip>(), wave = 1
   loop {

@@ -35,6 +35,8 @@ pub fn trace_upstream(wiring: Room, source: Name) -> Chain {
 
 // Returns the chain that powers a cord, which is empty if the cord doesn't lead to the mains.
 pub fn chain_from(wiring: Room, plug: Name?) -> Chain {
+  claim result.size == 0 or wiring.is_mains(result[result.size - 1])
+
   source = plug else return []
   chain = trace_upstream(wiring, source)
   if wiring.is_mains(chain[chain.size - 1]) { chain } else { [] }
@@ -98,4 +100,12 @@ pub proof fn same_feed_is_never_redundant(
 
   nothing_upstream_is_missed(wiring, trace_upstream(wiring, first), first, feed, steps)
   nothing_upstream_is_missed(wiring, trace_upstream(wiring, second), second, feed, steps)
+}
+
+// A cord that leads to the mains is never taken for unpowered.
+pub proof fn a_way_to_the_mains_is_found(wiring: Room, plug: Name, mains: Name, steps: Int) {
+  require leads_to(wiring, plug, mains, steps), wiring.is_mains(mains)
+  claim chain_from(wiring, plug) == trace_upstream(wiring, plug)
+
+  nothing_upstream_is_missed(wiring, trace_upstream(wiring, plug), plug, mains, steps)
 }

@@ -10,6 +10,7 @@ import ./wires { Point, Wires }
 
 const min_rack_width = 19
 const max_rack_width = 36
+const columns_beside_name = 11
 
 // The cable tray and a rack's top are above its slots. Its base and two gauges are below them.
 const tray_row = 0
@@ -31,7 +32,9 @@ pub fn rows_used(shown: Room, rows: Int) -> Int {
 
 // Scrolls so that `focus` is in view.
 fn Layout.new(shown: Room, focus: room.Place, columns: Size, rows: Size) -> Layout {
-  count = (columns / min_rack_width).clamp(1, shown.racks.size)
+  longest_name = shown.devices.map((name, _) => tui.display_width(name)).max() else 0
+  wanted_width = (longest_name + columns_beside_name).clamp(min_rack_width, max_rack_width)
+  count = (columns / wanted_width).clamp(1, shown.racks.size)
   first = paint.scroll_start(focus.rack, count, shown.racks.size)
   slot_rows = rows - rows_above - rows_below
   slots = min(slot_rows, tallest(shown))

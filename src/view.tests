@@ -143,3 +143,10 @@ test "the help fits on a standard terminal" {
   expect screen_after("?").contains("a mains feed.")
     and screen_after("?").contains("A cable in red")
 }
+
+test "the racks widen to show long names whole" {
+  var built = made_up_room()
+  built.devices["prod-db-primary-01"] = built.devices.swap_remove("db-1") else panic("it has db-1")
+  var driver = Driver.new(built)
+  expect driver.press("l").contains("▌prod-db-primary-01        AB•")
+}
