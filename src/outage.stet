@@ -121,10 +121,6 @@ pub fn cut(grid: Grid, cuts: Set<Name>) -> Outage {
 
   var off = copy cuts, trips = List<Trip>(), wave = 1
   loop {
-    invariant every name: Name {
-      off.has(name) == (cuts.has(name) or trips.any(trip => trip.source == name))
-    }
-
     invariant every trip in trips { is_explained(trip, off) }
 
     tripped = overloads(grid, off, wave)

@@ -13,6 +13,7 @@ pub type RoomFile {
 
 pub fn to_json(saved: Room) -> Text {
   claim json.try_decode<Room>(result) == saved
+  claim json.means_as_saved(result, saved)
 
   json.pretty(json.encode(saved)) + "\n"
 }
