@@ -1,6 +1,5 @@
 // Compares the failure test with a slow model on generated rooms. The model is written from the
 // spec's words, and calls none of the program's functions.
-import arrays
 import random
 import ./catalog { Model }
 import ./loads { Grid }
@@ -151,11 +150,10 @@ test "the failure test agrees with the model" (sources: [Source; 10], machines: 
 test "it agrees on evenly drawn rooms, some of which trip in several waves" {
   var rng = random.new(1), cascades = 0
   for _ in 0..500 {
-    sources = arrays.map([0; 10], _ => Source {
-      upstream: rng.below(12),
-      limit: rng.below(26) + 5,
-      is_cut: rng.below(12),
-    })
+    var sources = [Source { upstream: 0, limit: 0, is_cut: 0 }; 10]
+    for edit source in sources {
+      source = Source { upstream: rng.below(12), limit: rng.below(26) + 5, is_cut: rng.below(12) }
+    }
 
     machines = List.filled_by(7, _ => Machine {
       watts: rng.below(10),
