@@ -73,6 +73,10 @@ pub spec fn load_on(grid: Grid, source: Name, off: Set<Name>) -> Int {
   grid.supplies.values().sum(supply => watts_through(supply, source, off))
 }
 
+pub proof fn what_is_off_carries_nothing(grid: Grid, source: Name, off: Set<Name>) {
+  claim if off.has(source) { load_on(grid, source, off) == 0 }
+}
+
 // A source that no machine depends on has no entry.
 pub type Loads { by_source: Map<Name, Int> }
 

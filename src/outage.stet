@@ -78,25 +78,44 @@ pub spec fn is_explained(trip: Trip, off: Set<Name>) -> Bool {
     and every cause in trip.shift.causes { off.has(cause) }
 }
 
+// Whether a trip has the real figures of its source, while these are off.
+pub spec fn is_true_to(trip: Trip, grid: Grid, off: Set<Name>) -> Bool {
+  grid.limits.get(trip.source) == trip.limit
+    and trip.load == load_on(grid, trip.source, off)
+    and trip.normal_load == load_on(grid, trip.source, Set())
+}
+
+// Whether each source that's overloaded while these are off has a trip in this wave.
+pub spec fn misses_none(trips: [Trip], wave: Int, grid: Grid, off: Set<Name>) -> Bool {
+  every source, limit in grid.limits {
+    load_on(grid, source, off) <= limit
+      or trips.any(trip => trip.source == source and trip.wave == wave)
+  }
+}
+
+pub spec fn is_each_once(trips: [Trip]) -> Bool {
+  every later in 0..trips.size {
+    every earlier in 0..later { trips[earlier].source != trips[later].source }
+  }
+}
+
 // Returns a trip for each source that's overloaded while these are off.
 fn overloads(grid: Grid, off: Set<Name>, wave: Int) -> List<Trip> {
-  claim every source, limit in grid.limits {
-    if load_on(grid, source, off) > limit { result.any(trip => trip.source == source) }
-  }
-
+  claim misses_none(result, wave, grid, off)
+  claim is_each_once(result) and every trip in result { not off.has(trip.source) }
   claim every trip in result {
-    is_explained(trip, off)
-      and grid.limits.get(trip.source) == trip.limit
-      and trip.load == load_on(grid, trip.source, off)
-      and trip.normal_load == load_on(grid, trip.source, Set())
+    trip.wave == wave and is_explained(trip, off) and is_true_to(trip, grid, off)
   }
 
   now = grid.loads(off)
   normal = grid.loads(Set())
   var trips = List<Trip>()
   for source, limit in grid.limits {
+    invariant is_each_once(trips) and every trip in trips { not _rest.has(trip.source) }
+
     load = now.on(source)
     if not room.is_over(load, limit) { continue }
+    proof loads.what_is_off_carries_nothing(grid, source, off)
     shift = shift_onto(grid, source, off)
     trips.push(Trip { source, wave, limit, load, normal_load: normal.on(source), shift })
   }
@@ -106,6 +125,23 @@ fn overloads(grid: Grid, off: Set<Name>, wave: Int) -> List<Trip> {
 
 // `off` has the cuts and the trips, and `loads` is what the other sources are left carrying.
 pub data Outage { cuts: Set<Name>, trips: List<Trip>, off: Set<Name>, loads: Loads }
+
+// Whether `off` has just the cuts, and the trips that came before this wave.
+pub spec fn is_off_before(wave: Int, off: Set<Name>, cuts: Set<Name>, trips: [Trip]) -> Bool {
+  every name: Name {
+    off.has(name) == (cuts.has(name) or trips.any(trip => trip.source == name and trip.wave < wave))
+  }
+}
+
+// Whether a trip is what the cuts and the earlier trips bring about, and all else that they
+// overload trips with it.
+pub spec fn follows(trip: Trip, grid: Grid, cuts: Set<Name>, trips: [Trip]) -> Bool {
+  any off: Set<Name> {
+    is_off_before(trip.wave, off, cuts, trips)
+      and is_true_to(trip, grid, off)
+      and misses_none(trips, trip.wave, grid, off)
+  }
+}
 
 // Makes the cuts together, and then trips all that's overloaded, until nothing is.
 pub fn cut(grid: Grid, cuts: Set<Name>) -> Outage {
@@ -119,9 +155,19 @@ pub fn cut(grid: Grid, cuts: Set<Name>) -> Outage {
   claim every trip in result.trips { grid.limits.get(trip.source) == trip.limit }
   claim every source: Name { result.loads.on(source) == load_on(grid, source, result.off) }
 
+  // Nothing is made up: neither a cut, nor a trip, nor a trip's figures.
+  claim identical(result.cuts, cuts)
+  claim every trip in result.trips { follows(trip, grid, cuts, result.trips) }
+
+  // Nothing is reported as both cut and tripped, or as tripping twice.
+  claim every trip in result.trips { not cuts.has(trip.source) }
+  claim is_each_once(result.trips)
+
   var off = copy cuts, trips = List<Trip>(), wave = 1
   loop {
     invariant every trip in trips { is_explained(trip, off) }
+    invariant every trip in trips { trip.wave < wave and follows(trip, grid, cuts, trips) }
+    invariant is_off_before(wave, off, cuts, trips)
 
     tripped = overloads(grid, off, wave)
     if tripped.is_empty() { return Outage { cuts, trips, loads: grid.loads(off), off } }
