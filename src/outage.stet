@@ -48,7 +48,33 @@ fn lost_sources(supply: Supply, off: Set<Name>) -> List<Name> {
   dead.filter(source => off.has(source))
 }
 
+// Whether a machine draws more through a source than it did with nothing off.
+pub spec fn moves_onto(supply: Supply, source: Name, off: Set<Name>) -> Bool {
+  watts_through(supply, source, off) > watts_through(supply, source, Set())
+}
+
+// Whether `cause` is off, and took a cord from a machine whose load then moved onto the source.
+pub spec fn is_blamed(cause: Name, supply: Supply, source: Name, off: Set<Name>) -> Bool {
+  off.has(cause)
+    and (supply.first.has(cause) or supply.second.has(cause))
+    and moves_onto(supply, source, off)
+}
+
+// Whether a shift names all the machines that moved and all the causes, and no others.
+pub spec fn is_exact(shift: Shift, grid: Grid, source: Name, off: Set<Name>) -> Bool {
+  has_machines = every name: Name {
+    shift.machines.has(name)
+      == (grid.supplies.get(name) is some(supply) and moves_onto(supply, source, off))
+  }
+
+  has_machines and every cause: Name {
+    shift.causes.has(cause)
+      == any _, supply in grid.supplies { is_blamed(cause, supply, source, off) }
+  }
+}
+
 fn shift_onto(grid: Grid, source: Name, off: Set<Name>) -> Shift {
+  claim is_exact(result, grid, source, off)
   claim every cause in result.causes { off.has(cause) }
   claim if load_on(grid, source, off) > load_on(grid, source, Set()) { result.causes.size > 0 }
 
@@ -58,9 +84,23 @@ fn shift_onto(grid: Grid, source: Name, off: Set<Name>) -> Shift {
       _rest.has(done) or watts_through(other, source, off) <= watts_through(other, source, Set())
     }
 
+    invariant every other: Name {
+      shift.machines.has(other)
+        == (not _rest.has(other)
+          and grid.supplies.get(other) is some(done)
+          and moves_onto(done, source, off))
+    }
+
+    invariant every cause: Name {
+      shift.causes.has(cause) == any other, done in grid.supplies {
+        not _rest.has(other) and is_blamed(cause, done, source, off)
+      }
+    }
+
     if watts_through(supply, source, off) > watts_through(supply, source, Set()) {
       causes = lost_sources(supply, off)
       prove causes.size > 0 and off.has(causes[0])
+      prove every cause: Name { causes.has(cause) == is_blamed(cause, supply, source, off) }
       shift.machines.push(name)
       shift.causes.extend(causes)
       prove shift.causes.has(causes[0])
@@ -78,11 +118,12 @@ pub spec fn is_explained(trip: Trip, off: Set<Name>) -> Bool {
     and every cause in trip.shift.causes { off.has(cause) }
 }
 
-// Whether a trip has the real figures of its source, while these are off.
+// Whether a trip has the real figures and causes of its source, while these are off.
 pub spec fn is_true_to(trip: Trip, grid: Grid, off: Set<Name>) -> Bool {
   grid.limits.get(trip.source) == trip.limit
     and trip.load == load_on(grid, trip.source, off)
     and trip.normal_load == load_on(grid, trip.source, Set())
+    and is_exact(trip.shift, grid, trip.source, off)
 }
 
 // Whether each source that's overloaded while these are off has a trip in this wave.
@@ -155,7 +196,7 @@ pub fn cut(grid: Grid, cuts: Set<Name>) -> Outage {
   claim every trip in result.trips { grid.limits.get(trip.source) == trip.limit }
   claim every source: Name { result.loads.on(source) == load_on(grid, source, result.off) }
 
-  // Nothing is made up: neither a cut, nor a trip, nor a trip's figures.
+  // Nothing is made up: neither a cut, nor a trip, nor a trip's figures or causes.
   claim identical(result.cuts, cuts)
   claim every trip in result.trips { follows(trip, grid, cuts, result.trips) }
 

@@ -83,6 +83,28 @@ fn carried(made: Room, source: Name, off: [Name]) -> Int {
   total
 }
 
+// Returns the machines that would load a source more while these are off, if each were by itself.
+fn movers(made: Room, source: Name, off: [Name]) -> List<Name> {
+  made.devices.keys().filter(name => {
+    var alone = copy made
+    alone.devices.retain((other, device) => other == name or device.kind is :strip)
+    carried(alone, source, off) > carried(alone, source, [])
+  })
+}
+
+// `off` is what had gone off before the trip.
+fn compare_causes(made: Room, trip: outage.Trip, off: [Name]) {
+  moved = movers(made, trip.source, off)
+  causes =
+    off.filter(lost => moved.any(name => live_cords(made, made.devices[name], [lost]).size == 1))
+  expect trip.shift.machines == moved and trip.shift.causes == Set.of(causes)
+  expect trip.normal_load == carried(made, trip.source, [])
+
+  // An operator who puts back all that's blamed is rid of the extra load.
+  expect carried(made, trip.source, off.filter(lost => not trip.shift.causes.has(lost)))
+    <= trip.normal_load
+}
+
 fn compare(sources: [Source; 10], machines: [Machine]) -> Int {
   made = room_of(sources, machines)
   names: List<Name> = List.filled_by(10, at => "s{at}")
@@ -107,6 +129,9 @@ fn compare(sources: [Source; 10], machines: [Machine]) -> Int {
 
     if off == before { break }
     waves += 1
+    for trip in found.trips {
+      if trip.wave == waves { compare_causes(made, trip, before) }
+    }
   }
 
   expect found.trips.map(trip => (trip.source, trip.wave, trip.load)) == trips
