@@ -1,6 +1,8 @@
 # Notes
 
 ## Open questions about the spec
+- **Should a machine be called redundant if its other feed can't take the load?** Here it is, since
+  the word is about wiring. gpu-1 is called redundant, and only cutting A3 shows that B3 then trips.
 - **Does a cord that's too short carry power in a test?** Here it does, since the plan means it to be
   there, and leaving it out would hide the load that it shifts. It stays red, and the report warns
   about each survivor that depends on one.

@@ -32,13 +32,15 @@ isn't. In a test, a machine that dies says `DARK`, and one that survives on one 
 
 **Proved,** of the answers that the screen is drawn from:
 - Two cords that lead to the same feed are never called redundant, however far upstream they meet.
-  A machine that is called redundant keeps its power when any one feed or strip is off.
+- "Redundant" is about wiring, and not capacity. One cut can still darken such a machine, as A3 does
+  gpu-1, but only by a trip upstream of it that the test lists.
 - A machine doesn't count as running if each of its cords leads to something that's off.
 - A feed's or a strip's load is the sum of what passes through it, and a running machine's whole
   draw is on its live cords.
 - A test leaves no feed or strip over its limit. Whatever goes off was cut, or is listed as a trip.
   Each trip was over its limit, and either was so before the cut or names something that went off.
-  That it names the right thing is only tested.
+  It has its real load, and names all the machines whose load moved onto it, all that's off upstream
+  of their lost cords, and nothing else.
 - The plan doesn't change as a test starts, runs or ends.
 - The JSON that's written for a room decodes to that room.
 

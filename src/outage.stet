@@ -259,9 +259,25 @@ pub proof fn no_power_is_never_running(
   }
 }
 
-// It takes more than one feed or strip going off to darken a machine that's called redundant.
+// It takes more than one feed or strip going off to darken a machine that's called redundant. One
+// cut can do that, by way of a trip.
 pub proof fn redundant_survives_any_one_loss(supply: Supply, off: Set<Name>, lost: Name) {
   require supply.redundancy() is :redundant
   require every name in off { name == lost }
   claim fate_of(supply, off) is :unaffected | :lost_cord
+}
+
+// If one cut darkens a machine that's called redundant, the test lists a trip upstream of it.
+pub proof fn redundant_only_dies_of_a_listed_trip(
+  grid: Grid,
+  supply: Supply,
+  cuts: Set<Name>,
+  lost: Name,
+) {
+  require supply.redundancy() is :redundant
+  require every name in cuts { name == lost }
+  claim if cut(grid, cuts) returns found {
+    fate_of(supply, found.off) is :unaffected | :lost_cord
+      or found.trips.any(trip => supply.first.has(trip.source) or supply.second.has(trip.source))
+  }
 }

@@ -28,6 +28,11 @@ test "shifted load trips the surviving feed, which takes a bystander with it" {
   expect machines_that(:dark, made_up_room(), ["A3"]) == ["gpu-1", "gpu-2", "console"]
 }
 
+test "a machine that's called redundant can still die of one cut, by way of a trip" {
+  expect Grid.new(made_up_room()).supplies["gpu-1"].redundancy() == :redundant
+  expect machines_that(:dark, made_up_room(), ["A3"]).has("gpu-1")
+}
+
 test "a feed that's loaded exactly to its limit holds" {
   var wiring = made_up_room()
   wiring.feeds["B3"].limit_watts = 4950
