@@ -10,6 +10,7 @@ pub fn Grid.new(wiring: Room) -> Grid {
     wiring.devices.has(name) or result.limits.get(name) == feed.limit_watts
   }
 
+  claim every name, _ in result.limits { wiring.is_source(name) }
   claim every name, _ in result.supplies {
     wiring.devices.get(name) is some(device) and device.is_machine()
   }
@@ -39,6 +40,60 @@ pub fn is_live(chain: Chain, off: Set<Name>) -> Bool {
   claim result == (chain.size > 0 and every source in chain { not off.has(source) })
 
   not chain.is_empty() and not chain.any(source => off.has(source))
+}
+
+// Whether power comes from the mains to a source within so many steps, through nothing that's off.
+pub spec fn is_fed(wiring: Room, source: Name, off: Set<Name>, steps: Int) -> Bool {
+  if off.has(source) { return false }
+  next = wiring.upstream(source) else return wiring.feeds.has(source)
+  steps > 0 and is_fed(wiring, next, off, steps - 1)
+}
+
+// A cord is live if the wiring brings it power, so no machine is called dark by mistake.
+pub proof fn what_is_fed_is_live(wiring: Room, plug: Name, off: Set<Name>, steps: Int) {
+  require is_fed(wiring, plug, off, steps)
+  claim is_live(power.chain_from(wiring, plug), off)
+
+  chain = power.trace_upstream(wiring, plug)
+  prove every at in 0..chain.size { is_fed(wiring, chain[at], off, steps - at) }
+  fed_chain_reaches_the_mains(wiring, chain, off, steps, 0)
+}
+
+proof fn fed_chain_reaches_the_mains(
+  wiring: Room,
+  chain: [Name],
+  off: Set<Name>,
+  steps: Int,
+  at: Int,
+) {
+  require 0 <= at < chain.size, power.is_complete(wiring, chain)
+  require every i in 1..chain.size { wiring.upstream(chain[i - 1]) == chain[i] }
+  require is_fed(wiring, chain[at], off, steps)
+  claim wiring.is_mains(chain[chain.size - 1])
+  decreases steps
+
+  if wiring.upstream(chain[at]) is some(next) and chain.find(next) is some(further) {
+    fed_chain_reaches_the_mains(wiring, chain, off, steps - 1, further)
+  }
+}
+
+// Nor is a cord live unless the wiring brings it power.
+pub proof fn what_is_live_is_fed(wiring: Room, plug: Name, off: Set<Name>) {
+  require is_live(power.chain_from(wiring, plug), off)
+  claim is_fed(wiring, plug, off, power.chain_from(wiring, plug).size)
+
+  chain = power.chain_from(wiring, plug)
+  live_chain_is_fed(wiring, chain, off, 0)
+}
+
+proof fn live_chain_is_fed(wiring: Room, chain: [Name], off: Set<Name>, at: Int) {
+  require 0 <= at < chain.size, wiring.is_mains(chain[chain.size - 1])
+  require every i in 1..chain.size { wiring.upstream(chain[i - 1]) == chain[i] }
+  require every source in chain { not off.has(source) }
+  claim is_fed(wiring, chain[at], off, chain.size - at)
+  decreases chain.size - at
+
+  if at + 1 < chain.size { live_chain_is_fed(wiring, chain, off, at + 1) }
 }
 
 // Returns the watts on each of a machine's cords. Two live cords take half each.

@@ -36,6 +36,7 @@ pub fn trace_upstream(wiring: Room, source: Name) -> Chain {
 // Returns the chain that powers a cord, which is empty if the cord doesn't lead to the mains.
 pub fn chain_from(wiring: Room, plug: Name?) -> Chain {
   claim result.size == 0 or wiring.is_mains(result[result.size - 1])
+  claim result.size == 0 or plug == result[0]
 
   source = plug else return []
   chain = trace_upstream(wiring, source)
@@ -46,6 +47,10 @@ pub fn chain_from(wiring: Room, plug: Name?) -> Chain {
 pub data Supply { watts: Watts, first: Chain, second: Chain }
 
 pub fn supply_of(wiring: Room, machine: Device) -> Supply {
+  claim result.watts == machine.watts
+  claim result.first == chain_from(wiring, machine.first_cord.to)
+  claim result.second == chain_from(wiring, machine.second_cord?.to)
+
   Supply {
     watts: machine.watts,
     first: chain_from(wiring, machine.first_cord.to),
@@ -59,6 +64,9 @@ pub type Redundancy = unpowered | one_cord | shared(Name) | redundant
 pub fn Supply.redundancy(self) -> Redundancy {
   claim (result is :redundant)
     == (@first.size > 0 and @second.size > 0 and every name in @first { not @second.has(name) })
+  claim (result is :unpowered) == (@first.size == 0 and @second.size == 0)
+  claim (result is :one_cord) == ((@first.size == 0) != (@second.size == 0))
+  claim if result is :shared(name) { @first.has(name) and @second.has(name) }
 
   if @first.is_empty() and @second.is_empty() { return :unpowered }
   if @first.is_empty() or @second.is_empty() { return :one_cord }
