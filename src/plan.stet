@@ -6,6 +6,8 @@ import ./room { Device, Jack, Name, Room }
 
 pub type Plan { pub readonly room: Frozen<Room> }
   claim @room.racks.size > 0 and all_fit(@room) and none_overlap(@room) and all_have_sockets(@room)
+  claim all_plugs_match(@room) and none_overfull(@room) and feeds_are_apart(@room)
+  claim has_no_loop(@room)
 
 pub Plan is Equal
 
@@ -35,6 +37,48 @@ spec fn all_have_sockets(built: Room) -> Bool {
       if device.cable(jack)?.to is some(target) {
         built.feeds.has(target) or built.devices.has(target)
       }
+    }
+  }
+}
+
+spec fn goes_to(built: Room, cable: room.Cable?, kind: room.Kind) -> Bool {
+  if cable?.to is some(target) { built.devices.get(target)?.kind == kind } else { true }
+}
+
+// A machine's cords go to strips, a strip's one cord to a feed or a strip, and a server's network
+// cable to a switch.
+spec fn plugs_match(built: Room, device: Device) -> Bool {
+  cords_match =
+    goes_to(built, device.first_cord, :strip) and goes_to(built, device.second_cord, :strip)
+  match device.kind {
+    :server => cords_match and goes_to(built, device.network, :switch)
+    :switch => cords_match and device.network is none
+    :strip => device.second_cord is none
+      and device.network is none
+      and (cords_match or (device.first_cord.to is some(target) and built.feeds.has(target)))
+  }
+}
+
+spec fn all_plugs_match(built: Room) -> Bool {
+  every _, device in built.devices { plugs_match(built, device) }
+}
+
+spec fn none_overfull(built: Room) -> Bool {
+  every name, device in built.devices { room.plugs_in(built, name) <= device.sockets }
+}
+
+// No feed has a device's name, or hangs from anything but a feed.
+spec fn feeds_are_apart(built: Room) -> Bool {
+  every name, feed in built.feeds {
+    not built.devices.has(name) and if feed.upstream is some(upstream) { built.feeds.has(upstream) }
+  }
+}
+
+// Going upstream from any feed or strip comes to an end.
+spec fn has_no_loop(built: Room) -> Bool {
+  every source: Name {
+    if built.is_source(source) {
+      any steps: Int { power.ends_within(built, source, steps) }
     }
   }
 }
@@ -107,7 +151,7 @@ pub fn accepts(draft: Room, target: Str, device: Device, jack: Jack) -> Bool {
 }
 
 fn check_plugs(draft: Room) {
-  claim if succeeds { all_have_sockets(draft) }
+  claim if succeeds { all_have_sockets(draft) and all_plugs_match(draft) }
 
   for name, device in draft.devices {
     if device.kind is :strip and device.second_cord is not none {
@@ -129,6 +173,8 @@ fn check_plugs(draft: Room) {
 }
 
 fn check_socket_counts(draft: Room) {
+  claim succeeds == none_overfull(draft)
+
   for target, used in draft.sockets_used() {
     if draft.devices.get(target) is some(device) and used > device.sockets {
       fail Refusal { reason: "{target} has only {device.sockets.with_noun("socket", "sockets")}." }
@@ -137,6 +183,8 @@ fn check_socket_counts(draft: Room) {
 }
 
 fn check_feeds(draft: Room) {
+  claim succeeds == feeds_are_apart(draft)
+
   for name, feed in draft.feeds {
     if draft.devices.has(name) { fail name_is_taken(name) }
     if feed.upstream is some(upstream) and not draft.feeds.has(upstream) {
@@ -148,10 +196,13 @@ fn check_feeds(draft: Room) {
 pub fn name_is_taken(name: Str) -> Refusal { Refusal { reason: "The name {name} is taken." } }
 
 fn check_loops(draft: Room) {
+  claim succeeds == has_no_loop(draft)
+
   strips =
     draft.devices.filter_map((name, device) => if device.kind is :strip { copy name } else { none })
   for source in draft.feeds.keys() + strips {
     chain = power.trace_upstream(draft, source)
+    proof power.a_trace_ends_unless_it_loops(draft, source)
     if draft.upstream(chain[chain.size - 1]) is some(again) {
       fail Refusal { reason: "{again} would take its power from itself." }
     }

@@ -12,6 +12,12 @@ pub spec fn leads_to(wiring: Room, source: Name, target: Name, steps: Int) -> Bo
       and leads_to(wiring, next, target, steps - 1))
 }
 
+// Whether going upstream from `source` comes to an end within this many steps.
+pub spec fn ends_within(wiring: Room, source: Name, steps: Int) -> Bool {
+  next = wiring.upstream(source) else return true
+  steps > 0 and ends_within(wiring, next, steps - 1)
+}
+
 // Whether nothing is left out upstream of these sources.
 pub spec fn is_complete(wiring: Room, sources: [Name]) -> Bool {
   every source in sources {
@@ -116,4 +122,42 @@ pub proof fn a_way_to_the_mains_is_found(wiring: Room, plug: Name, mains: Name, 
   claim chain_from(wiring, plug) == trace_upstream(wiring, plug)
 
   nothing_upstream_is_missed(wiring, trace_upstream(wiring, plug), plug, mains, steps)
+}
+
+// A trace stops at a source that has something upstream only if the wiring goes round in a loop.
+pub proof fn a_trace_ends_unless_it_loops(wiring: Room, source: Name) {
+  claim if trace_upstream(wiring, source) returns chain {
+    (wiring.upstream(chain[chain.size - 1]) is none)
+      == any steps: Int { ends_within(wiring, source, steps) }
+  }
+
+  if trace_upstream(wiring, source) returns chain {
+    if wiring.upstream(chain[chain.size - 1]) is none {
+      a_path_ends(wiring, chain, 0)
+    } else {
+      prove every steps: Int { not ends_within(wiring, source, steps) } by {
+        a_loop_never_ends(wiring, chain, source, steps)
+      }
+    }
+  }
+}
+
+proof fn a_path_ends(wiring: Room, chain: [Name], at: Int) {
+  require 0 <= at < chain.size, wiring.upstream(chain[chain.size - 1]) is none
+  require every i in 1..chain.size { wiring.upstream(chain[i - 1]) == chain[i] }
+  claim ends_within(wiring, chain[at], chain.size - at)
+  decreases chain.size - at
+
+  if at + 1 < chain.size { a_path_ends(wiring, chain, at + 1) }
+}
+
+proof fn a_loop_never_ends(wiring: Room, chain: [Name], source: Name, steps: Int) {
+  require is_complete(wiring, chain), chain.has(source)
+  require every name in chain { wiring.upstream(name) is not none }
+  claim not ends_within(wiring, source, steps)
+  decreases steps
+
+  if steps > 0 and wiring.upstream(source) is some(next) {
+    a_loop_never_ends(wiring, chain, next, steps - 1)
+  }
 }

@@ -135,16 +135,34 @@ pub fn Room.upstream(self, source: Str) -> Name? {
   (try @devices.get(source)).first_cord.to
 }
 
+pub spec fn plugs_from(device: Device, target: Name) -> Int {
+  Int(device.first_cord.to == target)
+    + Int(device.second_cord?.to == target)
+    + Int(device.network?.to == target)
+}
+
+pub spec fn plugs_in(built: Room, target: Name) -> Int {
+  built.devices.values().sum(device => plugs_from(device, target))
+}
+
 // Counts the cables that are plugged into each feed, strip and switch.
 pub fn Room.sockets_used(self) -> Map<Name, Int> {
+  claim every target: Name { (result.get(target) else 0) == plugs_in(self, target) }
+
   var used = Map<Name, Int>()
-  for _, device in @devices {
-    for jack in Jack.all {
-      if device.cable(jack)?.to is some(target) { used.increment(target) }
-    }
-  }
+  for _, device in @devices { count_plugs(edit used, device) }
 
   used
+}
+
+fn count_plugs(edit used: Map<Name, Int>, device: Device) {
+  claim every target: Name {
+    (used.get(target) else 0) == ((old used).get(target) else 0) + plugs_from(device, target)
+  }
+
+  for jack in Jack.all {
+    if device.cable(jack)?.to is some(target) { used.get_or_insert(target, 0) += 1 }
+  }
 }
 
 pub data RackLoad { kg: Int, watts: Int }
