@@ -5,11 +5,20 @@ import ./power
 import ./room { Device, Jack, Name, Room }
 
 pub type Plan { pub readonly room: Frozen<Room> }
-  claim @room.racks.size > 0 and all_fit(@room) and none_overlap(@room) and all_have_sockets(@room)
-  claim all_plugs_match(@room) and none_overfull(@room) and feeds_are_apart(@room)
-  claim has_no_loop(@room)
+  claim is_buildable(@room)
 
 pub Plan is Equal
+
+pub spec fn is_buildable(built: Room) -> Bool {
+  built.racks.size > 0
+    and all_fit(built)
+    and none_overlap(built)
+    and all_have_sockets(built)
+    and all_plugs_match(built)
+    and none_overfull(built)
+    and feeds_are_apart(built)
+    and has_no_loop(built)
+}
 
 spec fn all_fit(built: Room) -> Bool {
   every _, device in built.devices {
@@ -87,6 +96,7 @@ spec fn has_no_loop(built: Room) -> Bool {
 pub data Refusal { reason: Text }
 
 pub fn Plan.new(take draft: Room) -> Plan {
+  claim succeeds == is_buildable(old draft)
   claim if succeeds { identical(result.room.value, old draft) }
 
   if draft.racks.is_empty() { fail Refusal { reason: "A room needs at least one rack." } }
@@ -99,7 +109,7 @@ pub fn Plan.new(take draft: Room) -> Plan {
 }
 
 fn check_slots(draft: Room) {
-  claim if succeeds { all_fit(draft) and none_overlap(draft) }
+  claim succeeds == (all_fit(draft) and none_overlap(draft))
 
   var holders = Map<(Int, Int), Name>()
   for name, device in draft.devices {
@@ -107,6 +117,12 @@ fn check_slots(draft: Room) {
       _rest.has(done) or every slot in other.place.slot..other.place.slot + other.units {
         holders.get((other.place.rack, slot)) == done
       }
+    }
+
+    invariant every spot, holder in holders {
+      not _rest.has(holder)
+        and draft.devices.get(holder) is some(other)
+        and fills(other, spot.0, spot.1)
     }
 
     rack = draft.racks.get(device.place.rack)
@@ -121,6 +137,14 @@ fn check_slots(draft: Room) {
 
 fn take_slots(edit holders: Map<(Int, Int), Name>, name: Name, device: Device) {
   claim every spot, holder in old holders { holders.get(spot) == holder }
+  claim every spot, holder in holders {
+    (old holders).get(spot) == holder or (holder == name and fills(device, spot.0, spot.1))
+  }
+
+  claim if fails {
+    any spot, _ in old holders { fills(device, spot.0, spot.1) }
+  }
+
   claim if succeeds {
     every slot in device.place.slot..device.place.slot + device.units {
       holders.get((device.place.rack, slot)) == name
@@ -128,6 +152,11 @@ fn take_slots(edit holders: Map<(Int, Int), Name>, name: Name, device: Device) {
   }
 
   for slot in device.place.slot..device.place.slot + device.units {
+    invariant every spot, holder in holders {
+      (old holders).get(spot) == holder
+        or (holder == name and fills(device, spot.0, spot.1) and spot.1 < slot)
+    }
+
     if holders.get((device.place.rack, slot)) is some(other) {
       fail Refusal { reason: "{name} and {other} would share slot {slot}." }
     }
@@ -152,6 +181,7 @@ pub fn accepts(draft: Room, target: Str, device: Device, jack: Jack) -> Bool {
 
 fn check_plugs(draft: Room) {
   claim if succeeds { all_have_sockets(draft) and all_plugs_match(draft) }
+  claim if all_plugs_match(draft) and feeds_are_apart(draft) { succeeds }
 
   for name, device in draft.devices {
     if device.kind is :strip and device.second_cord is not none {
@@ -206,5 +236,35 @@ fn check_loops(draft: Room) {
     if draft.upstream(chain[chain.size - 1]) is some(again) {
       fail Refusal { reason: "{again} would take its power from itself." }
     }
+  }
+}
+
+// A room that's read back from a file has the same entries, but may lay its Maps out differently.
+pub proof fn a_copy_is_buildable(built: Room, twin: Room) {
+  require is_buildable(built), twin.racks == built.racks
+  require identical(twin.feeds.entry_list(), built.feeds.entry_list())
+  require identical(twin.devices.entry_list(), built.devices.entry_list())
+  claim is_buildable(twin)
+
+  prove every name: Name { twin.upstream(name) == built.upstream(name) }
+  prove every source: Name {
+    every steps: Int {
+      power.ends_within(twin, source, steps) == power.ends_within(built, source, steps)
+    }
+  } by {
+    same_wiring_ends_alike(built, twin, source, steps)
+  }
+
+  prove has_no_loop(twin)
+  prove none_overfull(twin)
+}
+
+proof fn same_wiring_ends_alike(built: Room, twin: Room, source: Name, steps: Int) {
+  require every name: Name { twin.upstream(name) == built.upstream(name) }
+  claim power.ends_within(twin, source, steps) == power.ends_within(built, source, steps)
+  decreases steps
+
+  if steps > 0 and built.upstream(source) is some(next) {
+    same_wiring_ends_alike(built, twin, next, steps - 1)
   }
 }

@@ -22,6 +22,16 @@ fn from_json(bytes: [u8]) -> Plan {
   Plan.new(json.decode_saved<Room>(bytes) catch e { fail Refusal { reason: "{e}" } })
 }
 
+// Any plan that's saved can be opened, and is the same plan in the same order.
+pub proof fn what_is_saved_opens_again(saved: Plan) {
+  claim from_json(to_json(saved.room)) == saved
+  claim json.is_copy(from_json(to_json(saved.room)).room.value, saved.room.value)
+
+  if json.decode_saved<Room>(to_json(saved.room)) returns read_back {
+    plan.a_copy_is_buildable(saved.room, read_back)
+  }
+}
+
 // If there's no file yet, the plan is the made-up room, which isn't written until it's changed.
 pub fn open(path: Path) -> (RoomFile, Plan) {
   contents: List<u8>? = io.read(path) catch io.Error { reason: :missing, .. } { none }
