@@ -11,6 +11,40 @@ fn changed<E>(current: Plan, change: fn(edit Room) fails E) -> Plan {
   Plan.new(draft)
 }
 
+// Whether the racks, the feeds and every device but this one are as they were.
+spec fn only_device_changed(was: Room, now: Room, name: Name) -> Bool {
+  now.racks == was.racks and identical(now.feeds, was.feeds) and every other: Name {
+    other == name or now.devices.get(other) == was.devices.get(other)
+  }
+}
+
+// Whether the racks, the devices and every feed but this one are as they were.
+spec fn only_feed_changed(was: Room, now: Room, name: Name) -> Bool {
+  now.racks == was.racks and identical(now.devices, was.devices) and every other: Name {
+    other == name or now.feeds.get(other) == was.feeds.get(other)
+  }
+}
+
+// Whether the feeds and the devices are as they were, but that the racks to the right of `rack`
+// have taken their devices `step` positions along the row.
+spec fn only_renumbered(was: Room, now: Room, rack: Size, step: Int) -> Bool {
+  identical(now.feeds, was.feeds)
+    and now.devices.keys() == was.devices.keys()
+    and every name, device in was.devices {
+      now.devices.get(name) is some(kept)
+        and kept == Device { ..device, place: Place { ..device.place, rack: kept.place.rack } }
+        and kept.place.rack == device.place.rack + if device.place.rack > rack { step } else { 0 }
+    }
+}
+
+// Whether each device is in a rack with the same name and limits as before.
+spec fn all_stay_in_their_racks(was: Room, now: Room) -> Bool {
+  every name, device in was.devices {
+    now.devices.get(name) is some(kept)
+      and now.racks.get(kept.place.rack) == was.racks.get(device.place.rack)
+  }
+}
+
 // Returns the places in a rack where a device of this height would fit, from the bottom up. The
 // slots of the device that's `moving` count as free.
 pub fn free_places(built: Room, rack: Size, units: Units, moving: Name? = none) -> List<Place> {
@@ -59,10 +93,25 @@ pub fn next_place(built: Room, name: Name, direction: Direction) -> Place? {
 
 // A device keeps its cables as it moves, even if they no longer reach.
 pub fn move(current: Plan, name: Name, place: Place) -> Plan {
+  claim if succeeds {
+    only_device_changed(current.room, result.room, name)
+      and result.room.devices.get(name) == Device { ..current.room.devices[name], place }
+  }
+
   changed(current, (edit draft) => draft.devices[name].place = place)
 }
 
 pub fn set_cable(current: Plan, name: Name, jack: Jack, cable: Cable) -> Plan {
+  claim if succeeds { only_device_changed(current.room, result.room, name) }
+  claim if succeeds {
+    was = current.room.devices[name]
+    result.room.devices.get(name) == match jack {
+      :first_cord => Device { ..was, first_cord: cable }
+      :second_cord => Device { ..was, second_cord: cable }
+      :network => Device { ..was, network: cable }
+    }
+  }
+
   changed(current, (edit draft) => draft.devices[name].set_cable(jack, cable))
 }
 
@@ -83,6 +132,8 @@ pub fn sockets_for(built: Room, name: Name, jack: Jack) -> List<Name> {
 
 // Returns the first of "stem1", "stem2" and so on that isn't in use.
 fn unused_name(built: Room, stem: Str) -> Name {
+  claim not built.has(result)
+
   var number = 1
   loop {
     name: Name = "{stem}{number}"
@@ -99,6 +150,14 @@ table name_stem(kind: Kind) -> Str {
 
 // Puts a new device as near to `wanted` as it fits. Returns the new plan and the device's name.
 pub fn add_device(current: Plan, model: Model, wanted: Place) -> (Plan, Name) {
+  claim if succeeds {
+    (added, name) = result
+    not current.room.has(name)
+      and only_device_changed(current.room, added.room, name)
+      and added.room.devices.get(name) is some(device)
+      and device == model.device(device.place)
+  }
+
   built = current.room
   places = List
     .filled_by(built.racks.size, rack => Place { ..wanted, rack })
@@ -111,6 +170,10 @@ pub fn add_device(current: Plan, model: Model, wanted: Place) -> (Plan, Name) {
 
 // Adds an empty rack just like this one, on its right.
 pub fn add_rack(current: Plan, beside: Size) -> Plan {
+  claim if succeeds { only_renumbered(current.room, result.room, beside, 1) }
+  claim if succeeds { result.room.racks.without(beside + 1) == current.room.racks }
+  claim if succeeds { all_stay_in_their_racks(current.room, result.room) }
+
   changed(current, (edit draft) => {
     draft.racks.insert(beside + 1, Rack { ..draft.racks[beside], name: unused_name(draft, "R") })
     for _, edit device in draft.devices {
@@ -120,6 +183,10 @@ pub fn add_rack(current: Plan, beside: Size) -> Plan {
 }
 
 pub fn remove_rack(current: Plan, rack: Size) -> Plan {
+  claim if succeeds { only_renumbered(current.room, result.room, rack, -1) }
+  claim if succeeds { result.room.racks == current.room.racks.without(rack) }
+  claim if succeeds { all_stay_in_their_racks(current.room, result.room) }
+
   if current.room.devices.any((_, device) => device.place.rack == rack) {
     fail Refusal {
       reason: "Rack {current.room.racks[rack].name} has to be empty before it's deleted.",
@@ -139,6 +206,14 @@ const new_circuit_watts = 7300
 
 // With nothing upstream, it's a mains feed. Returns the new plan and the feed's name.
 pub fn add_feed(current: Plan, upstream: Name?) -> (Plan, Name) {
+  claim if succeeds {
+    (added, name) = result
+    not current.room.has(name)
+      and only_feed_changed(current.room, added.room, name)
+      and added.room.feeds.get(name) is some(feed)
+      and feed.upstream == upstream
+  }
+
   name = unused_name(current.room, if upstream is none { "Feed " } else { "C" })
   feed = if upstream is none {
     new_mains
@@ -164,14 +239,28 @@ pub fn remove(current: Plan, name: Name) -> Plan {
 }
 
 pub fn set_rack(current: Plan, position: Size, rack: Rack) -> Plan {
+  claim if succeeds {
+    result.room.racks == current.room.racks.with_item_at(position, rack)
+      and identical(result.room.feeds, current.room.feeds)
+      and identical(result.room.devices, current.room.devices)
+  }
+
   changed(current, (edit draft) => draft.racks[position] = rack)
 }
 
 pub fn set_feed(current: Plan, name: Name, feed: Feed) -> Plan {
+  claim if succeeds {
+    only_feed_changed(current.room, result.room, name) and result.room.feeds.get(name) == feed
+  }
+
   changed(current, (edit draft) => draft.feeds[name] = feed)
 }
 
 pub fn set_device(current: Plan, name: Name, device: Device) -> Plan {
+  claim if succeeds {
+    only_device_changed(current.room, result.room, name) and result.room.devices.get(name) == device
+  }
+
   changed(current, (edit draft) => draft.devices[name] = device)
 }
 
