@@ -45,6 +45,28 @@ spec fn all_stay_in_their_racks(was: Room, now: Room) -> Bool {
   }
 }
 
+spec fn repointed_cable(cable: Cable, from: Name, to: Name?) -> Cable {
+  if cable.to == from { Cable { ..cable, to } } else { cable }
+}
+
+// Returns the device as it is, but that each cable that led to `from` leads to `to`.
+spec fn repointed(device: Device, from: Name, to: Name?) -> Device {
+  Device {
+    ..device,
+    first_cord: repointed_cable(device.first_cord, from, to),
+    second_cord: if device.second_cord is some(cord) {
+      repointed_cable(cord, from, to)
+    } else {
+      none
+    },
+    network: if device.network is some(cable) { repointed_cable(cable, from, to) } else { none },
+  }
+}
+
+spec fn new_name(name: Name, from: Name, to: Name) -> Name {
+  if name == from { to } else { name }
+}
+
 // Returns the places in a rack where a device of this height would fit, from the bottom up. The
 // slots of the device that's `moving` count as free.
 pub fn free_places(built: Room, rack: Size, units: Units, moving: Name? = none) -> List<Place> {
@@ -226,6 +248,26 @@ pub fn add_feed(current: Plan, upstream: Name?) -> (Plan, Name) {
 
 // Removes a feed or a device, and unplugs what was plugged into it.
 pub fn remove(current: Plan, name: Name) -> Plan {
+  claim if succeeds {
+    result.room.racks == current.room.racks and not result.room.has(name)
+  }
+
+  claim if succeeds {
+    every other: Name {
+      other == name or result.room.feeds.get(other) == current.room.feeds.get(other)
+    }
+  }
+
+  claim if succeeds {
+    every other, device in current.room.devices {
+      other == name or result.room.devices.get(other) == repointed(device, name, none)
+    }
+  }
+
+  claim if succeeds {
+    every other, _ in result.room.devices { current.room.devices.has(other) }
+  }
+
   // A feed that was left with nothing upstream would pass for a mains supply of its own.
   if current.room.feeds.any((_, feed) => feed.upstream == name) {
     fail Refusal { reason: "Other feeds hang from {name}. Move or delete those first." }
@@ -266,6 +308,21 @@ pub fn set_device(current: Plan, name: Name, device: Device) -> Plan {
 
 // Renames a feed or a device, which keeps all that's connected to it.
 pub fn rename(current: Plan, from: Name, to: Name) -> Plan {
+  claim if succeeds { result.room.racks == current.room.racks }
+  claim if succeeds {
+    result.room.feeds.size == current.room.feeds.size and every name, feed in current.room.feeds {
+      result.room.feeds.get(new_name(name, from, to))
+        == if feed.upstream == from { Feed { ..feed, upstream: to } } else { feed }
+    }
+  }
+
+  claim if succeeds {
+    result.room.devices.size == current.room.devices.size
+      and every name, device in current.room.devices {
+        result.room.devices.get(new_name(name, from, to)) == repointed(device, from, to)
+      }
+  }
+
   if to != from and current.room.has(to) { fail plan.name_is_taken(to) }
   changed(current, (edit draft) => {
     draft.feeds = with_key_renamed(draft.feeds, from, to)
@@ -280,8 +337,24 @@ pub fn rename(current: Plan, from: Name, to: Name) -> Plan {
 
 // The entries stay in their order.
 fn with_key_renamed<T: Copy + Owned>(entries: Map<Name, T>, from: Name, to: Name) -> Map<Name, T> {
+  claim if to == from or not entries.has(to) {
+    result.size == entries.size
+      and every name, value in entries { identical(result.get(new_name(name, from, to)), value) }
+  }
+
   var renamed = Map<Name, T>()
   for name, value in entries {
+    invariant if to == from or not entries.has(to) {
+      renamed.size + _rest.size() == entries.size
+        and every other, _ in _rest { not renamed.has(new_name(other, from, to)) }
+    }
+
+    invariant if to == from or not entries.has(to) {
+      every other, kept in entries {
+        _rest.has(other) or identical(renamed.get(new_name(other, from, to)), kept)
+      }
+    }
+
     renamed[if name == from { to } else { name }] = value
   }
 
@@ -289,11 +362,21 @@ fn with_key_renamed<T: Copy + Owned>(entries: Map<Name, T>, from: Name, to: Name
 }
 
 fn repoint_cables(edit draft: Room, from: Name, to: Name?) {
-  for _, edit device in draft.devices {
-    for jack in Jack.all {
-      if device.cable(jack) is some(cable) and cable.to == from {
-        device.set_cable(jack, Cable { ..cable, to })
-      }
+  claim draft.racks == old draft.racks and identical(draft.feeds, old draft.feeds)
+  claim draft.devices.keys() == (old draft.devices).keys()
+  claim every name, device in old draft.devices {
+    draft.devices.get(name) == repointed(device, from, to)
+  }
+
+  for _, edit device in draft.devices { repoint_device(edit device, from, to) }
+}
+
+fn repoint_device(edit device: Device, from: Name, to: Name?) {
+  claim device == repointed(old device, from, to)
+
+  for jack in Jack.all {
+    if device.cable(jack) is some(cable) and cable.to == from {
+      device.set_cable(jack, Cable { ..cable, to })
     }
   }
 }
