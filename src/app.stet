@@ -25,6 +25,13 @@ pub type App {
   pub readonly notice: Text = "",  // A word about the last key, such as why it was refused.
   pub readonly has_quit: Bool = false,
 }
+  // Nothing is in hand during a test, so there's no draft to show in place of the plan.
+  claim @work.cuts.size == 0 or @mode is :browsing
+
+  // No key or dialog changes the plan as a test starts, while it's on, or as it ends.
+  claim every method {
+    if (old @work.cuts).size > 0 or @work.cuts.size > 0 { identical(@work.plan, old @work.plan) }
+  }
 
 pub fn App.new(take opened: Plan) -> App {
   App { cursor: Cursor.new(opened.room), work: Workspace.new(opened) }
@@ -32,6 +39,8 @@ pub fn App.new(take opened: Plan) -> App {
 
 // Returns the plan that's on the screen.
 pub fn App.shown(self) -> Plan {
+  claim if @work.is_testing() { identical(result, @work.plan) }
+
   match @mode {
     :browsing => @work.plan
     :carrying(_, draft) => draft
@@ -59,6 +68,8 @@ fn App.handle(edit self, key: Key) {
 }
 
 fn App.browse(edit self, key: Key) {
+  proved require @mode is :browsing
+
   if jack_of(key) is some(jack) { return @take_cable(jack) }
   match key {
     :char('q') => @has_quit = true
@@ -94,11 +105,12 @@ pub fn App.select_model(edit self, selected: Size) { @dialog = :catalog(selected
 // The new device starts out being carried, so it's only in the plan once it's put down.
 pub fn App.add_device(edit self, model: Model) {
   @close_dialog()
-  (draft, name) = edits.add_device(@work.plan, model, @cursor.place) catch refusal {
-    @notice = refusal.reason
-    return
-  }
+  @pick_up_new(model) catch refusal { @notice = refusal.reason }
+}
 
+fn App.pick_up_new(edit self, model: Model) {
+  @work.check_unlocked()
+  (draft, name) = edits.add_device(@work.plan, model, @cursor.place)
   @cursor.point_at(draft.room, name)
   @mode = :carrying(name, draft)
 }
@@ -169,6 +181,8 @@ fn App.move_cursor(edit self, key: Key) {
 }
 
 fn App.cut(edit self) {
+  proved require @mode is :browsing
+
   if @target() is some(name) and @work.plan.room.is_source(name) { return @work.toggle_cut(name) }
   fail Refusal { reason: "Point at a feed or a strip to cut it. Tab goes to the feeds." }
 }
@@ -180,6 +194,8 @@ fn App.pick_up(edit self) {
 }
 
 fn App.carry(edit self, key: Key, name: Name, draft: Plan) {
+  proved require not @work.is_testing()
+
   if direction_of(key) is some(direction) {
     place = edits.next_place(draft.room, name, direction)
       else fail Refusal { reason: "There's no room for {name} that way." }
@@ -219,6 +235,8 @@ fn App.with_lead_in(self, lead: Lead, target: Name?) -> Plan {
 }
 
 fn App.plug(edit self, key: Key, lead: Lead) {
+  proved require not @work.is_testing()
+
   if jack_of(key) == lead.jack { return @point_at_next_socket(lead) }
   match key {
     :char('+' | '=') => @mode = :plugging(Lead { ..lead, cm: cables.longer(lead.cm) })

@@ -59,6 +59,18 @@ test "during a test, the plan is locked" {
   expect state.work.plan.room.value == room_after(to_web_1 + " k ")
 }
 
+test "nor can a device from the catalog be taken in hand during a test" {
+  var state = after("c")
+  state.add_device(:web)
+  expect state.notice.contains("locked") and state.shown().room.value == made_up_room()
+}
+
+test "undo goes back 200 steps, and no further" {
+  state = after("F".repeat(201) + "u".repeat(200))
+  expect state.notice.is_empty() and state.work.plan.room.value == room_after("F")
+  expect after("F".repeat(201) + "u".repeat(201)).notice == "There's nothing to undo."
+}
+
 const to_billing = "jjjjjjjjjj"
 
 test "moving a cord to the other side makes a machine redundant" {

@@ -23,6 +23,10 @@ pub fn Workspace.is_testing(self) -> Bool { not @cuts.is_empty() }
 
 // Cuts a feed or a strip, or restores it if it's cut already.
 pub fn Workspace.toggle_cut(edit self, source: Name) {
+  claim every name: Name {
+    @cuts.has(name) == ((old @cuts).has(name) != (name == source))
+  }
+
   if not @cuts.swap_remove(source) { @cuts.add(source) }
 }
 
@@ -37,6 +41,7 @@ pub fn Workspace.check_unlocked(self) {
 pub fn Workspace.apply(edit self, take edited: Plan) {
   claim succeeds == (old @cuts).is_empty()
   claim if succeeds { @plan == old edited }
+  claim if @plan != old @plan { identical(@past.last(), old @plan) }
 
   @check_unlocked()
   if edited == @plan { return }
@@ -46,12 +51,22 @@ pub fn Workspace.apply(edit self, take edited: Plan) {
 }
 
 pub fn Workspace.undo(edit self) {
+  claim succeeds == ((old @cuts).is_empty() and (old @past).size > 0)
+  claim if succeeds {
+    identical((old @past).last(), @plan) and identical(@future.last(), old @plan)
+  }
+
   @check_unlocked()
   earlier = @past.pop() else fail Refusal { reason: "There's nothing to undo." }
   @future.push(replace(edit @plan, earlier))
 }
 
 pub fn Workspace.redo(edit self) {
+  claim succeeds == ((old @cuts).is_empty() and (old @future).size > 0)
+  claim if succeeds {
+    identical((old @future).last(), @plan) and identical(@past.last(), old @plan)
+  }
+
   @check_unlocked()
   later = @future.pop() else fail Refusal { reason: "There's nothing to redo." }
   @past.push(replace(edit @plan, later))
