@@ -10,6 +10,24 @@ const rack_width_mm = 600
 const tray_clearance_mm = 300
 const slack_mm = 400  // From both sockets to the side of the rack.
 
+// Whether a cable of this length can't reach, by the figures in NOTES.md. To another rack, it has
+// to be long enough to pass over each one on its way.
+pub spec fn falls_short(built: Room, from: Device, target: Name, cm: Int) -> Bool {
+  spare_mm = 10 * cm - 400
+  start = from.place.slot + from.units - 1
+  to = built.devices.get(target)
+    else return built.racks.get(from.place.rack) is some(own)
+      and spare_mm < 45 * (own.units - start) + 300
+
+  end = to.place.slot + to.units - 1
+  (left, right) = (min(from.place.rack, to.place.rack), max(from.place.rack, to.place.rack))
+  if left == right { return spare_mm < 45 * (start - end).abs() }
+  any position, rack in built.racks {
+    left <= position <= right
+      and spare_mm < 45 * (2 * rack.units - start - end) + 2 * 300 + 600 * (right - left)
+  }
+}
+
 // Returns the centimeters of cable that it takes to reach a device, or a feed if there's none.
 fn route_cm(built: Room, from: Device, to: Device?) -> Int {
   far_rack = to?.place.rack else from.place.rack
@@ -30,11 +48,34 @@ fn climb_mm(device: Device, rack_units: Int) -> Int {
 }
 
 pub fn needed_cm(built: Room, device: Device, target: Name) -> Int {
+  claim every cm: Int { (cm < result) == falls_short(built, device, target, cm) }
+
   route_cm(built, device, built.devices.get(target))
 }
 
 pub fn is_short(built: Room, device: Device, cable: Cable) -> Bool {
+  claim result == (cable.to is some(target) and falls_short(built, device, target, cable.cm))
+
   cable.to is some(target) and cable.cm < needed_cm(built, device, target)
+}
+
+// A cable that isn't called short spans the height and the distance between its ends, and more.
+pub proof fn what_is_not_short_can_reach(
+  built: Room,
+  from: Device,
+  cable: Cable,
+  target: Name,
+  to: Device,
+) {
+  require cable.to == target, built.devices.get(target) == to
+  require built.racks.get(from.place.rack) is some(own) and from.top_slot() <= own.units
+  require built.racks.get(to.place.rack) is some(far) and to.top_slot() <= far.units
+  require not is_short(built, from, cable)
+
+  // In hundredths of a millimeter, since a slot is 44.45 mm high.
+  claim 1000 * cable.cm
+    > 4445 * (from.top_slot() - to.top_slot()).abs()
+      + 60_000 * (from.place.rack - to.place.rack).abs()
 }
 
 const stock_cm: List<Centimeters> = [

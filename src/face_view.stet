@@ -84,6 +84,13 @@ fn marks(shown: Scene, name: Name, device: Device, style: Style, is_wide: Bool) 
 // A live cord shows the letter of its mains feed, and a dead cable shows a cross. One that's too
 // short is on red.
 fn mark(shown: Scene, device: Device, jack: Jack, style: Style) -> Run {
+  claim if not paint.is_red(style) {
+    (result.style.background is :red)
+      == (device.cable(jack) is some(cable)
+        and cable.to is some(target)
+        and cables.falls_short(shown.room, device, target, cable.cm))
+  }
+
   cable = device.cable(jack) else return Run { text: " ", style }
   if cable.to is none { return Run { text: "-", style } }
   var run = Run { text: "×", style }

@@ -14,6 +14,8 @@ pub const alarm = Style { color: :red, bold: true }
 pub const yellow_block = Style { color: :numbered(16), background: :numbered(220) }
 pub const red_block = Style { color: :numbered(231), background: :red, bold: true }
 
+pub spec fn is_red(style: Style) -> Bool { style.color is :red or style.background is :red }
+
 table tone_style(tone: Tone) -> Style {
   :alarm   => alarm
   :caution => caution
@@ -50,6 +52,9 @@ pub fn source_status(state: SourceState, unit: Str = "") -> (Text, Style) {
 
 // Green is comfortable, yellow is above 80% of the limit, and red is over it.
 pub fn load_style(load: Int, limit: Int) -> Style {
+  claim is_red(result) == (load > limit)
+  claim (result.color is :yellow) == (load <= limit and 100 * load > 80 * limit)
+
   if room.is_over(load, limit) { alarm } else if load * 5 > limit * 4 { caution } else { good }
 }
 

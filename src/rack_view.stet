@@ -85,13 +85,19 @@ fn draw_cursor(edit frame: Frame, layout: Layout, shown: Scene) {
   frame.put(left + 2, layout.row(top), "▶", style)
 }
 
+fn border_style(rack: room.Rack, load: room.RackLoad) -> Style {
+  claim paint.is_red(result) == (load.kg > rack.limit_kg or load.watts > rack.limit_watts)
+
+  is_over = room.is_over(load.kg, rack.limit_kg) or room.is_over(load.watts, rack.limit_watts)
+  if is_over { paint.alarm } else { paint.faint }
+}
+
 fn draw_cabinet(edit frame: Frame, layout: Layout, shown: Room, position: Size) {
   rack = shown.racks[position]
   left = layout.left(position)
   inside = layout.width - 4
   load = shown.rack_load(position)
-  is_over = room.is_over(load.kg, rack.limit_kg) or room.is_over(load.watts, rack.limit_watts)
-  border = if is_over { paint.alarm } else { paint.faint }
+  border = border_style(rack, load)
 
   top = min(rack.units, layout.top_slot)
   top_row = min(layout.row(top), layout.base_row()) - 1

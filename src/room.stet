@@ -167,8 +167,23 @@ fn count_plugs(edit used: Map<Name, Int>, device: Device) {
 
 pub data RackLoad { kg: Int, watts: Int }
 
+pub spec fn kg_in(built: Room, rack: Size) -> Int {
+  built.devices.values().sum(device => if device.place.rack == rack { device.kg } else { 0 })
+}
+
+pub spec fn watts_in(built: Room, rack: Size) -> Int {
+  built.devices.values()
+    .sum(device => if device.place.rack == rack and device.kind is :server | :switch {
+      device.watts
+    } else {
+      0
+    })
+}
+
 // Returns the weight of a rack's devices, and the power that its machines draw when they all run.
 pub fn Room.rack_load(self, rack: Size) -> RackLoad {
+  claim result.kg == kg_in(self, rack) and result.watts == watts_in(self, rack)
+
   var load = RackLoad { kg: 0, watts: 0 }
   for _, device in @devices {
     if device.place.rack != rack { continue }
