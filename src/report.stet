@@ -77,7 +77,18 @@ fn power_problem(built: Room, grid: Grid, name: Name, device: Device) -> Line? {
   }
 }
 
+spec fn has_fate(name: Name, fate: Fate, grid: Grid, outcome: Outage) -> Bool {
+  grid.supplies.get(name) is some(supply) and outage.fate_of(supply, outcome.off) == fate
+}
+
+pub spec fn count_of(fate: Fate, grid: Grid, outcome: Outage) -> Int {
+  grid.supplies.values().count(supply => outage.fate_of(supply, outcome.off) == fate)
+}
+
 fn machines_that(fate: Fate, grid: Grid, outcome: Outage) -> List<Name> {
+  claim every name: Name { result.has(name) == has_fate(name, fate, grid, outcome) }
+  claim result.size == count_of(fate, grid, outcome)
+
   grid.supplies.filter_map((name, supply) => if outage.fate_of(supply, outcome.off) == fate {
     copy name
   } else {
@@ -86,6 +97,13 @@ fn machines_that(fate: Fate, grid: Grid, outcome: Outage) -> List<Name> {
 }
 
 pub fn headline(grid: Grid, outcome: Outage) -> Text {
+  claim result
+    == signed_decimal(count_of(:dark, grid, outcome))
+      + " dark, "
+      + signed_decimal(count_of(:lost_cord, grid, outcome))
+      + " on one cord, "
+      + outcome.trips.size.with_noun("overload", "overloads")
+
   dark = machines_that(:dark, grid, outcome).size
   survivors = machines_that(:lost_cord, grid, outcome).size
   "{dark} dark, {survivors} on one cord, {outcome.trips.size.with_noun("overload", "overloads")}"
@@ -93,10 +111,19 @@ pub fn headline(grid: Grid, outcome: Outage) -> Text {
 
 // Returns what a test found, with the worst first.
 pub fn findings(built: Room, grid: Grid, outcome: Outage) -> List<Line> {
-  var lines = outcome.trips.map(trip => alarm(describe_trip(trip, outcome)))
-  for causes, names in dark_by_cause(grid, outcome) {
-    lines.push(alarm("DARK: {names.join(", ")} (lost {causes})."))
+  // Every trip has an alarm, and so has every group of dark machines.
+  claim every trip in outcome.trips { result.has(alarm(describe_trip(trip, outcome))) }
+  claim every causes, names in dark_by_cause(grid, outcome) { result.has(dark_line(causes, names)) }
+  claim if machines_that(:lost_cord, grid, outcome) returns names and names.size > 0 {
+    result.has(Line { tone: :caution, text: list_of("On one cord", names) })
   }
+
+  // The all clear is given just when nothing trips or dies.
+  claim result.any(line => line.tone is :good)
+    == (outcome.trips.size == 0 and every name: Name { not has_fate(name, :dark, grid, outcome) })
+
+  var lines = outcome.trips.map(trip => alarm(describe_trip(trip, outcome)))
+  for causes, names in dark_by_cause(grid, outcome) { lines.push(dark_line(causes, names)) }
 
   if lines.is_empty() { lines.push(Line { tone: :good, text: "Nothing goes dark." }) }
   add_names(
@@ -116,10 +143,14 @@ pub fn findings(built: Room, grid: Grid, outcome: Outage) -> List<Line> {
   lines
 }
 
+fn dark_line(causes: Str, names: [Name]) -> Line {
+  alarm("DARK: {names.join(", ")} (lost {causes}).")
+}
+
+fn list_of(title: Str, names: [Name]) -> Text { "{title}: {names.join(", ")}." }
+
 fn add_names(edit lines: List<Line>, tone: Tone, title: Str, names: [Name]) {
-  if not names.is_empty() {
-    lines.push(Line { tone, text: "{title}: {names.join(", ")}." })
-  }
+  if not names.is_empty() { lines.push(Line { tone, text: list_of(title, names) }) }
 }
 
 fn describe_trip(trip: Trip, outcome: Outage) -> Text {
@@ -142,12 +173,33 @@ fn describe_trip(trip: Trip, outcome: Outage) -> Text {
 
 // Groups the dark machines by what went off upstream of them.
 fn dark_by_cause(grid: Grid, outcome: Outage) -> Map<Text, List<Name>> {
+  claim every _, names in result {
+    names.size > 0 and every name in names { has_fate(name, :dark, grid, outcome) }
+  }
+
+  claim every name: Name {
+    if has_fate(name, :dark, grid, outcome) {
+      any _, names in result { names.has(name) }
+    }
+  }
+
   var groups = Map<Text, List<Name>>()
-  for name in machines_that(:dark, grid, outcome) {
+  dark = machines_that(:dark, grid, outcome)
+  for at, name in dark {
+    invariant every done in dark[..at] {
+      any causes: Text { groups.get(causes) is some(names) and names.has(done) }
+    }
+
     supply = grid.supplies[name]
     var lost = (supply.first + supply.second).filter(source => outcome.off.has(source)).sorted()
     lost.dedup()
-    groups.get_or_insert(lost.join(" and "), []).push(name)
+    key = lost.join(" and ")
+    spec before = groups
+    groups.get_or_insert(key, []).push(name)
+    prove groups.get(key) is some(names) and names.has(name)
+    prove every other, names in before {
+      groups.get(other) is some(now) and every kept in names { now.has(kept) }
+    }
   }
 
   groups
