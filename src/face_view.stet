@@ -23,6 +23,22 @@ const dark_face = Style { color: :numbered(167), background: :numbered(233) }
 
 // Returns a face's style, and the word that a test puts in place of its marks.
 fn look(shown: Scene, name: Name, device: Device) -> (Style, Text?) {
+  claim if shown.held != name and shown.grid.supplies.get(name) is some(supply) {
+    fate = outage.fate_of(supply, shown.outage.off)
+    (result.1 == "DARK") == (fate is :dark)
+      and (result.0 == paint.yellow_block) == (fate is :lost_cord)
+      and (result.0 == face_style(device.kind)) == (fate is :unaffected)
+  }
+
+  claim if shown.held != name and not shown.grid.supplies.has(name) {
+    match shown.state_of(name) {
+      :carrying(load, limit) => result.1 is none and paint.is_red(result.0) == (load > limit)
+      :cut => result.1 == "CUT"
+      :tripped => result.1 == "TRIP"
+      :dead => result.1 == "dead"
+    }
+  }
+
   if shown.held == name { return (held_face, none) }
   usual = face_style(device.kind)
   if shown.grid.supplies.get(name) is some(supply) {

@@ -39,6 +39,13 @@ pub fn scroll_start(focus: Int, shown: Int, total: Int) -> Size {
 
 // Returns a feed's or a strip's load against its limit, or why it has none.
 pub fn source_status(state: SourceState, unit: Str = "") -> (Text, Style) {
+  claim match state {
+    :carrying(load, limit) => is_red(result.1) == (load > limit)
+    :cut => result.0 == "CUT" and is_red(result.1)
+    :tripped => result.0 == "TRIP" and is_red(result.1)
+    :dead => result.0 == "dead" and is_red(result.1)
+  }
+
   match state {
     :carrying(load, limit) => (
       "{if room.is_over(load, limit) { "!" } else { "" }}{load}/{limit}{unit}",

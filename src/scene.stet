@@ -23,6 +23,18 @@ pub data Scene {
 }
 
 pub fn Scene.new(state: App) -> Scene {
+  claim identical(result.grid, Grid.new(result.room))
+  claim if state.work.is_testing() {
+    identical(result.room, state.work.plan.room)
+      and identical(result.outage, outage.cut(result.grid, state.work.cuts))
+      and result.lines == report.findings(result.room, result.grid, result.outage)
+  } else {
+    result.outage.off.is_empty() and result.lines == report.problems(result.room, result.grid)
+  }
+
+  claim result.is_testing() == state.work.is_testing()
+  claim if result.is_testing() { result.held is none }
+
   shown = state.shown().room
   grid = Grid.new(shown)
   is_testing = state.work.is_testing()
@@ -60,6 +72,18 @@ pub fn Scene.is_testing(self) -> Bool { not @outage.cuts.is_empty() }
 pub type SourceState = carrying(load: Int, limit: Int) | cut | tripped | dead
 
 pub fn Scene.state_of(self, source: Name) -> SourceState {
+  claim (result is :cut) == @outage.cuts.has(source)
+  claim (result is :tripped) == (@outage.off.has(source) and not @outage.cuts.has(source))
+  claim if result is :carrying(load, limit) {
+    load == @outage.loads.on(source) and @grid.limits.get(source) == limit
+  }
+
+  // Of those that had power, just the ones that still have it show a load.
+  claim if power.chain_from(@room, source) returns chain and chain.size > 0 {
+    (result is :carrying(_, _))
+      == (loads.is_live(chain, @outage.off) and not @outage.cuts.has(source))
+  }
+
   if @outage.cuts.has(source) { return :cut }
   if @outage.off.has(source) { return :tripped }
   if power.chain_from(@room, source).any(name => @outage.off.has(name)) { return :dead }
