@@ -1,0 +1,100 @@
+// A slow model of the room's rules, for tests to compare the program with. It's written from the
+// words of SPEC.md and NOTES.md, and calls none of the program's functions.
+import ./outage { Fate }
+import ./room { Device, Name, Room }
+
+pub fn has_power(made: Room, plug: Name?, off: [Name]) -> Bool {
+  source = plug else return false
+  if off.has(source) { return false }
+  match made.feeds.get(source) {
+    some(feed) => feed.upstream is none or has_power(made, feed.upstream, off)
+    none => has_power(made, made.devices[source].first_cord.to, off)
+  }
+}
+
+pub fn live_cords(made: Room, machine: Device, off: [Name]) -> List<Name> {
+  [machine.first_cord.to, machine.second_cord?.to].filter_map(
+    plug => if has_power(made, plug, off) { plug } else { none }
+  )
+}
+
+// A source carries what its own sockets draw.
+pub fn carried(made: Room, source: Name, off: [Name]) -> Int {
+  var total = 0
+  for name, feed in made.feeds {
+    if feed.upstream == source { total += carried(made, name, off) }
+  }
+
+  for name, device in made.devices {
+    if device.kind is :strip {
+      if device.first_cord.to == source { total += carried(made, name, off) }
+      continue
+    }
+
+    cords = live_cords(made, device, off)
+    for at, plug in cords {
+      if plug == source { total += (device.watts + cords.size - 1 - at) / cords.size }
+    }
+  }
+
+  total
+}
+
+// Returns the machines that would load a source more while these are off, if each were by itself.
+pub fn movers(made: Room, source: Name, off: [Name]) -> List<Name> {
+  made.devices.keys().filter(name => {
+    var alone = copy made
+    alone.devices.retain((other, device) => other == name or device.kind is :strip)
+    carried(alone, source, off) > carried(alone, source, [])
+  })
+}
+
+// Returns each feed and strip, with its limit.
+pub fn limits(made: Room) -> Map<Name, Int> {
+  var found = Map<Name, Int>()
+  for name, feed in made.feeds { found[name] = feed.limit_watts }
+  for name, device in made.devices {
+    if device.kind is :strip { found[name] = device.watts }
+  }
+
+  found
+}
+
+// `before` is what had gone off by then.
+pub data Overload { source: Name, wave: Int, load: Int, before: List<Name> }
+
+pub data Outcome { overloads: List<Overload>, off: List<Name>, waves: Int }
+
+pub fn outcome(made: Room, cuts: [Name]) -> Outcome {
+  var off = copy cuts, overloads = List<Overload>(), waves = 0
+  loop {
+    before = copy off
+    for source, limit in limits(made) {
+      load = carried(made, source, before)
+      if load > limit {
+        overloads.push(Overload { source, wave: waves + 1, load, before })
+        off.push(source)
+      }
+    }
+
+    if off == before { return Outcome { overloads, off, waves } }
+    waves += 1
+  }
+}
+
+// Returns each thing that was off, and by itself takes a cord from a machine that moved.
+pub fn causes(made: Room, overload: Overload) -> List<Name> {
+  moved = movers(made, overload.source, overload.before)
+  overload.before.filter(
+    lost => moved.any(name => live_cords(made, made.devices[name], [lost]).size == 1)
+  )
+}
+
+pub fn fate(made: Room, machine: Device, off: [Name]) -> Fate {
+  match (live_cords(made, machine, []).size, live_cords(made, machine, off).size) {
+    (0, _) => :never_on
+    (_, 0) => :dark
+    (2, 1) => :lost_cord
+    else => :unaffected
+  }
+}
