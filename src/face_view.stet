@@ -72,6 +72,8 @@ pub fn draw(edit frame: Frame, shown: Scene, name: Name, device: Device) {
           marks(shown, name, device, style, width - tui.display_width(name) >= room_for_figure)
       }
 
+      // put_row leaves out trailing spaces, so the whole row gets its color first.
+      frame.put(0, 0, " ".repeat(width), style)
       frame.put(0, 0, paint.fit("▌{name}", width - tui.row_width(tail)), style)
       frame.put_row(width - tui.row_width(tail), 0, tail)
     } else {

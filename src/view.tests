@@ -48,6 +48,14 @@ test "a device's face has the letter of the mains feed that each cord leads to" 
     and text.contains("dns      B •")
 }
 
+test "a face has its color right to its edge, even where it has no cable to mark" {
+  var built = made_up_room()
+  built.devices["pdu-1b"].watts = 1
+  var driver = Driver.new(built)
+  red = driver.frame().runs()[4].filter(run => run.style.background is :red)
+  expect red.map(run => run.text).join("") == "▌pdu-1b   B  "
+}
+
 test "the details follow each cord upstream, and say where two meet" {
   text = screen_after("j".repeat(10))
   expect text.contains("NOT redundant: shares UPS A")
