@@ -1,7 +1,7 @@
 // A slow model of the room's rules, for tests to compare the program with. It's written from the
 // words of SPEC.md and NOTES.md, and calls none of the program's functions.
 import ./outage { Fate }
-import ./room { Device, Name, Room }
+import ./room { Cable, Device, Name, Room }
 
 pub fn has_power(made: Room, plug: Name?, off: [Name]) -> Bool {
   source = plug else return false
@@ -97,4 +97,41 @@ pub fn fate(made: Room, machine: Device, off: [Name]) -> Fate {
     (2, 1) => :lost_cord
     else => :unaffected
   }
+}
+
+// Returns a rack's weight, and the full draw of its machines.
+pub fn rack_load(made: Room, rack: Int) -> (Int, Int) {
+  inside = made.devices.values().filter(device => device.place.rack == rack)
+  machines = inside.filter(device => device.kind is not :strip)
+  (inside.sum(device => device.kg), machines.sum(machine => machine.watts))
+}
+
+pub fn top_slot(device: Device) -> Int { device.place.slot + device.units - 1 }
+
+// Walks a cable's route a slot and a rack at a time, and returns its length in millimeters.
+pub fn route_mm(made: Room, from: Device, target: Name) -> Int {
+  end = made.devices.get(target)
+  var rack: Int = from.place.rack, slot = top_slot(from), mm = 400
+  if end?.place.rack != from.place.rack {
+    mm += 300
+    loop {
+      while slot < made.racks[rack].units { (slot, mm) = (slot + 1, mm + 45) }
+      goal = end?.place.rack else return mm
+      if rack == goal { break }
+      (rack, mm) = (rack + (goal - rack).sign(), mm + 600)
+    }
+
+    mm += 300
+  }
+
+  mm + 45 * (slot - top_slot(made.devices[target])).abs()
+}
+
+pub fn is_short(made: Room, from: Device, cable: Cable?) -> Bool {
+  some(Cable { cm, to: some(target) }) = cable else return false
+  10 * cm < route_mm(made, from, target)
+}
+
+pub fn cables(device: Device) -> [Cable?; 3] {
+  [device.first_cord, device.second_cord, device.network]
 }
