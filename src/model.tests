@@ -135,3 +135,25 @@ pub fn is_short(made: Room, from: Device, cable: Cable?) -> Bool {
 pub fn cables(device: Device) -> [Cable?; 3] {
   [device.first_cord, device.second_cord, device.network]
 }
+
+// Returns the mains feed that a live cord leads to.
+pub fn mains_of(made: Room, plug: Name) -> Name {
+  next = if made.feeds.get(plug) is some(feed) {
+    feed.upstream
+  } else {
+    made.devices[plug].first_cord.to
+  }
+
+  if next is some(upstream) { mains_of(made, upstream) } else { plug }
+}
+
+// Returns the room as it would be if no cable that's too short were plugged in.
+pub fn without_short_cords(made: Room) -> Room {
+  var real = copy made
+  for _, edit device in real.devices {
+    if is_short(made, device, device.first_cord) { device.first_cord.to = none }
+    if is_short(made, device, device.second_cord) { device.second_cord = none }
+  }
+
+  real
+}
