@@ -73,6 +73,14 @@ test "testing neither creates the file nor changes it" {
   expect main() == 0 and Fs.files["room.json"] == before
 }
 
+test "s and S in a form are just letters" {
+  run_as_written()
+  Stdin.after(1s, "esS")
+  Stdin.after(2s, "\x1b")
+  Stdin.after(3s, "q")
+  expect main() == 0 and Stdout.out.contains("sS") and Fs.files.is_empty()
+}
+
 test "a room that can't be saved is printed at the end" {
   run_as_written()
   Fs.free_bytes = 0
