@@ -23,6 +23,9 @@ const time_to_stop = 5s
 // How soon a change is saved, and how often a save that failed is tried again.
 const save_interval = 300ms
 
+// Nothing else writes, so nothing gets round the check that RoomFile.save makes.
+claim never uses files except [files.read, storage.RoomFile.save]
+
 type State { app: App, file: RoomFile }
 
 fn show(path: Path, edit state: State) {

@@ -95,3 +95,11 @@ test "a file that isn't a room is left alone" {
   expect main() == 1 and Fs.files["room.json"] == "shopping list"
   expect Log.lines.any(line => line.contains("doesn't hold a room"))
 }
+
+test "a file that it may not read isn't taken for a missing one" {
+  run_as_written()
+  Fs.files["room.json"] = copy "private".bytes
+  Fs.denied = ["room.json"]
+  expect main() == 1 and Fs.files["room.json"] == "private"
+  expect Log.lines.any(line => line.contains("can't read"))
+}

@@ -34,6 +34,14 @@ pub proof fn what_is_saved_opens_again(saved: Plan) {
 
 // If there's no file yet, the plan is the made-up room, which isn't written until it's changed.
 pub fn open(path: Path) -> (RoomFile, Plan) {
+  // The made-up room stands in only for a missing file, and never for one that can't be read.
+  claim if succeeds {
+    match result.0.contents {
+      some(bytes) => io.read(path, _) returned bytes and from_json(bytes) == result.1
+      none => io.read(path, _) failed io.Error { reason: :missing, .. }
+    }
+  }
+
   contents: List<u8>? = io.read(path) catch io.Error { reason: :missing, .. } { none }
   opened = if contents is some(bytes) { from_json(bytes) } else { Plan.new(sample.made_up_room()) }
   (RoomFile { contents, settled: opened }, opened)
@@ -45,19 +53,28 @@ pub fn RoomFile.is_behind(self, current: Plan) -> Bool {
   @problem is not none or current != @settled
 }
 
+// What was last read or written here was a room, so that needs no second look.
+fn RoomFile.check_replaceable(self, found: [u8], bytes: [u8], overwrites: Bool) {
+  claim succeeds
+    == (found == bytes or @contents == found or (overwrites and from_json(found) succeeds))
+
+  // It already holds these bytes if an earlier save failed at its very end.
+  if found == bytes or @contents == found { return }
+  _ = from_json(found) catch _ { fail Refusal { reason: "the file no longer holds a room" } }
+  if not overwrites {
+    fail Refusal { reason: "the file was changed elsewhere, and S overwrites it" }
+  }
+}
+
 // Saves the plan, or else sets `problem`. Changes that something else has made to the file are
 // only replaced if `overwrites` is set, and then only if the file still holds a room.
 pub fn RoomFile.save(edit self, path: Path, current: Plan, overwrites: Bool = false) {
+  // The plan only counts as saved once it has been written.
+  claim if @problem is none { @settled == current and io.update returned _ }
+
   bytes = to_json(current.room).into_bytes()
   io.update(path, wait: 2s, found => {
-    // It already holds these bytes if an earlier save failed at its very end.
-    if found is some(other) and other != bytes and @contents != other {
-      _ = from_json(other) catch _ { fail Refusal { reason: "the file no longer holds a room" } }
-      if not overwrites {
-        fail Refusal { reason: "the file was changed elsewhere, and S overwrites it" }
-      }
-    }
-
+    if found is some(other) { @check_replaceable(other, bytes, overwrites) }
     copy bytes
   }) catch e {
     @problem = match e {
