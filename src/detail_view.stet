@@ -92,6 +92,9 @@ fn describe_device(shown: Scene, name: Name, device: Device) -> List<List<Run>> 
 }
 
 fn redundancy_run(redundancy: power.Redundancy) -> Run {
+  claim (result.text == "redundant") == (redundancy is :redundant)
+  claim (result.style == paint.good) == (redundancy is :redundant)
+
   match redundancy {
     :unpowered => run("no power", paint.caution)
     :one_cord => run("one cord", paint.caution)

@@ -3,7 +3,7 @@ import extra/term_ui as ui
 import extra/tui { Frame, Style }
 import ./app { App }
 import ./plan { Plan }
-import ./room { Room }
+import ./room { Name, Room }
 import ./sample { made_up_room }
 import ./view
 
@@ -22,6 +22,24 @@ pub fn Driver.frame(edit self, keys: Str = "") -> Frame {
 }
 
 pub fn Driver.press(edit self, keys: Str = "") -> ignorable Text { @frame(keys).text() }
+
+// Goes to a feed or a device with the arrow keys.
+pub fn Driver.go_to(edit self, name: Name) {
+  built = copy @state.work.plan.room
+  if @state.cursor.feed is not none { @state.press(:tab) }
+  if built.devices.get(name) is some(device) {
+    across = device.place.rack - @state.cursor.place.rack
+    for _ in 0..across.abs() {
+      @state.press(if across < 0 { :left } else { :right })
+    }
+
+    for _ in 0..built.racks[device.place.rack].units { @state.press(:up) }
+  } else {
+    @state.press(:tab)
+  }
+
+  while @state.cursor.target(built) != name { @state.press(:down) }
+}
 
 // Returns the made-up room's screen after these keys.
 pub fn screen_after(keys: Str) -> Text {

@@ -157,3 +157,8 @@ pub fn without_short_cords(made: Room) -> Room {
 
   real
 }
+
+// Whether a machine would keep a live cord, whichever one feed or strip were off.
+pub fn survives_any_loss(made: Room, machine: Device) -> Bool {
+  limits(made).all((lost, _) => not live_cords(made, machine, [lost]).is_empty())
+}

@@ -74,8 +74,7 @@ fn compare(sources: [Source; 10], machines: [Machine]) -> Int {
   for name, supply in grid.supplies {
     machine = made.devices[name]
     expect outage.fate_of(supply, found.off) == model.fate(made, machine, off)
-    survives_any_loss = names.all(lost => not live_cords(made, machine, [lost]).is_empty())
-    expect (supply.redundancy() is :redundant) == survives_any_loss
+    expect (supply.redundancy() is :redundant) == model.survives_any_loss(made, machine)
   }
 
   // A cause went off before the trip that it explains, and took a cord from a machine that's named.

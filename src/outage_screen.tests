@@ -62,23 +62,6 @@ fn Case.marks(self, device: Device) -> Text {
   @cord_mark(device.first_cord) + @cord_mark(device.second_cord) + network
 }
 
-// Goes to a feed or a strip with the arrow keys, and cuts it.
-fn cut(edit driver: Driver, made: Room, source: Name) {
-  if driver.state.cursor.feed is not none { driver.press("\t") }
-  if made.devices.get(source) is some(strip) {
-    across = strip.place.rack - driver.state.cursor.place.rack
-    driver.press((if across < 0 { "h" } else { "l" }).repeat(across.abs()) + "k".repeat(20))
-  } else {
-    driver.press("\t")
-  }
-
-  for _ in 0..20 {
-    if driver.state.cursor.target(made) != source { driver.state.press(:down) }
-  }
-
-  driver.press("c")
-}
-
 fn Case.check_face(self, name: Name, device: Device, face: Face) {
   (text, style) = (text_of(face.cells), face.cells[0].style)
   if device.kind is :strip {
@@ -181,7 +164,11 @@ fn Case.check_report(self, rows: [List<Cell>]) {
 
 fn Case.check(self) {
   var driver = Driver.new(@made, standard)
-  for source in @cuts { cut(edit driver, @made, source) }
+  for source in @cuts {
+    driver.go_to(source)
+    driver.press("c")
+  }
+
   @check_screen(Screen.new(driver.frame()), shows_all: false)
   driver.session.resize(large)
   @check_screen(Screen.new(driver.frame()), shows_all: true)

@@ -120,9 +120,7 @@ fn warning(made: Room, name: Name, device: Device) -> Text? {
   if cords == 0 { return "{name} has no power." }
   if device.second_cord is none { return none }
   if cords == 1 { return "{name} has power on only one" }
-  has_weak_point =
-    model.limits(made).any((lost, _) => model.live_cords(made, device, [lost]).is_empty())
-  if has_weak_point { "{name} isn't redundant" } else { none }
+  if model.survives_any_loss(made, device) { none } else { "{name} isn't redundant" }
 }
 
 fn check_problems(made: Room, seen: Screen) {
@@ -162,4 +160,36 @@ test "that holds of rooms that have each kind of alarm" {
   for kind in ["carries", "holds", "draws", "cord 1", "cord 2", "network cable"] {
     expect found.count(alarm => alarm.contains(kind)) >= 5
   }
+}
+
+fn verdict(made: Room, machine: Device) -> Str {
+  match model.live_cords(made, machine, []).size {
+    0 => "no power"
+    1 => "one cord"
+    else => if model.survives_any_loss(made, machine) { "redundant" } else { "NOT redundant" }
+  }
+}
+
+fn check_details(seed: Int) {
+  var rng = random.new(seed)
+  made = random_room(edit rng)
+  var driver = Driver.new(made, (100, 24))
+  for name, device in made.devices {
+    driver.go_to(name)
+    seen = Screen.new(driver.frame())
+    (_, top) = seen.find("─ {name} · ") else panic("{name} isn't described")
+    if device.kind is not :strip {
+      expect text_of(seen.rows[top]).contains(" · {verdict(made, device)}")
+    }
+
+    for at, cable in model.cables(device).filter(cable => cable is not none) {
+      expect seen.rows[top + 1 + at].any(cell => cell.is_red())
+        == model.is_short(made, device, cable)
+    }
+  }
+}
+
+test "a device's details call it redundant, or a cable short, just when it is" {
+  set_time_limit(120s)
+  for seed in 0..20 { check_details(seed) }
 }
