@@ -92,10 +92,18 @@ fn check_key(before: App, key: Char, now: Room) {
       expected.devices[lead.device].set_cable(lead.jack, Cable { cm: lead.cm, to })
     }
     :browsing if key == 'd' and before.cursor.target(expected) is some(name) =>
-      expected = remove(before.work.plan, name).room.value
+      expected = copy remove(before.work.plan, name).room.value
     :browsing => {
-      expect now.racks.size == expected.racks.size + if key == 'r' { 1 } else { -1 }
-      expect by_rack_name(now) == by_rack_name(expected) and now.feeds == expected.feeds
+      at = before.cursor.place.rack
+      if key == 'r' {
+        expected.racks.insert(at + 1, now.racks[at + 1])
+      } else {
+        _ = expected.racks.remove(at)
+      }
+
+      expect now.racks == expected.racks
+      expect by_rack_name(now) == by_rack_name(before.work.plan.room)
+        and now.feeds == expected.feeds
       return
     }
   }

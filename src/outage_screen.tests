@@ -170,9 +170,14 @@ fn Case.check(self) {
   }
 
   @check_screen(Screen.new(driver.frame()), shows_all: false)
+  panel = driver.press().words().list().join(" ")
   driver.session.resize(large)
   @check_screen(Screen.new(driver.frame()), shows_all: true)
-  @check_report(Screen.new(driver.frame("v")).dialog_rows("{@machines([:dark]).size} dark"))
+  report = Screen.new(driver.frame("v")).dialog_rows("{@machines([:dark]).size} dark")
+  @check_report(report)
+
+  // The panel below the racks never drops a finding without saying so.
+  expect panel.contains("v shows all") != report.all(row => panel.contains(text_of(row)))
   expect driver.state.work.plan.room.value == @made
 }
 

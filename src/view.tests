@@ -102,22 +102,24 @@ test "the second outage and its cause are on the screen" {
   expect text.contains("gpu-1   DARK") and text.contains("DARK: console (lost B3).")
 }
 
-test "a list of dark machines that's longer than the screen can be read to its end" {
+test "a list of machines that's longer than the screen can be read to its end" {
   var built = made_up_room()
-  built.devices["pdu-1a"].sockets = 999
+  for strip in ["pdu-1a", "pdu-1b"] { built.devices[strip].sockets = 999 }
+  (second_cord, headline) =
+    each((none, "298 dark, 4 on"), (built.devices["web-1"].second_cord, "1 dark, 301 on"))
   names =
     List.filled_by(297, at => room.Name.of("a-long-named-machine-{at}") else panic("it's a name"))
   for at, name in names {
     if at % 99 == 0 { built.racks.push(room.Rack { ..built.racks[0], units: 99 }) }
     place = room.Place { rack: built.racks.size - 1, slot: at % 99 + 1 }
-    built.devices[name] = room.Device { ..built.devices["sw-web"], place }
+    built.devices[name] = room.Device { ..built.devices["sw-web"], place, second_cord, watts: 1 }
   }
 
   var driver = Driver.new(built)
-  expect driver.press("c").contains("298 dark") and driver.press().contains("v shows all")
+  expect driver.press("c").contains(headline) and driver.press().contains("v shows all")
   var pages = driver.press("v")
-  for _ in 0..20 { pages += driver.press("\x1b[6~") }
-  expect names.all(name => pages.contains("{name},") or pages.contains("{name} "))
+  for _ in 0..40 { pages += driver.press("\x1b[6~") }
+  expect names.all(name => [",", ".", " "].any(end => pages.contains("{name}{end}")))
   expect pages.contains("On one cord: web-1")
 }
 
