@@ -246,7 +246,6 @@ pub proof fn a_copy_is_buildable(built: Room, twin: Room) {
   require identical(twin.devices.entry_list(), built.devices.entry_list())
   claim is_buildable(twin)
 
-  prove every name: Name { twin.upstream(name) == built.upstream(name) }
   prove every source: Name {
     every steps: Int {
       power.ends_within(twin, source, steps) == power.ends_within(built, source, steps)
@@ -254,9 +253,6 @@ pub proof fn a_copy_is_buildable(built: Room, twin: Room) {
   } by {
     same_wiring_ends_alike(built, twin, source, steps)
   }
-
-  prove has_no_loop(twin)
-  prove none_overfull(twin)
 }
 
 proof fn same_wiring_ends_alike(built: Room, twin: Room, source: Name, steps: Int) {

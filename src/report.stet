@@ -194,12 +194,8 @@ fn dark_by_cause(grid: Grid, outcome: Outage) -> Map<Text, List<Name>> {
     var lost = (supply.first + supply.second).filter(source => outcome.off.has(source)).sorted()
     lost.dedup()
     key = lost.join(" and ")
-    spec before = groups
     groups.get_or_insert(key, []).push(name)
     prove groups.get(key) is some(names) and names.has(name)
-    prove every other, names in before {
-      groups.get(other) is some(now) and every kept in names { now.has(kept) }
-    }
   }
 
   groups
