@@ -203,12 +203,14 @@ pub fn cut(grid: Grid, cuts: Set<Name>) -> Outage {
   // Nothing is reported as both cut and tripped, or as tripping twice.
   claim every trip in result.trips { not cuts.has(trip.source) }
   claim is_each_once(result.trips)
+  claim terminates
 
   var off = copy cuts, trips = List<Trip>(), wave = 1
   loop {
     invariant every trip in trips { is_explained(trip, off) }
     invariant every trip in trips { trip.wave < wave and follows(trip, grid, cuts, trips) }
     invariant is_off_before(wave, off, cuts, trips)
+    decreases grid.limits.keys().count(source => not off.has(source))
 
     tripped = overloads(grid, off, wave)
     if tripped.is_empty() { return Outage { cuts, trips, loads: grid.loads(off), off } }
