@@ -30,26 +30,61 @@ isn't. In a test, a machine that dies says `DARK`, and one that survives on one 
 
 ## How far it can be trusted
 
-**Proved,** of the answers that the screen is drawn from:
+### Proved
+
+**The failure test**
 - Two cords that lead to the same feed are never called redundant, however far upstream they meet.
 - "Redundant" is about wiring, and not capacity. One cut can still darken such a machine, as A3 does
   gpu-1, but only by a trip upstream of it that the test lists.
-- A machine doesn't count as running if each of its cords leads to something that's off.
+- A machine counts as running exactly when one of its cords leads to the mains through nothing
+  that's off.
 - A feed's or a strip's load is the sum of what passes through it, and a running machine's whole
   draw is on its live cords.
-- A test leaves no feed or strip over its limit. Whatever goes off was cut, or is listed as a trip.
-  Each trip was over its limit, and either was so before the cut or names something that went off.
-  It has its real load, and names all the machines whose load moved onto it, all that's off upstream
-  of their lost cords, and nothing else.
-- The plan doesn't change as a test starts, runs or ends.
-- The JSON that's written for a room decodes to that room.
+- A test makes the cuts that were asked for, comes to an end, and leaves no feed or strip over its
+  limit. Whatever else goes off is listed as a trip, once.
+- A trip has the load that the cuts and the earlier trips really put on it, which is over its limit.
+  It names just the machines whose load moved onto it, and just what was by then off upstream of
+  their lost cords. If it names nothing, it was overloaded before the cut.
+- No key or dialog changes the plan as a test starts, runs or ends.
 
-**Checked on every edit, and on every file that's opened:** devices fit in their racks and don't
-overlap, each cable leads to a socket of the right kind, no strip or switch has too many plugs, and
-power doesn't go in a loop. It's proved that this check lets through no overlap, nothing that sticks
-out and no cable to something that isn't there. The rest of it is tested.
+**What's to be shown**
+- A frame in a test is worked out from the plan itself and your cuts.
+- The headline's counts of dark machines, machines on one cord and overloads are right.
+- The report has a line for each trip. Its `DARK` lines are made from just the dark machines, and
+  its one-cord line from just those on one cord. It gives the all clear just when nothing trips or
+  dies.
+- A machine's face is given `DARK`, or yellow, just when that's its fate. A feed or a strip is given
+  `CUT` or `TRIP` just when it was cut or tripped, and no load once it has lost its power.
+- A rack's weight and power are the sums of what's in it, and its outline is given red just when one
+  is over its limit. A cable counts as short just when it's less than the route in NOTES.md.
 
-**Only tested:** rack weight and power, cable lengths, the wording of reports, the keys, the screen,
-and saving, including crashes and two planners on one file. The failure test is also compared with
-a separate slow model on generated rooms, and a hall of 4,000 machines is run through the built
-program.
+These proofs stop at the words and colors that are chosen. Putting names into a sentence, and
+putting it all in the right place on the screen, are only tested.
+
+**Edits and files**
+- Every edit, and every file that's opened, goes through one check. It lets through exactly the
+  rooms that have a rack and in which devices fit and don't overlap, each cable leads to a socket of
+  the right kind, no strip or switch has too many plugs, feeds hang only from feeds, no feed has a
+  device's name, and power doesn't go in a loop.
+- Moving, plugging or adding changes nothing else in the room. Adding or deleting a rack leaves each
+  device in the rack that it was in, with the same cables. Renaming or deleting a feed or a device
+  changes only it and what led to it. That a fair edit is accepted, and that a key or a form asks
+  for the right one, are only tested.
+- The JSON that's written for any plan opens as that plan. The made-up room stands in only for a
+  missing file.
+- Only the save writes files. Its check lets it replace what the planner last read or wrote, and
+  otherwise just another room, when told to overwrite. That the save makes this check before it
+  writes, and what reaches the disk, are only tested.
+
+The proofs share a few small lookups with the code, such as what a strip is plugged into, and those
+are only tested. Apart from the failure test coming to an end, they don't rule out a crash or a
+hang. Indexes and overflow are checked at run time where the compiler can't rule them out.
+
+### Only tested
+- **Against a separate slow model, on random rooms:** the failure test again, and the screen as it's
+  read back from its cells. That takes in the title, each face and its marks, the feed tree, the
+  report, the list of problems, the details' word on redundancy, the gauges, and the red of racks
+  and of cables along their routes. Cables are checked only with the whole room in view.
+- **On random rooms or keys:** what keys and renaming change, and undo and redo.
+- **By examples and simulation:** the rest of the screen, the forms, and saving, including crashes
+  and two planners on one file. A hall of 4,000 machines is run through the built program.
