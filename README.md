@@ -50,16 +50,17 @@ isn't. In a test, a machine that dies says `DARK`, and one that survives on one 
 **What's to be shown**
 - A frame in a test is worked out from the plan itself and your cuts.
 - The headline's counts of dark machines, machines on one cord and overloads are right.
-- The report has a line for each trip. Its `DARK` lines are made from just the dark machines, and
-  its one-cord line from just those on one cord. It gives the all clear just when nothing trips or
-  dies.
+- The report has a line for each trip, and lines made from all the dark machines and all those on
+  one cord. It gives the all clear just when nothing trips or dies. That it has no stray lines is
+  only tested.
 - A machine's face is given `DARK`, or yellow, just when that's its fate. A feed or a strip is given
-  `CUT` or `TRIP` just when it was cut or tripped, and no load once it has lost its power.
+  `CUT` if it was cut and `TRIP` if it tripped. One that had power is given `dead` if it lost that
+  upstream, and otherwise its load.
 - A rack's weight and power are the sums of what's in it, and its outline is given red just when one
   is over its limit. A cable counts as short just when it's less than the route in NOTES.md.
 
-These proofs stop at the words and colors that are chosen. Putting names into a sentence, and
-putting it all in the right place on the screen, are only tested.
+These proofs stop at the words and colors that are chosen. Putting names and figures into words,
+and drawing each thing in its place with what was chosen for it, are only tested.
 
 **Edits and files**
 - Every edit, and every file that's opened, goes through one check. It lets through exactly the
