@@ -186,6 +186,8 @@ test "the title, the faces, the feeds and the report agree with the model" (seed
   Case.new(seed).check()
 }
 
+test "they agree where a finding is too long for one row" { Case.new(-29124980).check() }
+
 // Few rooms have one trip that causes another, so those are sought out.
 test "they agree where there's each kind of finding, and where one trip causes another" {
   set_time_limit(120s)

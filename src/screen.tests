@@ -81,7 +81,8 @@ pub fn Screen.feed_status(self, name: Str) -> List<Cell>? {
   copy row[(try row[..end].find_last_where(cell => cell.char == ' ')) + 1..end]
 }
 
-// Returns the rows of the dialog whose title begins so, down to the first that's blank.
+// Returns the lines of the dialog whose title begins so, down to the first that's blank. A row that
+// has no full stop at its end was wrapped, and is joined to the next.
 pub fn Screen.dialog_rows(self, title: Str) -> List<List<Cell>> {
   (left, top) = @find("╭ {title}") else panic("the dialog isn't open")
   box = @outline(left, top, '╮', '╰')
@@ -89,7 +90,12 @@ pub fn Screen.dialog_rows(self, title: Str) -> List<List<Cell>> {
   for row in @rows[box.top + 1..box.bottom] {
     cells = row[box.left + 2..box.right]
     last = cells.find_last_where(cell => cell.char != ' ') else break
-    rows.push(copy cells[..last + 1])
+    if edit rows.last() is some(line) and line[line.size - 1].char != '.' {
+      line.push(Cell { char: ' ', style: Style {} })
+      line.extend(cells[..last + 1])
+    } else {
+      rows.push(copy cells[..last + 1])
+    }
   }
 
   rows
