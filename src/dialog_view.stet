@@ -5,6 +5,7 @@ import ./catalog { Model }
 import ./form { Form }
 import ./paint
 import ./scene { Scene }
+import ./workspace { max_undo_steps }
 
 pub fn show(edit state: App) {
   match state.dialog {
@@ -123,7 +124,9 @@ fn show_form(edit state: App, opened: Form) {
 
 fn confirm_new_room(edit state: App) {
   ui.dialog("new room", "Start an empty room?", () => {
-    ui.text("It replaces this one. Until you quit, u can bring this one back.")
+    ui.text("It replaces this one, in its file too.")
+    ui.text("u can bring this one back, until you quit or make {max_undo_steps} more edits.")
+    ui.text("To keep both, quit and name another file.")
     if ui.is_pressed(:char('y'), help: "replace it") { state.start_new_room() }
     if ui.is_pressed(:char('n')) { state.close_dialog() }
     close_on_escape(edit state)

@@ -3,7 +3,7 @@ import ./plan { Plan, Refusal }
 import ./room { Name }
 
 // Each step holds a whole room, so the oldest are dropped.
-const max_undo_steps = 200
+pub const max_undo_steps = 200
 
 // A failure test is on for as long as anything is cut.
 pub type Workspace {
