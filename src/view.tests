@@ -41,6 +41,12 @@ test "it can be drawn at any size" {
   expect not driver.press("lj").is_empty()
 }
 
+test "on a screen that's too small to show the room, d deletes nothing" {
+  var driver = Driver.new(size: each((43, 24), (80, 13)))
+  expect driver.press("d").contains("Needs 44x14.")
+  expect driver.state.work.plan.room.value == made_up_room()
+}
+
 test "a device's face has the letter of the mains feed that each cord leads to" {
   text = screen_after("")
   expect text.contains("web-1    AB•")
