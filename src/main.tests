@@ -81,6 +81,22 @@ test "s and S in a form are just letters" {
   expect main() == 0 and Stdout.out.contains("sS") and Fs.files.is_empty()
 }
 
+test "while the screen is too small, no key writes the file, and q still quits" {
+  run_as_written()
+  Terminal.rows = 13
+  Stdin.after(1s, each("s", "S", "d", "Ny"))
+  Stdin.after(2s, "q")
+  expect main() == 0 and Fs.files.is_empty()
+}
+
+test "the screen's size stops neither the save of an earlier change, nor Ctrl-C" {
+  run_as_written()
+  Stdin.after(1s, "d")
+  Terminal.after(1100ms, 80, 13)
+  Stdin.after(2s, "\x03")
+  expect main() == 130 and not has_saved_device("pdu-1a")
+}
+
 test "a room that can't be saved is printed at the end" {
   run_as_written()
   Fs.free_bytes = 0

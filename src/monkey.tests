@@ -1,8 +1,10 @@
 // Presses keys at random on the whole screen, and checks the rules after each.
 import json
 import random
+import ./app { Dialog }
+import ./cursor { Cursor }
 import ./driver { Driver }
-import ./room { Room }
+import ./room { Name, Room }
 import ./storage
 
 // The common keys are there more than once, so that a run gets somewhere.
@@ -34,4 +36,34 @@ test "nor do long runs of keys, on a small screen or a large one" {
   set_time_limit(120s)
   var rng = random.new(each(0..4))
   expect press_all(List.filled_by(1500, _ => u8(rng.below(256))), each((44, 14), (130, 50))) > 20
+}
+
+// Returns all that keys can change, short of quitting.
+fn state_of(driver: Driver) -> (Room, Room, Set<Name>, Cursor, Dialog?) {
+  state = driver.state
+  (
+    state.work.plan.room.value,
+    state.shown().room.value,
+    state.work.cuts,
+    state.cursor,
+    state.dialog,
+  )
+}
+
+test "whatever was under way, keys do nothing while the screen is too small" (
+  seen: List<u8>,
+  unseen: List<u8>,
+) {
+  set_time_limit(120s)
+  var driver = Driver.new()
+  for choice in seen { driver.press(keys[choice % keys.size]) }
+  before = state_of(driver)
+  driver.session.resize(each((43, 24), (80, 13)))
+  for choice in unseen {
+    expect driver.press(keys[choice % keys.size]).starts_with("Needs")
+    expect state_of(driver) == before
+  }
+
+  driver.session.resize((80, 24))
+  expect not driver.press().starts_with("Needs") and state_of(driver) == before
 }
