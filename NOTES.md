@@ -32,6 +32,7 @@
 - A device keeps its cables when it's moved. Deleting something unplugs what was in it.
 - A feed with feeds below it can't be deleted, nor can a rack that isn't empty, or the last rack.
 - Edits and undo are refused during a test. Cuts are never saved.
+- Below 44 by 14, the room isn't shown, and keys do nothing but quit.
 - Undo goes back 200 steps, and isn't kept after quitting.
 - Names have 1 to 24 characters, and no two feeds or devices share one. A rack has up to 99 slots.
 - The made-up room isn't written to the file until it's changed, or `s` is pressed.

@@ -58,7 +58,7 @@ test "whatever was under way, keys do nothing while the screen is too small" (
   var driver = Driver.new()
   for choice in seen { driver.press(keys[choice % keys.size]) }
   before = state_of(driver)
-  driver.session.resize(each((43, 24), (80, 13)))
+  driver.session.resize(each((43, 24), (80, 13), (12, 1)))
   for choice in unseen {
     expect driver.press(keys[choice % keys.size]).starts_with("Needs")
     expect state_of(driver) == before

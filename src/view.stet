@@ -16,6 +16,24 @@ const min_detail_rows = 5
 pub type SaveStatus = fine(Text) | failed(Text)
 
 pub fn show(edit state: App, saving: SaveStatus) {
+  ui.with_size((columns, rows) => if columns < min_columns or rows < min_rows {
+    show_too_small()
+  } else {
+    show_room(edit state, saving)
+  })
+}
+
+// Nobody could see what a key did, so this takes them all, ahead of the keys that save.
+fn show_too_small() {
+  ui.label("Needs {min_columns}x{min_rows}. q quits.", style: paint.caution)
+  ui.intercept_keys(event => {
+    :key(key, :plain) = event else return false
+    if key is :char('q') { ui.quit() }
+    true
+  })
+}
+
+fn show_room(edit state: App, saving: SaveStatus) {
   ui.canvas((edit frame) => draw(edit frame, state, saving))
   ui.on_event(event => {
     :key(key, :plain) = event else return false
@@ -28,10 +46,6 @@ pub fn show(edit state: App, saving: SaveStatus) {
 }
 
 fn draw(edit frame: Frame, state: App, saving: SaveStatus) {
-  if frame.columns < min_columns or frame.rows < min_rows {
-    return frame.put(0, 0, "Needs {min_columns}x{min_rows}.", paint.caution)
-  }
-
   shown = Scene.new(state)
   draw_title(edit frame, shown, saving)
 
