@@ -58,6 +58,18 @@ test "another's room is overwritten when asked, but not what isn't a room" {
   expect file.problem is not none and Fs.files["room.json"] == "shopping list"
 }
 
+test "a save that fails at its very end doesn't hold up the next edit's" {
+  var (file, opened) = open("room.json")
+  file.save("room.json", opened)
+  edited = edits.remove(opened, "dns")
+  Fs.failing_changes = [5]
+  file.save("room.json", edited)
+  expect file.problem is not none and open("room.json").1 == edited
+
+  file.save("room.json", edits.empty_room())
+  expect file.problem is none and open("room.json").1 == edits.empty_room()
+}
+
 test "whatever fails during a save, the file has the old room or the new one" {
   var (first, opened) = open("room.json")
   first.save("room.json", opened)
