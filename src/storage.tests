@@ -84,3 +84,35 @@ test "whatever fails during a save, the file has the old room or the new one" {
   found = from_json(Fs.files["room.json"])
   expect found == edited or (found == opened and not is_saved)
 }
+
+// Saves one of a few rooms, and fails the disk after each number of changes in turn.
+fn save_on_a_bad_disk(edit file: RoomFile, opened: Plan, failures: [(u8, u8)]) {
+  plans = [copy opened, edits.remove(opened, "dns"), edits.remove(opened, "db-1")]
+  for (choice, changes) in failures {
+    Fs.failing_changes = [Int(changes % 8)]
+    file.save("room.json", plans[choice % plans.size])
+  }
+
+  Fs.failing_changes = []
+}
+
+test "whichever saves have failed, the next one works once the disk does" (
+  failures: List<(u8, u8)>,
+) {
+  var (file, opened) = open("room.json")
+  save_on_a_bad_disk(edit file, opened, failures)
+  file.save("room.json", edits.empty_room())
+  expect file.problem is none and open("room.json").1 == edits.empty_room()
+}
+
+test "whichever saves have failed, another's room is still left alone" (
+  before: List<(u8, u8)>,
+  after: List<(u8, u8)>,
+) {
+  var (file, opened) = open("room.json")
+  save_on_a_bad_disk(edit file, opened, before)
+  write(to_json(edits.empty_room().room))
+  save_on_a_bad_disk(edit file, opened, after)
+  file.save("room.json", opened)
+  expect file.problem is not none and open("room.json").1 == edits.empty_room()
+}
