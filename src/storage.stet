@@ -7,6 +7,7 @@ import ./sample
 
 pub type RoomFile {
   contents: List<u8>?,  // What the file held when it was last read or written, if it was there.
+  unconfirmed: List<u8>? = none,  // What a save that failed may still have put in the file.
   settled: Plan,  // The plan that needs no saving.
   pub readonly problem: Text? = none,  // Why the last save failed.
 }
@@ -58,7 +59,6 @@ fn RoomFile.check_replaceable(self, found: [u8], bytes: [u8], overwrites: Bool) 
   claim succeeds
     == (found == bytes or @contents == found or (overwrites and from_json(found) succeeds))
 
-  // It already holds these bytes if an earlier save failed at its very end.
   if found == bytes or @contents == found { return }
   _ = from_json(found) catch _ { fail Refusal { reason: "the file no longer holds a room" } }
   if not overwrites {
@@ -74,7 +74,12 @@ pub fn RoomFile.save(edit self, path: Path, current: Plan, overwrites: Bool = fa
 
   bytes = to_json(current.room).into_bytes()
   io.update(path, wait: 2s, found => {
-    if found is some(other) { @check_replaceable(other, bytes, overwrites) }
+    if found is some(other) {
+      if @unconfirmed == other { @contents = @unconfirmed.take() }
+      @check_replaceable(other, bytes, overwrites)
+    }
+
+    @unconfirmed = bytes
     copy bytes
   }) catch e {
     @problem = match e {
