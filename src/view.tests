@@ -54,6 +54,13 @@ test "a device's face has the letter of the mains feed that each cord leads to" 
     and text.contains("dns      B •")
 }
 
+test "a network cable to a switch that's unplugged is marked dead" {
+  var built = made_up_room()
+  built.devices["sw-web"].first_cord.to = none
+  var driver = Driver.new(built)
+  expect driver.press().contains("web-1    AB×") and driver.press().contains("web-3    AB•")
+}
+
 test "a face has its color right to its edge, even where it has no cable to mark" {
   var built = made_up_room()
   built.devices["pdu-1b"].watts = 1
