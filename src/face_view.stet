@@ -109,6 +109,15 @@ fn mark(shown: Scene, device: Device, jack: Jack, style: Style) -> Run {
         and cables.falls_short(shown.room, device, target, cable.cm))
   }
 
+  // A network cable looks live just when power reaches its switch.
+  claim if jack is :network
+    and device.network?.to is some(switch)
+    and shown.grid.supplies.get(switch) is some(supply) {
+    has_power =
+      loads.is_live(supply.first, shown.outage.off) or loads.is_live(supply.second, shown.outage.off)
+    result.text == if has_power { "•" } else { "×" }
+  }
+
   cable = device.cable(jack) else return Run { text: " ", style }
   if cable.to is none { return Run { text: "-", style } }
   var run = Run { text: "×", style }

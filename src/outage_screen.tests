@@ -56,7 +56,15 @@ fn Case.marks(self, device: Device) -> Text {
   network = match device.network {
     none => " "
     some(Cable { to: none, .. }) => "-"
-    some(_) => if @has_dark_switch(device) { "×" } else { "•" }
+    some(Cable { to: some(switch), .. }) => if model.live_cords(
+      @made,
+      @made.devices[switch],
+      @outcome.off,
+    ).is_empty() {
+      "×"
+    } else {
+      "•"
+    }
   }
 
   @cord_mark(device.first_cord) + @cord_mark(device.second_cord) + network
