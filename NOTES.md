@@ -27,7 +27,7 @@
 - Feeds and strips trip only in a test. One that was overloaded beforehand trips too, and the report says so.
 - A rack's limits never trip anything or refuse an edit. Its power is the full draw of its machines, plugged in or not, and its weight leaves out the cabinet.
 - A machine's cord goes to a strip, a strip's to a feed or another strip, and a server's network cable to a switch, in any rack.
-- A test also lists the running servers whose own switch is dark. Links between switches aren't modeled.
+- A network cable is marked dead if its switch has no power. A test also lists the running servers whose own switch it darkened. Links between switches aren't modeled.
 - A cable needs 40 cm of slack, 4.5 cm for each slot and 60 cm for each rack along the row. To leave a rack, it climbs to 30 cm above the tallest one on its way, where feeds have their taps.
 - A device keeps its cables when it's moved. Deleting something unplugs what was in it.
 - A feed with feeds below it can't be deleted, nor can a rack that isn't empty, or the last rack.

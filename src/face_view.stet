@@ -5,7 +5,6 @@ import ./loads
 import ./outage
 import ./paint
 import ./power
-import ./report
 import ./room { Device, Jack, Kind, Name }
 import ./scene { Scene }
 
@@ -111,20 +110,20 @@ fn mark(shown: Scene, device: Device, jack: Jack, style: Style) -> Run {
 
   // A network cable looks live just when power reaches its switch.
   claim if jack is :network
-    and device.network?.to is some(switch)
-    and shown.grid.supplies.get(switch) is some(supply) {
-    has_power =
-      loads.is_live(supply.first, shown.outage.off) or loads.is_live(supply.second, shown.outage.off)
+      and device.network?.to is some(switch)
+      and shown.grid.supplies.get(switch) is some(supply) {
+    has_power = loads.is_live(supply.first, shown.outage.off)
+      or loads.is_live(supply.second, shown.outage.off)
     result.text == if has_power { "•" } else { "×" }
   }
 
   cable = device.cable(jack) else return Run { text: " ", style }
-  if cable.to is none { return Run { text: "-", style } }
+  socket = cable.to else return Run { text: "-", style }
   var run = Run { text: "×", style }
   if jack is :network {
-    if not report.has_dark_switch(device, shown.grid, shown.outage.off) { run.text = "•" }
+    if outage.is_running(shown.grid.supplies[socket], shown.outage.off) { run.text = "•" }
   } else {
-    chain = power.chain_from(shown.room, cable.to)
+    chain = power.chain_from(shown.room, socket)
     if loads.is_live(chain, shown.outage.off) and shown.badge(chain) is some(badge) {
       // A badge's pale color can't be read on yellow.
       color = if style.background == paint.yellow_block.background {

@@ -29,6 +29,10 @@ pub fn fate_of(supply: Supply, off: Set<Name>) -> Fate {
   }
 }
 
+pub fn is_running(supply: Supply, off: Set<Name>) -> Bool {
+  fate_of(supply, off) is :unaffected | :lost_cord
+}
+
 // A feed or a strip that went off because it was overloaded.
 pub data Trip {
   source: Name,

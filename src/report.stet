@@ -1,7 +1,7 @@
 // Puts a plan's problems, and the result of a failure test, into words.
 import ./cables
 import ./loads { Grid }
-import ./outage { Fate, Outage, Trip }
+import ./outage { Fate, Outage, Trip, is_running }
 import ./power
 import ./room { Device, Jack, Name, Room, is_over }
 
@@ -201,10 +201,6 @@ fn dark_by_cause(grid: Grid, outcome: Outage) -> Map<Text, List<Name>> {
   groups
 }
 
-fn is_running(supply: power.Supply, outcome: Outage) -> Bool {
-  outage.fate_of(supply, outcome.off) is :unaffected | :lost_cord
-}
-
 // Returns the running machines that have a short cord on every path that's still live.
 fn on_short_cords(built: Room, grid: Grid, outcome: Outage) -> List<Name> {
   grid.supplies.filter_map((name, supply) => {
@@ -213,7 +209,7 @@ fn on_short_cords(built: Room, grid: Grid, outcome: Outage) -> List<Name> {
         and all_reach(built, machine, :first_cord, supply.first))
       or (loads.is_live(supply.second, outcome.off)
         and all_reach(built, machine, :second_cord, supply.second))
-    if is_running(supply, outcome) and not reaches { copy name } else { none }
+    if is_running(supply, outcome.off) and not reaches { copy name } else { none }
   })
 }
 
@@ -227,13 +223,13 @@ fn all_reach(built: Room, machine: Device, jack: Jack, chain: power.Chain) -> Bo
 }
 
 // Whether a machine's network cable goes to a switch that the test has darkened.
-pub fn has_dark_switch(machine: Device, grid: Grid, off: Set<Name>) -> Bool {
+fn has_dark_switch(machine: Device, grid: Grid, off: Set<Name>) -> Bool {
   machine.network?.to is some(switch) and outage.fate_of(grid.supplies[switch], off) is :dark
 }
 
 fn cut_off(built: Room, grid: Grid, outcome: Outage) -> List<Name> {
   grid.supplies.filter_map((name, supply) => {
-    if is_running(supply, outcome) and has_dark_switch(built.devices[name], grid, outcome.off) {
+    if is_running(supply, outcome.off) and has_dark_switch(built.devices[name], grid, outcome.off) {
       copy name
     } else {
       none
