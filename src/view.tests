@@ -192,3 +192,8 @@ test "the racks widen to show long names whole" {
   var driver = Driver.new(built)
   expect driver.press("l").contains("▌prod-db-primary-01        AB•")
 }
+
+test "a figure that the screen's edge cuts short doesn't pass for a smaller one" {
+  var driver = Driver.new(size: (44, 24))
+  expect driver.press().contains("─ pdu-1a · 16 A strip · 1U · 3 kg · 1060/36…")
+}
