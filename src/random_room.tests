@@ -1,7 +1,9 @@
 // Draws rooms that could be built. Their figures are small, and many are at a limit or just over
 // it.
 import random { Rng }
+import ./edits
 import ./model
+import ./plan { Plan }
 import ./room { Cable, Device, Feed, Kind, Name, Place, Rack, Room }
 
 pub fn random_room(edit rng: Rng) -> Room {
@@ -25,6 +27,26 @@ pub fn random_room(edit rng: Rng) -> Room {
   for at in 0..7 { add_device(edit rng, edit made, "srv-{at}", :server) }
   set_limits(edit rng, edit made)
   made
+}
+
+// Draws a room as a real site has it: with names of any length, and figures of up to six digits.
+pub fn wordy_room(edit rng: Rng) -> Room {
+  var made = random_room(edit rng)
+  for _, edit device in made.devices {
+    device.model = lengthened(edit rng, device.model)
+    device.watts = device.watts * 10.pow(rng.below(5))
+  }
+
+  var renamed = Plan.new(made)
+  for name in made.feeds.keys() + made.devices.keys() {
+    renamed = edits.rename(renamed, name, lengthened(edit rng, name))
+  }
+
+  renamed.room.value
+}
+
+fn lengthened(edit rng: Rng, name: Name) -> Name {
+  Name.of("x".repeat(rng.below(25 - name.size)) + name) else panic("it has at most 24 characters")
 }
 
 fn pick(edit rng: Rng, names: [Name]) -> Name? {

@@ -1,0 +1,39 @@
+// Checks that long names and large figures aren't lost from the screen without a sign.
+import random
+import ./driver { Driver }
+import ./model
+import ./random_room { wordy_room }
+import ./screen { Screen, text_of }
+
+// Returns the rows of text that aren't wrapped: the title, the details of what's selected, and the
+// keys.
+fn unwrapped_rows(edit driver: Driver, columns: Int, detail_rows: Int) -> List<Text> {
+  driver.session.resize((columns, 24))
+  rows = Screen.new(driver.frame()).rows.map(row => Text(text_of(row).trim_end()))
+  top = rows.find_where(row => row.starts_with("─ ")) else panic("something is described")
+  [rows[0]] + rows[top..top + detail_rows] + [rows[rows.size - 1]]
+}
+
+// Drops the line that follows a heading.
+fn words_of(row: Str) -> Text { row.replace("─", "").trim() }
+
+test "each row is as on a very wide screen, or else ends in an ellipsis" (seed: Int) {
+  set_time_limit(120s)
+  var rng = random.new(seed)
+  made = wordy_room(edit rng)
+  var driver = Driver.new(made)
+  for name in made.feeds.keys() + made.devices.keys() {
+    driver.go_to(name)
+    lines = if made.devices.get(name) is some(device) {
+      model.cables(device).count(cable => cable is not none)
+    } else {
+      1
+    }
+
+    whole = unwrapped_rows(edit driver, 400, 1 + lines)
+    for at, row in unwrapped_rows(edit driver, 44 + rng.below(60), 1 + lines) {
+      (seen, wanted) = (words_of(row), words_of(whole[at]))
+      expect seen == wanted or (seen.strip_suffix("…") is some(start) and wanted.starts_with(start))
+    }
+  }
+}
