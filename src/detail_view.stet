@@ -15,13 +15,13 @@ pub fn draw(edit frame: Frame, shown: Scene) {
     some(name) => describe_device(shown, name, shown.room.devices[name])
   }
 
-  title =
-    [run("─ ", paint.faint)] + rows.remove(0) + [run(" " + "─".repeat(frame.columns), paint.faint)]
-  frame.put_row(0, 0, title)
+  title = [run("─ ", paint.faint)] + rows.remove(0)
+  frame.put(tui.row_width(title) + 1, 0, "─".repeat(frame.columns), paint.faint)
+  paint.put_to_edge(edit frame, 0, 0, title)
 
   // On a small screen, a test's findings need all the room.
   if shown.is_testing() and frame.rows < 10 { rows.clear() }
-  for at, row in rows { frame.put_row(1, at + 1, row) }
+  for at, row in rows { paint.put_to_edge(edit frame, 1, at + 1, row) }
   draw_lines(edit frame, rows.size + 1, shown.lines)
 }
 

@@ -32,6 +32,12 @@ pub fn fit(text: Str, columns: Int) -> Text {
   shown + " ".repeat(columns - tui.display_width(shown))
 }
 
+// Draws a row of text, which ends in an ellipsis if it runs off the frame.
+pub fn put_to_edge(edit frame: tui.Frame, column: Int, row: Int, runs: [tui.Run]) {
+  frame.put_row(column, row, runs)
+  if column + tui.row_width(runs) > frame.columns { frame.put(frame.columns - 1, row, "…", plain) }
+}
+
 // Returns the first of `total` items to show, so that `focus` is near the middle of those shown.
 pub fn scroll_start(focus: Int, shown: Int, total: Int) -> Size {
   max(min(focus - shown / 2, total - shown), 0)

@@ -156,9 +156,10 @@ fn key_hints(state: App) -> List<(Text, Text)> {
 fn draw_keys(edit frame: Frame, keys: [(Text, Text)]) {
   var runs = List<tui.Run>()
   for (key, action) in keys {
+    if not runs.is_empty() { runs.push(tui.Run { text: "  " }) }
     runs.push(tui.Run { text: key, style: paint.key })
-    runs.push(tui.Run { text: " {action}  ", style: paint.faint })
+    runs.push(tui.Run { text: " {action}", style: paint.faint })
   }
 
-  frame.put_row(0, frame.rows - 1, runs)
+  paint.put_to_edge(edit frame, 0, frame.rows - 1, runs)
 }
