@@ -1,3 +1,5 @@
+import ./edits
+import ./plan { Plan }
 import ./room
 import ./driver { Driver, red_text, screen_after }
 import ./sample { made_up_room }
@@ -196,4 +198,12 @@ test "the racks widen to show long names whole" {
 test "a figure that the screen's edge cuts short doesn't pass for a smaller one" {
   var driver = Driver.new(size: (44, 24))
   expect driver.press().contains("─ pdu-1a · 16 A strip · 1U · 3 kg · 1060/36…")
+}
+
+test "a strip's load doesn't crowd out the end of its name" {
+  var built = copy edits.rename(Plan.new(made_up_room()), "pdu-1a", "rack01-pdu-a").room.value
+  built.devices["rack01-pdu-a"].watts = 17_300
+  built.devices["web-1"].watts = 20_000
+  var driver = Driver.new(built, (180, 24))
+  expect driver.press().contains("12▶rack01-pdu-a ")
 }
