@@ -37,3 +37,19 @@ test "each row is as on a very wide screen, or else ends in an ellipsis" (seed: 
     }
   }
 }
+
+test "from 80 columns up, each face that's in view has its whole name" (seed: Int) {
+  set_time_limit(120s)
+  var rng = random.new(seed)
+  made = wordy_room(edit rng)
+  var driver = Driver.new(made)
+  for columns in 80..200 by 7 {
+    driver.session.resize((columns, 40))
+    seen = Screen.new(driver.frame())
+    expect seen.rack(made.racks[0].name) is not none
+    for name, device in made.devices {
+      rack = made.racks[device.place.rack].name
+      expect seen.rack(rack) is none or seen.face(rack, name) is not none
+    }
+  }
+}

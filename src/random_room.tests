@@ -34,7 +34,7 @@ pub fn wordy_room(edit rng: Rng) -> Room {
   var made = random_room(edit rng)
   for _, edit device in made.devices {
     device.model = lengthened(edit rng, device.model)
-    device.watts = device.watts * 10.pow(rng.below(5))
+    device.watts = (device.watts + 1) * 10.pow(rng.below(3) + 2)
   }
 
   var renamed = Plan.new(made)
