@@ -8,8 +8,8 @@ import ./power
 import ./room { Device, Jack, Kind, Name }
 import ./scene { Scene }
 
-// A face with this many columns beside its name has room for a figure.
-const room_for_figure = 17
+// A face with fewer columns than this beside its name is too narrow for a figure.
+const room_for_figure = 16
 
 table face_style(kind: Kind) -> Style {
   :server => Style { color: :numbered(255), background: :numbered(238) }
@@ -67,8 +67,7 @@ pub fn draw(edit frame: Frame, shown: Scene, name: Name, device: Device) {
     if row == 0 {
       tail: List<Run> = match word {
         some(text) => [Run { text, style: Style { ..style, bold: true } }]
-        none =>
-          marks(shown, name, device, style, width - tui.display_width(name) >= room_for_figure)
+        none => marks(shown, name, device, style, width - tui.display_width("▌{name}"))
       }
 
       // put_row leaves out trailing spaces, so the whole row gets its color first.
@@ -82,20 +81,18 @@ pub fn draw(edit frame: Frame, shown: Scene, name: Name, device: Device) {
   }
 }
 
-fn marks(shown: Scene, name: Name, device: Device, style: Style, is_wide: Bool) -> List<Run> {
-  var runs = List<Run>()
-  if is_wide {
-    figure = if device.is_machine() {
-      "{device.watts}"
-    } else {
-      paint.source_status(shown.state_of(name)).0
-    }
-
-    runs.push(Run { text: " {figure} W ", style: Style { ..style, dim: true } })
+// Returns the marks, after the device's figure if that fits in the columns beside its name.
+fn marks(shown: Scene, name: Name, device: Device, style: Style, columns: Int) -> List<Run> {
+  runs = Jack.all.map(jack => mark(shown, device, jack, style))
+  if columns < room_for_figure { return runs }
+  figure = if device.is_machine() {
+    "{device.watts}"
+  } else {
+    paint.source_status(shown.state_of(name)).0
   }
 
-  for jack in Jack.all { runs.push(mark(shown, device, jack, style)) }
-  runs
+  labeled = [Run { text: " {figure} W ", style: Style { ..style, dim: true } }] + runs
+  if tui.row_width(labeled) <= columns { labeled } else { runs }
 }
 
 // A live cord shows the letter of its mains feed, and a dead cable shows a cross. One that's too
