@@ -5,10 +5,16 @@
   the word is about wiring. gpu-1 is called redundant, and only cutting A3 shows that B3 then trips.
 - **Does a cord that's too short carry power in a test?** Here it does, since the plan means it to be
   there, and leaving it out would hide the load that it shifts. It stays red, and the report warns
-  about each survivor that depends on one.
+  about each survivor that depends on one. It doesn't warn of the overload that the other cords would
+  have without it.
 - **If a strip and the feed above it are overloaded together, which trips?** Here both do. The test
   doesn't bet on one breaker being quicker than another.
-- **Are several cuts made in turn, or together?** Here together, so their order doesn't matter.
+- **Are several cuts made in turn, or together?** Here together, so their order doesn't matter. A
+  second cut can then take back a trip that the first one showed, which a real breaker wouldn't do.
+- **Should an open planner watch its file?** Here it only looks when it saves. If the file is deleted
+  or replaced after the last edit, the title still says "saved", and quitting doesn't put it back.
+- **Does a room need more mains feeds than there are letters?** Here there are 26, and any digits in
+  their names. The rest are all `#`, so `##` doesn't say whether a machine is redundant.
 
 ## Rules that must always hold
 1. A machine is never called redundant if its two cords lead to the same feed, however far upstream.
@@ -24,7 +30,7 @@
 - A machine is redundant only if its cords lead to different mains feeds. A feed with nothing upstream is a mains feed.
 - A machine has one cord or two. Two live cords take half of its draw each, and cord 1 takes an odd watt.
 - A load that's exactly at its limit is allowed. There's no derating, so enter the limit that you want kept. Gauges turn yellow above 80%.
-- Feeds and strips trip only in a test. One that was overloaded beforehand trips too, and the report says so.
+- Feeds and strips trip only in a test. One that was overloaded beforehand trips too, unless the cuts relieve it, and the report says so.
 - A rack's limits never trip anything or refuse an edit. Its power is the full draw of its machines, plugged in or not, and its weight leaves out the cabinet.
 - A machine's cord goes to a strip, a strip's to a feed or another strip, and a server's network cable to a switch, in any rack.
 - A network cable is marked dead if its switch has no power. A test also lists the running servers whose own switch it darkened. Links between switches aren't modeled.
@@ -36,5 +42,5 @@
 - Undo goes back 200 steps, and isn't kept after quitting.
 - Names have 1 to 24 characters, and no two feeds or devices share one. A rack has up to 99 slots.
 - The made-up room isn't written to the file until it's changed, or `s` is pressed.
-- If the file was changed elsewhere, saving stops and the title says so. `S` overwrites it, if it still holds a room.
+- If a save finds that the file was changed elsewhere, saving stops and the title says so. `S` overwrites it, if it still holds a room.
 - A room that can't be saved is printed on quitting, with exit code 1.

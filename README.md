@@ -26,7 +26,8 @@ cords, since both lead there. Press Esc again, and `N` to start a room of your o
 | `N` `s` `?` `q` | Start an empty room, save now, show help, and quit |
 
 Each device shows the mains feed that each of its cords leads to, so `AB` is redundant and `AA`
-isn't. In a test, a machine that dies says `DARK`, and one that survives on one cord turns yellow.
+isn't. If the letters run out, further mains feeds are all `#`, and the details tell them apart. In a
+test, a machine that dies says `DARK`, and one that survives on one cord turns yellow.
 
 ## How far it can be trusted
 
@@ -55,7 +56,8 @@ isn't. In a test, a machine that dies says `DARK`, and one that survives on one 
   only tested.
 - A machine's face is given `DARK`, or yellow, just when that's its fate. A feed or a strip is given
   `CUT` if it was cut and `TRIP` if it tripped. One that had power is given `dead` if it lost that
-  upstream, and otherwise its load.
+  upstream, and otherwise its load. A network cable is given the live mark just when power reaches
+  its switch.
 - A rack's weight and power are the sums of what's in it, and its outline is given red just when one
   is over its limit. A cable counts as short just when it's less than the route in NOTES.md.
 
@@ -74,8 +76,8 @@ and drawing each thing in its place with what was chosen for it, are only tested
 - The JSON that's written for any plan opens as that plan. The made-up room stands in only for a
   missing file.
 - Only the save writes files. Its check lets it replace what the planner last read or wrote, and
-  otherwise just another room, when told to overwrite. That the save makes this check before it
-  writes, and what reaches the disk, are only tested.
+  otherwise just another room, when told to overwrite. Keeping track of what it last wrote, making
+  this check before writing, and what reaches the disk are only tested.
 
 The proofs share a few small lookups with the code, such as what a strip is plugged into, and those
 are only tested. Apart from the failure test coming to an end, they don't rule out a crash or a
@@ -86,6 +88,8 @@ hang. Indexes and overflow are checked at run time where the compiler can't rule
   read back from its cells. That takes in the title, each face and its marks, the feed tree, the
   report, the list of problems, the details' word on redundancy, the gauges, and the red of racks
   and of cables along their routes. Cables are checked only with the whole room in view.
-- **On random rooms or keys:** what keys and renaming change, and undo and redo.
-- **By examples and simulation:** the rest of the screen, the forms, and saving, including crashes
-  and two planners on one file. A hall of 4,000 machines is run through the built program.
+- **On random rooms or keys:** what keys and renaming change, undo and redo, and that keys do
+  nothing on a screen that's too small. Also that faces keep their whole names from 80 columns up,
+  and that details which are cut short end in `…`.
+- **By examples and simulation:** the rest of the screen, the forms, and saving, including crashes,
+  disk errors and two planners on one file. A hall of 4,000 machines is run through the built program.
