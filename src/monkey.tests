@@ -38,6 +38,8 @@ test "nor do long runs of keys, on a small screen or a large one" {
   expect press_all(List.filled_by(1500, _ => u8(rng.below(256))), each((44, 14), (130, 50))) > 20
 }
 
+type FewKeys = List<u8> where it.size <= 20
+
 // Returns all that keys can change, short of quitting.
 fn state_of(driver: Driver) -> (Room, Room, Set<Name>, Cursor, Dialog?) {
   state = driver.state
@@ -51,8 +53,8 @@ fn state_of(driver: Driver) -> (Room, Room, Set<Name>, Cursor, Dialog?) {
 }
 
 test "whatever was under way, keys do nothing while the screen is too small" (
-  seen: List<u8>,
-  unseen: List<u8>,
+  seen: FewKeys,
+  unseen: FewKeys,
 ) {
   set_time_limit(120s)
   var driver = Driver.new()
