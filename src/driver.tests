@@ -41,6 +41,16 @@ pub fn Driver.go_to(edit self, name: Name) {
   while @state.cursor.target(built) != name { @state.press(:down) }
 }
 
+// Presses c on each of these, and returns what's then on the screen.
+pub fn Driver.cut(edit self, sources: [Name]) -> ignorable Text {
+  for source in sources {
+    @go_to(source)
+    @state.press(:char('c'))
+  }
+
+  @press()
+}
+
 // Returns the made-up room's screen after these keys.
 pub fn screen_after(keys: Str) -> Text {
   var driver = Driver.new()
