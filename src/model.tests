@@ -60,26 +60,35 @@ pub fn limits(made: Room) -> Map<Name, Int> {
   found
 }
 
-// `before` is what had gone off by then.
-pub data Overload { source: Name, wave: Int, load: Int, before: List<Name> }
+// `after` is the latest cut, and `before` is all that had gone off by then.
+pub data Overload { source: Name, after: Name, wave: Int, load: Int, before: List<Name> }
 
+// `waves` is the most that followed any one cut.
 pub data Outcome { overloads: List<Overload>, off: List<Name>, waves: Int }
 
+// After each cut, all that it overloads trips, wave after wave, before the next cut is made.
 pub fn outcome(made: Room, cuts: [Name]) -> Outcome {
-  var off = copy cuts, overloads = List<Overload>(), waves = 0
-  loop {
-    before = copy off
-    for source, limit in limits(made) {
-      load = carried(made, source, before)
-      if load > limit {
-        overloads.push(Overload { source, wave: waves + 1, load, before })
-        off.push(source)
+  var off = List<Name>(), overloads = List<Overload>(), waves = 0
+  for after in cuts {
+    off.push_unique(after)
+    var wave = 1
+    loop {
+      before = copy off
+      for source, limit in limits(made) {
+        load = carried(made, source, before)
+        if load > limit {
+          overloads.push(Overload { source, after, wave, load, before })
+          off.push(source)
+        }
       }
-    }
 
-    if off == before { return Outcome { overloads, off, waves } }
-    waves += 1
+      if off == before { break }
+      waves = max(waves, wave)
+      wave += 1
+    }
   }
+
+  Outcome { overloads, off, waves }
 }
 
 // Returns each thing that was off, and by itself takes a cord from a machine that moved.
