@@ -9,8 +9,6 @@
   have without it.
 - **If a strip and the feed above it are overloaded together, which trips?** Here both do. The test
   doesn't bet on one breaker being quicker than another.
-- **Are several cuts made in turn, or together?** Here together, so their order doesn't matter. A
-  second cut can then take back a trip that the first one showed, which a real breaker wouldn't do.
 - **Should an open planner watch its file?** Here it only looks when it saves. If the file is deleted
   or replaced after the last edit, the title still says "saved", and quitting doesn't put it back.
 - **Does a room need more mains feeds than there are letters?** Here there are 26, and any digits in
@@ -25,12 +23,19 @@
    that isn't there.
 6. A rack that's over its weight or power limit is red, and so is a cable that's too short.
 7. My room comes back as I left it, and a file that the planner can't read is never overwritten.
+8. A further cut never brings a machine back, removes a reported overload, or changes its figures or
+   cause.
+9. The same cuts in the same order give the same findings, whatever I cut and took out on the way.
 
 ## Other rules
 - A machine is redundant only if its cords lead to different mains feeds. A feed with nothing upstream is a mains feed.
 - A machine has one cord or two. Two live cords take half of its draw each, and cord 1 takes an odd watt.
 - A load that's exactly at its limit is allowed. There's no derating, so enter the limit that you want kept. Gauges turn yellow above 80%.
-- Feeds and strips trip only in a test. One that was overloaded beforehand trips too, unless the cuts relieve it, and the report says so.
+- Feeds and strips trip only in a test. One that was overloaded beforehand trips after the first cut, unless that cut relieves it, and the report says so.
+- Cuts are made in the order that they're pressed. All that one overloads trips, wave after wave, before the next is made.
+- `c` on something that's cut takes its cut out, and the others are made again from the start. Cutting it again puts it last. Taking out the only cut ends the test.
+- Something that has tripped can be cut too. It's shown, reported and blamed as tripped, unless taking out an earlier cut means that it no longer trips.
+- A dark machine's line lists all that's off upstream of it by the end of the test, even what was cut after it went dark.
 - A rack's limits never trip anything or refuse an edit. Its power is the full draw of its machines, plugged in or not, and its weight leaves out the cabinet.
 - A machine's cord goes to a strip, a strip's to a feed or another strip, and a server's network cable to a switch, in any rack.
 - A network cable is marked dead if its switch has no power. A test also lists the running servers whose own switch it darkened. Links between switches aren't modeled.

@@ -5,14 +5,69 @@ import ./model
 import ./outage
 import ./random_room { random_room }
 import ./room { Name }
+import ./sample { made_up_room }
 import ./scene { Scene }
 
-test "a tripped breaker stays tripped through a later cut" {
+fn screen_after_cuts(sources: [Name]) -> Text {
   var driver = Driver.new()
-  text = driver.cut(["A3", "pdu-3b"])
+  driver.cut(sources)
+}
+
+test "a tripped breaker stays tripped through a later cut" {
+  text = screen_after_cuts(["A3", "pdu-3b"])
   expect text.contains("3 dark, 0 on one cord, 1 overload · cut A3, pdu-3b")
   expect text.contains("└ B3            TRIP") and text.contains("UPS B    2025/12000")
   expect text.contains("DARK: gpu-1, gpu-2 (") and text.contains("console DARK")
+}
+
+test "in the other order, nothing trips" {
+  text = screen_after_cuts(["pdu-3b", "A3"])
+  expect text.contains("2 dark, 0 on one cord, 0 overloads · cut pdu-3b, A3")
+  expect text.contains("DARK: gpu-1, gpu-2 (") and text.contains("console  B •")
+  expect text.contains("└ B3        150/4600")
+}
+
+test "a cut that's taken out goes last when it's made again" {
+  var driver = Driver.new()
+  expect driver.cut(["A3", "pdu-3b", "A3"]).contains("0 dark, 2 on one cord, 0 overloads")
+  expect driver.cut(["A3"]) == screen_after_cuts(["pdu-3b", "A3"])
+}
+
+test "taking out the cut that spared a breaker lets it trip" {
+  var driver = Driver.new()
+  text = driver.cut(["pdu-3b", "A3", "pdu-3b"])
+  expect text.contains("3 dark") and text.contains("B3 trips at 4950 W")
+
+  var alone = Driver.new()
+  alone.cut(["A3"])
+  alone.go_to("pdu-3b")
+  expect text == alone.press()
+}
+
+test "what's cut after it has tripped shows TRIP, until it no longer trips" {
+  var driver = Driver.new()
+  tripped = driver.cut(["A3", "B3"])
+  expect tripped.contains("3 dark, 0 on one cord, 1 overload · cut A3, B3")
+  expect tripped.contains("└ B3            TRIP")
+  spared = driver.cut(["A3"])
+  expect spared.contains("1 dark, 2 on one cord, 0 overloads · cut B3")
+  expect spared.contains("└ B3             CUT") and spared.contains("DARK: console (lost B3).")
+}
+
+test "an overload from before the test trips after the first cut, unless that relieves it" {
+  var built = made_up_room()
+  built.feeds["B3"].limit_watts = 2500
+  var driver = Driver.new(built)
+  relieved = driver.cut(["pdu-4", "A1"])
+  expect relieved.contains("2 dark, 4 on one cord, 0 overloads")
+  expect relieved.contains("└ B3       2400/2500")
+  expect relieved.contains("DARK: sw-web (") and relieved.contains("DARK: console (")
+
+  driver.state.press(:escape)
+  expect driver.cut(["A1", "pdu-4"]).contains("2 dark, 6 on one cord, 1 overload")
+  report = driver.press("v")
+  expect report.contains("DARK: sw-web (") and report.contains("DARK: console (")
+  expect report.contains("at 2550 W") and report.contains("It already")
 }
 
 fn check_nothing_is_taken_back(before: Scene, now: Scene) {

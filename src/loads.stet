@@ -137,7 +137,11 @@ pub type Loads { by_source: Map<Name, Int> }
 
 pub fn Loads.on(self, source: Str) -> Int { @by_source.get(source) else 0 }
 
-fn Loads.add(edit self, chain: Chain, watts: Watts) {
+pub spec fn Loads.is_true_to(self, grid: Grid, off: Set<Name>) -> Bool {
+  every source: Name { @on(source) == load_on(grid, source, off) }
+}
+
+fn Loads.add(edit self, chain: Chain, watts: Int) {
   claim every source: Name {
     @on(source) == (old self).on(source) + if chain.has(source) { watts } else { 0 }
   }
@@ -162,4 +166,38 @@ pub fn Grid.loads(self, off: Set<Name>) -> Loads {
   }
 
   loads
+}
+
+// Adds these sources to `off`, and moves the load of just the machines that depend on them. A test
+// does this for each of its cuts, which would be slow if it added up the whole room each time.
+pub fn Loads.switch_off(edit self, grid: Grid, edit off: Set<Name>, sources: [Name]) {
+  proved require @is_true_to(grid, off)
+  claim every name: Name { off.has(name) == ((old off).has(name) or sources.has(name)) }
+  claim @is_true_to(grid, off)
+
+  before = copy off
+  off.extend(sources)
+  for _, supply in grid.supplies {
+    invariant every name: Name {
+      @on(name)
+        == load_on(grid, name, off)
+          - _rest.entry_list().sum(left => watts_through(left.value, name, off))
+          + _rest.entry_list().sum(left => watts_through(left.value, name, before))
+    }
+
+    if not sources.any(source => supply.first.has(source) or supply.second.has(source)) {
+      prove is_live(supply.first, off) == is_live(supply.first, before)
+      prove is_live(supply.second, off) == is_live(supply.second, before)
+      prove shares(supply, off) == shares(supply, before)
+      prove every name: Name {
+        watts_through(supply, name, off) == watts_through(supply, name, before)
+      }
+
+      continue
+    }
+
+    (was, now) = (shares(supply, before), shares(supply, off))
+    @add(supply.first, now.0 - was.0)
+    @add(supply.second, now.1 - was.1)
+  }
 }

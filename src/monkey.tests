@@ -41,7 +41,7 @@ test "nor do long runs of keys, on a small screen or a large one" {
 type FewKeys = List<u8> where it.size <= 20
 
 // Returns all that keys can change, short of quitting.
-fn state_of(driver: Driver) -> (Room, Room, Set<Name>, Cursor, Dialog?) {
+fn state_of(driver: Driver) -> (Room, Room, List<Name>, Cursor, Dialog?) {
   state = driver.state
   (
     state.work.plan.room.value,

@@ -36,7 +36,8 @@ pub fn is_running(supply: Supply, off: Set<Name>) -> Bool {
 // A feed or a strip that went off because it was overloaded.
 pub data Trip {
   source: Name,
-  wave: Int,  // 1 follows the cuts, 2 follows the trips of wave 1, and so on.
+  turn: Size,  // The position of the cut that it came after.
+  wave: Int,   // 1 follows that cut, 2 follows the trips of wave 1, and so on.
   limit: Watts,
   load: Int,
   normal_load: Int,  // With nothing off.
@@ -131,10 +132,10 @@ pub spec fn is_true_to(trip: Trip, grid: Grid, off: Set<Name>) -> Bool {
 }
 
 // Whether each source that's overloaded while these are off has a trip in this wave.
-pub spec fn misses_none(trips: [Trip], wave: Int, grid: Grid, off: Set<Name>) -> Bool {
+pub spec fn misses_none(trips: [Trip], turn: Int, wave: Int, grid: Grid, off: Set<Name>) -> Bool {
   every source, limit in grid.limits {
     load_on(grid, source, off) <= limit
-      or trips.any(trip => trip.source == source and trip.wave == wave)
+      or trips.any(trip => trip.source == source and trip.turn == turn and trip.wave == wave)
   }
 }
 
@@ -145,84 +146,183 @@ pub spec fn is_each_once(trips: [Trip]) -> Bool {
 }
 
 // Returns a trip for each source that's overloaded while these are off.
-fn overloads(grid: Grid, off: Set<Name>, wave: Int) -> List<Trip> {
-  claim misses_none(result, wave, grid, off)
+fn overloads(
+  grid: Grid,
+  off: Set<Name>,
+  now: Loads,
+  normal: Loads,
+  turn: Size,
+  wave: Int,
+) -> List<Trip> {
+  proved require now.is_true_to(grid, off), normal.is_true_to(grid, Set())
+  claim misses_none(result, turn, wave, grid, off)
   claim is_each_once(result) and every trip in result { not off.has(trip.source) }
   claim every trip in result {
-    trip.wave == wave and is_explained(trip, off) and is_true_to(trip, grid, off)
+    trip.turn == turn
+      and trip.wave == wave
+      and is_explained(trip, off)
+      and is_true_to(trip, grid, off)
   }
 
-  now = grid.loads(off)
-  normal = grid.loads(Set())
   var trips = List<Trip>()
   for source, limit in grid.limits {
     invariant is_each_once(trips) and every trip in trips { not _rest.has(trip.source) }
+    invariant every trip in trips { trip.turn == turn and trip.wave == wave }
+    invariant every done, most in grid.limits {
+      _rest.has(done) or now.on(done) <= most or trips.any(trip => trip.source == done)
+    }
 
     load = now.on(source)
     if not room.is_over(load, limit) { continue }
     proof loads.what_is_off_carries_nothing(grid, source, off)
     shift = shift_onto(grid, source, off)
-    trips.push(Trip { source, wave, limit, load, normal_load: normal.on(source), shift })
+    trips.push(Trip { source, turn, wave, limit, load, normal_load: normal.on(source), shift })
   }
 
   trips
 }
 
-// `off` has the cuts and the trips, and `loads` is what the other sources are left carrying.
-pub data Outage { cuts: Set<Name>, trips: List<Trip>, off: Set<Name>, loads: Loads }
+pub data Outage {
+  cuts: List<Name>,  // In the order that they were made.
+  trips: List<Trip>,
+  off: Set<Name>,  // The cuts and the trips.
+  loads: Loads,    // What the other sources are left carrying.
+  normal: Loads,   // What they carry with nothing off.
+}
 
-// Whether `off` has just the cuts, and the trips that came before this wave.
-pub spec fn is_off_before(wave: Int, off: Set<Name>, cuts: Set<Name>, trips: [Trip]) -> Bool {
-  every name: Name {
-    off.has(name) == (cuts.has(name) or trips.any(trip => trip.source == name and trip.wave < wave))
+// Something that's cut after it has tripped still counts as tripped.
+pub fn Outage.has_tripped(self, source: Name) -> Bool { @trips.any(trip => trip.source == source) }
+
+pub spec fn is_before(trip: Trip, turn: Int, wave: Int) -> Bool {
+  trip.turn < turn or (trip.turn == turn and trip.wave < wave)
+}
+
+// Whether `off` has just the cuts up to this turn's, and the trips that came before this wave.
+pub spec fn is_off_before(
+  turn: Int,
+  wave: Int,
+  off: Set<Name>,
+  cuts: [Name],
+  trips: [Trip],
+) -> Bool {
+  0 <= turn < cuts.size and every name: Name {
+    off.has(name)
+      == (cuts[..turn + 1].has(name)
+        or trips.any(trip => trip.source == name and is_before(trip, turn, wave)))
   }
 }
 
-// Whether a trip is what the cuts and the earlier trips bring about, and all else that they
-// overload trips with it.
-pub spec fn follows(trip: Trip, grid: Grid, cuts: Set<Name>, trips: [Trip]) -> Bool {
+// Whether a trip is what the cuts until then and the earlier trips bring about, and all else that
+// they overload trips with it.
+pub spec fn follows(trip: Trip, grid: Grid, cuts: [Name], trips: [Trip]) -> Bool {
   any off: Set<Name> {
-    is_off_before(trip.wave, off, cuts, trips)
+    is_off_before(trip.turn, trip.wave, off, cuts, trips)
       and is_true_to(trip, grid, off)
-      and misses_none(trips, trip.wave, grid, off)
+      and is_explained(trip, off)
+      and misses_none(trips, trip.turn, trip.wave, grid, off)
   }
 }
 
-// Makes the cuts together, and then trips all that's overloaded, until nothing is.
-pub fn cut(grid: Grid, cuts: Set<Name>) -> Outage {
-  // No overload is missed, nothing goes off unreported, and every report has its cause.
-  claim every source, limit in grid.limits { load_on(grid, source, result.off) <= limit }
-  claim every name: Name {
-    result.off.has(name) == (cuts.has(name) or result.trips.any(trip => trip.source == name))
+// Whether nothing goes off unreported, nothing is made up, and every trip has its cause.
+pub spec fn is_sound(found: Outage, grid: Grid) -> Bool {
+  has_all_off = every name: Name {
+    found.off.has(name) == (found.cuts.has(name) or found.trips.any(trip => trip.source == name))
   }
 
-  claim every trip in result.trips { is_explained(trip, result.off) }
-  claim every trip in result.trips { grid.limits.get(trip.source) == trip.limit }
-  claim every source: Name { result.loads.on(source) == load_on(grid, source, result.off) }
+  has_real_trips = every trip in found.trips {
+    trip.turn < found.cuts.size
+      and not found.cuts[..trip.turn + 1].has(trip.source)
+      and grid.limits.get(trip.source) == trip.limit
+      and is_explained(trip, found.off)
+      and follows(trip, grid, found.cuts, found.trips)
+  }
 
-  // Nothing is made up: neither a cut, nor a trip, nor a trip's figures or causes.
-  claim identical(result.cuts, cuts)
-  claim every trip in result.trips { follows(trip, grid, cuts, result.trips) }
+  has_all_off
+    and has_real_trips
+    and is_each_once(found.trips)
+    and found.loads.is_true_to(grid, found.off)
+    and found.normal.is_true_to(grid, Set())
+}
 
-  // Nothing is reported as both cut and tripped, or as tripping twice.
-  claim every trip in result.trips { not cuts.has(trip.source) }
-  claim is_each_once(result.trips)
+// Whether all that was off is still off, and each trip is still there, as it was.
+pub spec fn keeps_all(later: Outage, earlier: Outage) -> Bool {
+  later.off.has_all(earlier.off)
+    and earlier.trips.size <= later.trips.size
+    and identical(later.trips[..earlier.trips.size], earlier.trips[..])
+    and every trip in later.trips[earlier.trips.size..] { trip.turn >= earlier.cuts.size }
+}
+
+// With nothing cut, nothing trips.
+fn before_any_cut(grid: Grid) -> Outage {
+  normal = grid.loads(Set())
+  Outage { cuts: [], trips: [], off: Set(), loads: normal, normal }
+}
+
+// Makes one more cut, and then trips all that's overloaded, until nothing is.
+fn after_cut(grid: Grid, take found: Outage, source: Name) -> Outage {
+  proved require is_sound(found, grid)
+  claim result.cuts == old found.cuts + [source]
+  claim is_sound(result, grid) and keeps_all(result, old found)
+  claim every name, limit in grid.limits { load_on(grid, name, result.off) <= limit }
   claim terminates
 
-  var off = copy cuts, trips = List<Trip>(), wave = 1
+  turn = found.cuts.size
+  found.cuts.push(source)
+  found.loads.switch_off(grid, edit found.off, [source])
+  var wave = 1
   loop {
-    invariant every trip in trips { is_explained(trip, off) }
-    invariant every trip in trips { trip.wave < wave and follows(trip, grid, cuts, trips) }
-    invariant is_off_before(wave, off, cuts, trips)
-    decreases grid.limits.keys().count(source => not off.has(source))
+    invariant is_sound(found, grid) and keeps_all(found, old found)
+    invariant every trip in found.trips { is_before(trip, turn, wave) }
+    decreases grid.limits.keys().count(name => not found.off.has(name))
 
-    tripped = overloads(grid, off, wave)
-    if tripped.is_empty() { return Outage { cuts, trips, loads: grid.loads(off), off } }
+    tripped = overloads(grid, found.off, found.loads, found.normal, turn, wave)
+    if tripped.is_empty() { return found }
 
     // A source that's off carries nothing, so none trips twice and this ends.
-    off.extend(tripped.map(trip => trip.source))
-    trips.extend(tripped)
+    prove grid.limits.has(tripped[0].source) and not found.off.has(tripped[0].source)
+    found.loads.switch_off(grid, edit found.off, tripped.map(trip => trip.source))
+    prove found.off.has(tripped[0].source)
+    found.trips.extend(tripped)
     wave += 1
+  }
+}
+
+// What `cut` has found once it has made these cuts, for comparing one test with another.
+spec fn found_after(grid: Grid, cuts: [Name]) -> Outage {
+  last = cuts.last() else return before_any_cut(grid)
+  earlier = found_after(grid, cuts[..cuts.size - 1])
+  if is_sound(earlier, grid) { after_cut(grid, earlier, last) } else { earlier }
+}
+
+// Makes the cuts in turn.
+pub fn cut(grid: Grid, cuts: [Name]) -> Outage {
+  claim result.cuts == cuts and is_sound(result, grid)
+  claim if cuts.size > 0 {
+    every source, limit in grid.limits { load_on(grid, source, result.off) <= limit }
+  }
+
+  claim identical(result, found_after(grid, cuts))
+  claim if cuts.size > 0 { keeps_all(result, found_after(grid, cuts[..cuts.size - 1])) }
+  claim terminates
+
+  var found = before_any_cut(grid)
+  for turn, source in cuts {
+    invariant found.cuts == cuts[..turn] and is_sound(found, grid)
+    invariant identical(found, found_after(grid, cuts[..turn]))
+    invariant if turn > 0 { keeps_all(found, found_after(grid, cuts[..turn - 1])) }
+
+    found = after_cut(grid, found, source)
+  }
+
+  found
+}
+
+// A further cut never brings a machine back, removes a trip, or changes its figures or causes.
+pub proof fn a_further_cut_takes_nothing_back(grid: Grid, cuts: [Name], supply: Supply) {
+  require cuts.size > 0
+  claim if cut(grid, cuts[..cuts.size - 1]) returns earlier and cut(grid, cuts) returns later {
+    keeps_all(later, earlier)
+      and (is_running(supply, earlier.off) or not is_running(supply, later.off))
   }
 }
 
@@ -277,7 +377,7 @@ pub proof fn redundant_survives_any_one_loss(supply: Supply, off: Set<Name>, los
 pub proof fn redundant_only_dies_of_a_listed_trip(
   grid: Grid,
   supply: Supply,
-  cuts: Set<Name>,
+  cuts: [Name],
   lost: Name,
 ) {
   require supply.redundancy() is :redundant

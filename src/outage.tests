@@ -3,13 +3,11 @@ import ./sample { made_up_room }
 
 fn machines_that(fate: Fate, wiring: Room, cuts: [Name]) -> List<Name> {
   grid = Grid.new(wiring)
-  off = cut(grid, Set.of(cuts)).off
+  off = cut(grid, cuts).off
   grid.supplies.filter((_, supply) => fate_of(supply, off) == fate).keys()
 }
 
-fn trips_after(wiring: Room, cuts: [Name]) -> List<Trip> {
-  cut(Grid.new(wiring), Set.of(cuts)).trips
-}
+fn trips_after(wiring: Room, cuts: [Name]) -> List<Trip> { cut(Grid.new(wiring), cuts).trips }
 
 test "a cut circuit darkens single cords, and leaves the others on one" {
   expect machines_that(:dark, made_up_room(), ["A1"]) == ["sw-web"]
@@ -24,7 +22,7 @@ test "a machine whose cords meet upstream dies with that feed" {
 test "shifted load trips the surviving feed, which takes a bystander with it" {
   shift = Shift { machines: ["gpu-1", "gpu-2"], causes: Set.of(["A3"]) }
   expect trips_after(made_up_room(), ["A3"])
-    == [Trip { source: "B3", wave: 1, limit: 4600, load: 4950, normal_load: 2550, shift }]
+    == [Trip { source: "B3", turn: 0, wave: 1, limit: 4600, load: 4950, normal_load: 2550, shift }]
   expect machines_that(:dark, made_up_room(), ["A3"]) == ["gpu-1", "gpu-2", "console"]
 }
 

@@ -10,7 +10,8 @@ type Pick = Int where 0 <= it < 12
 type Load = Int where 0 <= it <= 9
 type Limit = Int where 0 <= it <= 30
 
-data Source { upstream: Pick, limit: Limit, is_cut: Pick }
+// A source is cut if its turn is 1, 2 or 3, and the lowest go first.
+data Source { upstream: Pick, limit: Limit, turn: Pick }
 data Machine { watts: Load, first: Pick, second: Pick }
 
 // Sources s0 to s4 are feeds, and s5 to s9 are strips. A pick beyond those is left unplugged.
@@ -60,15 +61,17 @@ fn compare(sources: [Source; 10], machines: [Machine]) -> Int {
   made = room_of(sources, machines)
   names: List<Name> = List.filled_by(10, at => "s{at}")
   var cuts = List<Name>()
-  for at, source in sources {
-    if source.is_cut == 1 { cuts.push(names[at]) }
+  for turn in 1..=3 {
+    for at, source in sources {
+      if source.turn == turn { cuts.push(names[at]) }
+    }
   }
 
   grid = Grid.new(made)
-  found = outage.cut(grid, Set.of(cuts))
+  found = outage.cut(grid, cuts)
   model.Outcome { overloads, off, waves } = model.outcome(made, cuts)
-  expect found.trips.map(trip => (trip.source, trip.wave, trip.load))
-    == overloads.map(overload => (overload.source, overload.wave, overload.load))
+  expect found.trips.map(trip => (trip.source, cuts[trip.turn], trip.wave, trip.load))
+    == overloads.map(overload => (overload.source, overload.after, overload.wave, overload.load))
   for at, trip in found.trips { compare_causes(made, trip, overloads[at]) }
   for name in names { expect found.loads.on(name) == carried(made, name, off) }
   for name, supply in grid.supplies {
@@ -80,8 +83,10 @@ fn compare(sources: [Source; 10], machines: [Machine]) -> Int {
   // A cause went off before the trip that it explains, and took a cord from a machine that's named.
   for trip in found.trips {
     for cause in trip.shift.causes {
-      expect found.cuts.has(cause)
-        or found.trips.any(other => other.source == cause and other.wave < trip.wave)
+      expect cuts[..trip.turn + 1].has(cause)
+        or found.trips.any(
+          other => other.source == cause and (other.turn, other.wave) < (trip.turn, trip.wave)
+        )
       expect trip.shift.machines.any(
         name => live_cords(made, made.devices[name], [cause]).size == 1
       )
@@ -98,10 +103,10 @@ test "the failure test agrees with the model" (sources: [Source; 10], machines: 
 // Generated values lean toward zero, so few of those rooms have one trip that causes another.
 test "it agrees on evenly drawn rooms, some of which trip in several waves" {
   var rng = random.new(1), cascades = 0
-  for _ in 0..500 {
-    var sources = [Source { upstream: 0, limit: 0, is_cut: 0 }; 10]
+  for _ in 0..1000 {
+    var sources = [Source { upstream: 0, limit: 0, turn: 0 }; 10]
     for edit source in sources {
-      source = Source { upstream: rng.below(12), limit: rng.below(26) + 5, is_cut: rng.below(12) }
+      source = Source { upstream: rng.below(12), limit: rng.below(26) + 5, turn: rng.below(12) }
     }
 
     machines = List.filled_by(7, _ => Machine {

@@ -35,10 +35,14 @@ fn Case.has_dark_switch(self, machine: Device) -> Bool {
   machine.network?.to is some(switch) and @fate(switch) is :dark
 }
 
+fn Case.has_tripped(self, source: Name) -> Bool {
+  @outcome.overloads.any(overload => overload.source == source)
+}
+
 // Returns the word for a feed or a strip that has lost its power.
 fn Case.word(self, source: Name) -> Text? {
+  if @has_tripped(source) { return "TRIP" }
   if @cuts.has(source) { return "CUT" }
-  if @outcome.off.has(source) { return "TRIP" }
   is_lost = model.has_power(@made, source, []) and not model.has_power(@made, source, @outcome.off)
   if is_lost { "dead" } else { none }
 }
@@ -117,7 +121,7 @@ fn Case.check_overload(self, overload: Overload, text: Str) {
       + if normal > limit { " It already carried {normal} W before the cut." } else { "" }
 
   causes = model.causes(@made, overload)
-    .map(cause => "{cause} ({if @cuts.has(cause) { "cut" } else { "tripped" }})")
+    .map(cause => "{cause} ({if @has_tripped(cause) { "tripped" } else { "cut" }})")
   expect (blame is none) == causes.is_empty() and (blame is not none or normal > limit)
   (named, machines) = (blame else return).cut_text(" by ")
   expect named.split_text(" and ").map(cause => Text(cause)).sorted() == causes.sorted()

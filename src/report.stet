@@ -161,7 +161,7 @@ fn describe_trip(trip: Trip, outcome: Outage) -> Text {
 
   if not trip.shift.causes.is_empty() {
     causes = trip.shift.causes.map(
-      cause => "{cause} ({if outcome.cuts.has(cause) { "cut" } else { "tripped" }})"
+      cause => "{cause} ({if outcome.has_tripped(cause) { "tripped" } else { "cut" }})"
     )
     text.add(
       " Cause: load shifted from {causes.join(" and ")} by {trip.shift.machines.join(", ")}."

@@ -7,7 +7,7 @@ fn problems_of(built: Room) -> List<Text> {
 
 fn findings_of(built: Room, cuts: [Name]) -> List<Text> {
   grid = Grid.new(built)
-  findings(built, grid, outage.cut(grid, Set.of(cuts))).map(line => line.text)
+  findings(built, grid, outage.cut(grid, cuts)).map(line => line.text)
 }
 
 test "the made-up room has a short cable and a false redundancy" {
@@ -79,4 +79,11 @@ test "a survivor is flagged if its cord, or its strip's, is too short" {
   built.devices["pdu-2b"].first_cord.cm = 50
   expect findings_of(built, ["A2"])
     .has("Running only if a short cord is replaced: sw-core, db-1, db-2, archive.")
+}
+
+test "what's cut after it has tripped is still blamed as tripped" {
+  var built = made_up_room()
+  built.devices["db-1"].second_cord = Cable { cm: 300, to: "pdu-3b" }
+  built.feeds["A2"].limit_watts = 2000
+  expect findings_of(built, ["A3", "B3"])[1].ends_with("load shifted from B3 (tripped) by db-1.")
 }

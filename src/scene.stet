@@ -40,11 +40,7 @@ pub fn Scene.new(state: App) -> Scene {
   is_testing = state.work.is_testing()
 
   // Outside a test nothing trips, so that an overload can be seen and mended.
-  outcome = if is_testing {
-    outage.cut(grid, state.work.cuts)
-  } else {
-    Outage { cuts: Set(), trips: [], off: Set(), loads: grid.loads(Set()) }
-  }
+  outcome = outage.cut(grid, state.work.cuts)
 
   Scene {
     room: shown,
@@ -72,8 +68,8 @@ pub fn Scene.is_testing(self) -> Bool { not @outage.cuts.is_empty() }
 pub type SourceState = carrying(load: Int, limit: Int) | cut | tripped | dead
 
 pub fn Scene.state_of(self, source: Name) -> SourceState {
-  claim (result is :cut) == @outage.cuts.has(source)
-  claim (result is :tripped) == (@outage.off.has(source) and not @outage.cuts.has(source))
+  claim (result is :tripped) == @outage.trips.any(trip => trip.source == source)
+  claim (result is :cut) == (@outage.cuts.has(source) and result is not :tripped)
   claim if result is :carrying(load, limit) {
     load == @outage.loads.on(source) and @grid.limits.get(source) == limit
   }
@@ -81,18 +77,20 @@ pub fn Scene.state_of(self, source: Name) -> SourceState {
   // Of those that had power, just the ones that still have it show a load.
   claim if power.chain_from(@room, source) returns chain and chain.size > 0 {
     (result is :carrying(_, _))
-      == (loads.is_live(chain, @outage.off) and not @outage.cuts.has(source))
+      == (loads.is_live(chain, @outage.off)
+        and not @outage.cuts.has(source)
+        and not @outage.has_tripped(source))
   }
 
+  if @outage.has_tripped(source) { return :tripped }
   if @outage.cuts.has(source) { return :cut }
-  if @outage.off.has(source) { return :tripped }
   if power.chain_from(@room, source).any(name => @outage.off.has(name)) { return :dead }
   :carrying(@outage.loads.on(source), @grid.limits[source])
 }
 
 pub fn Scene.headline(self) -> Text {
   if not @is_testing() { return @lines.size.with_noun("problem", "problems") }
-  "{report.headline(@grid, @outage)} · cut {@outage.cuts.keys().join(", ")}"
+  "{report.headline(@grid, @outage)} · cut {@outage.cuts.join(", ")}"
 }
 
 // Red and yellow are left out, since they mean trouble.

@@ -8,7 +8,7 @@ pub const max_undo_steps = 200
 // A failure test is on for as long as anything is cut.
 pub type Workspace {
   pub readonly plan: Plan,
-  pub readonly cuts: Set<Name> = Set(),
+  pub readonly cuts: List<Name> = [],  // In the order that they were made.
   past: List<Plan> = [],
   future: List<Plan> = [],
 }
@@ -21,13 +21,16 @@ pub fn Workspace.new(take opened: Plan) -> Workspace { Workspace { plan: opened 
 
 pub fn Workspace.is_testing(self) -> Bool { not @cuts.is_empty() }
 
-// Cuts a feed or a strip, or restores it if it's cut already.
+// Cuts a feed or a strip after all the others, or takes its cut out if it has one.
 pub fn Workspace.toggle_cut(edit self, source: Name) {
-  claim every name: Name {
-    @cuts.has(name) == ((old @cuts).has(name) != (name == source))
-  }
+  claim @cuts
+    == if (old @cuts).has(source) {
+      (old @cuts).filter(name => name != source)
+    } else {
+      old @cuts + [source]
+    }
 
-  if not @cuts.swap_remove(source) { @cuts.add(source) }
+  if @cuts.has(source) { @cuts.retain(name => name != source) } else { @cuts.push(source) }
 }
 
 pub fn Workspace.restore_power(edit self) { @cuts.clear() }
