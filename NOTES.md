@@ -35,6 +35,7 @@
 - Cuts are made in the order that they're pressed. All that one overloads trips, wave after wave, before the next is made.
 - `c` on something that's cut takes its cut out, and the others are made again from the start. Cutting it again puts it last. Taking out the only cut ends the test.
 - Something that has tripped can be cut too. It's shown, reported and blamed as tripped, unless taking out an earlier cut means that it no longer trips.
+- With two cuts or more, each trip says which cut it came after, and the report's last line has all the cuts in order. The full report has that line for one cut too, if its title is too long to show it.
 - A dark machine's line lists all that's off upstream of it by the end of the test, even what was cut after it went dark.
 - A rack's limits never trip anything or refuse an edit. Its power is the full draw of its machines, plugged in or not, and its weight leaves out the cabinet.
 - A machine's cord goes to a strip, a strip's to a feed or another strip, and a server's network cable to a switch, in any rack.

@@ -1,12 +1,13 @@
 // Makes several cuts from the keyboard, and takes some of them out again.
 import random
-import ./driver { Driver }
+import ./driver { Driver, screen_after }
 import ./model
 import ./outage
 import ./random_room { random_room }
 import ./room { Name }
 import ./sample { made_up_room }
 import ./scene { Scene }
+import ./screen { Screen, text_of }
 
 fn screen_after_cuts(sources: [Name]) -> Text {
   var driver = Driver.new()
@@ -67,8 +68,27 @@ test "an overload from before the test trips after the first cut, unless that re
   expect driver.cut(["A1", "pdu-4"]).contains("2 dark, 6 on one cord, 1 overload")
   report = driver.press("v")
   expect report.contains("DARK: sw-web (") and report.contains("DARK: console (")
-  expect report.contains("at 2550 W") and report.contains("It already")
+  expect report.contains("B3 trips after A1 is cut, at 2550 W")
+    and report.contains("already carried 2550 W")
 }
+
+test "the full report gives every cut in its order, however narrow the screen" {
+  built = made_up_room()
+  var driver = Driver.new(built, (each(44, 80), 70))
+  cuts = model.limits(built).keys().reversed()
+  driver.cut(cuts)
+  rows = Screen.new(driver.frame("v")).dialog_rows("13 dark")
+  expect text_of(rows[rows.size - 1]) == "Cuts, in order: {cuts.join(", ")}."
+}
+
+test "it names a lone cut once, in its title if there's room" {
+  var driver = Driver.new(size: (each(44..64), 24))
+  driver.cut(["pdu-4"])
+  report = driver.press("v").lines()[1..].join("\n")
+  expect report.contains(" · cut pdu-4 ") != report.contains("Cuts, in order: pdu-4.")
+}
+
+test "the help says that order matters" { expect screen_after("?").contains("Order matters") }
 
 fn check_nothing_is_taken_back(before: Scene, now: Scene) {
   expect now.outage.trips.first_items(before.outage.trips.size) == before.outage.trips

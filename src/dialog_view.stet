@@ -1,17 +1,19 @@
 // The dialogs. While one is open, it takes every key.
 import extra/term_ui as ui
+import extra/tui
 import ./app { App }
 import ./catalog { Model }
 import ./form { Form }
 import ./paint
+import ./report
 import ./scene { Scene }
 import ./workspace { max_undo_steps }
 
-pub fn show(edit state: App) {
+pub fn show(edit state: App, columns: Size) {
   match state.dialog {
     none => {}
     some(:help) => show_help(edit state)
-    some(:report) => show_report(edit state)
+    some(:report) => show_report(edit state, columns)
     some(:catalog(selected)) => show_catalog(edit state, selected)
     some(:form(opened)) => show_form(edit state, opened)
     some(:confirm_new_room) => confirm_new_room(edit state)
@@ -26,6 +28,7 @@ fn close_on_escape(edit state: App) {
 const help_lines: List<(Text, Text)> = [
   ("←↑↓→ hjkl", "Move. Tab switches between the racks and the feeds."),
   ("c", "Cut a feed or a strip, or restore it. Esc restores all."),
+  ("", "Order matters: a trip lasts through later cuts."),
   ("v", "List the plan's problems, or all that a test found."),
   ("Space", "Pick a device up. Slide it, and Space puts it down."),
   ("1 2 3", "Take cord 1, cord 2 or the network cable. Aim at a"),
@@ -55,11 +58,18 @@ fn show_help(edit state: App) {
   })
 }
 
-fn show_report(edit state: App) {
+const report_percent = 90
+const columns_beside_title = 4
+
+fn show_report(edit state: App, columns: Size) {
   shown = Scene.new(state)
-  lines = shown.lines
   title = if shown.is_testing() { shown.headline() } else { "Problems in the plan" }
-  ui.dialog("report", title, width: :percent(90), height: :percent(80), () => {
+
+  // The findings leave a lone cut for the title to name, so it's added here if that's too long.
+  title_fits = tui.display_width(title) + columns_beside_title <= columns * report_percent / 100
+  var lines = copy shown.lines
+  if shown.outage.cuts.size == 1 and not title_fits { lines.push(report.cuts_line(shown.outage)) }
+  ui.dialog("report", title, width: :percent(report_percent), height: :percent(80), () => {
     if lines.is_empty() { ui.label("None.", style: paint.good) }
     ui.scroll_list("lines", lines.size, at => ui.styled_text([paint.line_run(lines[at])]))
     close_on_escape(edit state)

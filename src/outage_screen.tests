@@ -113,12 +113,14 @@ fn Case.check_screen(self, seen: Screen, shows_all: Bool) {
 
 // The causes may come in any order.
 fn Case.check_overload(self, overload: Overload, text: Str) {
-  Overload { source, load, before, .. } = overload
+  Overload { source, after, load, before, .. } = overload
   (limit, normal) = (model.limits(@made)[source], model.carried(@made, source, []))
   (figures, blame) = text.cut_text(" Cause: load shifted from ")
+  when = if @cuts == [after] { "" } else { " after {after} is cut," }
+  start = if after == @cuts[0] { "the cut" } else { "the first cut" }
   expect figures
-    == "OVERLOAD: {source} trips at {load} W, over its {limit} W limit."
-      + if normal > limit { " It already carried {normal} W before the cut." } else { "" }
+    == "OVERLOAD: {source} trips{when} at {load} W, over its {limit} W limit."
+      + if normal > limit { " It already carried {normal} W before {start}." } else { "" }
 
   causes = model.causes(@made, overload)
     .map(cause => "{cause} ({if @has_tripped(cause) { "tripped" } else { "cut" }})")
@@ -154,6 +156,7 @@ fn Case.lists(self) -> List<Text> {
     if not names.is_empty() { lines.push("{title}: {names.join(", ")}.") }
   }
 
+  if @cuts.size > 1 { lines.push("Cuts, in order: {@cuts.join(", ")}.") }
   lines
 }
 
@@ -176,11 +179,7 @@ fn Case.check_report(self, rows: [List<Cell>]) {
 
 fn Case.check(self) {
   var driver = Driver.new(@made, standard)
-  for source in @cuts {
-    driver.go_to(source)
-    driver.press("c")
-  }
-
+  driver.cut(@cuts)
   @check_screen(Screen.new(driver.frame()), shows_all: false)
   panel = driver.press().words().list().join(" ")
   driver.session.resize(large)
@@ -198,7 +197,7 @@ test "the title, the faces, the feeds and the report agree with the model" (seed
   Case.new(seed).check()
 }
 
-test "they agree where a finding is too long for one row" { Case.new(-29124980).check() }
+test "they agree where a finding is too long for one row" { Case.new(each(250, -29124980)).check() }
 
 // Few rooms have one trip that causes another, so those are sought out.
 test "they agree where there's each kind of finding, and where one trip causes another" {

@@ -118,6 +118,8 @@ pub fn findings(built: Room, grid: Grid, outcome: Outage) -> List<Line> {
     result.has(Line { tone: :caution, text: list_of("On one cord", names) })
   }
 
+  claim if outcome.cuts.size > 1 { result.has(cuts_line(outcome)) }
+
   // The all clear is given just when nothing trips or dies.
   claim result.any(line => line.tone is :good)
     == (outcome.trips.size == 0 and every name: Name { not has_fate(name, :dark, grid, outcome) })
@@ -140,7 +142,13 @@ pub fn findings(built: Room, grid: Grid, outcome: Outage) -> List<Line> {
     "Had no power before the cut",
     machines_that(:never_on, grid, outcome),
   )
+  if outcome.cuts.size > 1 { lines.push(cuts_line(outcome)) }
   lines
+}
+
+// A title has only the cuts that fit in it, and this has them all.
+pub fn cuts_line(outcome: Outage) -> Line {
+  Line { tone: :plain, text: list_of("Cuts, in order", outcome.cuts) }
 }
 
 fn dark_line(causes: Str, names: [Name]) -> Line {
@@ -154,9 +162,11 @@ fn add_names(edit lines: List<Line>, tone: Tone, title: Str, names: [Name]) {
 }
 
 fn describe_trip(trip: Trip, outcome: Outage) -> Text {
-  var text = "OVERLOAD: {trip.source} trips at {trip.load} W, over its {trip.limit} W limit."
+  when = if outcome.cuts.size > 1 { " after {outcome.cuts[trip.turn]} is cut," } else { "" }
+  var text = "OVERLOAD: {trip.source} trips{when} at {trip.load} W, over its {trip.limit} W limit."
   if is_over(trip.normal_load, trip.limit) {
-    text.add(" It already carried {trip.normal_load} W before the cut.")
+    first_cut = if trip.turn == 0 { "the cut" } else { "the first cut" }
+    text.add(" It already carried {trip.normal_load} W before {first_cut}.")
   }
 
   if not trip.shift.causes.is_empty() {

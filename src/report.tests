@@ -87,3 +87,19 @@ test "what's cut after it has tripped is still blamed as tripped" {
   built.feeds["A2"].limit_watts = 2000
   expect findings_of(built, ["A3", "B3"])[1].ends_with("load shifted from B3 (tripped) by db-1.")
 }
+
+test "with several cuts, a trip says which it came after, and blames no later one" {
+  expect findings_of(made_up_room(), ["A3", "pdu-3b"]) == [
+    "OVERLOAD: B3 trips after A3 is cut, at 4950 W, over its 4600 W limit. Cause: load shifted from A3 (cut) by gpu-1, gpu-2.",
+    "DARK: gpu-1, gpu-2 (lost A3 and B3 and pdu-3b).",
+    "DARK: console (lost B3).",
+    "Cuts, in order: A3, pdu-3b.",
+  ]
+}
+
+test "an overload that the first cut relieved can come back with a later one" {
+  var built = made_up_room()
+  built.feeds["B3"].limit_watts = 2500
+  expect findings_of(built, ["pdu-4", "A3"])[0]
+    == "OVERLOAD: B3 trips after A3 is cut, at 4800 W, over its 2500 W limit. It already carried 2550 W before the first cut. Cause: load shifted from A3 (cut) by gpu-1, gpu-2."
+}

@@ -19,7 +19,7 @@ pub fn show(edit state: App, saving: SaveStatus) {
   ui.with_size((columns, rows) => if columns < min_columns or rows < min_rows {
     show_too_small()
   } else {
-    show_room(edit state, saving)
+    show_room(edit state, saving, columns)
   })
 }
 
@@ -33,7 +33,7 @@ fn show_too_small() {
   })
 }
 
-fn show_room(edit state: App, saving: SaveStatus) {
+fn show_room(edit state: App, saving: SaveStatus, columns: Size) {
   ui.canvas((edit frame) => draw(edit frame, state, saving))
   ui.on_event(event => {
     :key(key, :plain) = event else return false
@@ -42,7 +42,7 @@ fn show_room(edit state: App, saving: SaveStatus) {
     true
   })
 
-  dialog_view.show(edit state)
+  dialog_view.show(edit state, columns)
 }
 
 fn draw(edit frame: Frame, state: App, saving: SaveStatus) {
