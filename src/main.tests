@@ -1,7 +1,10 @@
 // These tests run the real main on a fake terminal. Time is simulated, so waiting takes no time.
 import sockets { FakeSignals }
 import system { FakeDisk, FakeEnv, FakeLog, FakeStdin, FakeStdout }
+import tasks
 import unix { FakeTerminal }
+import extra/tui
+import ./edits
 
 with Env = FakeEnv.new(),
   Fs, Disk, FileInfo, FileControl = FakeDisk.new(),
@@ -103,6 +106,35 @@ test "a room that can't be saved is printed at the end" {
   Stdin.after(1s, "d")
   Stdin.after(2s, "q")
   expect main() == 1 and Stdout.out.contains("NOT SAVED") and Stdout.out.contains(`"racks"`)
+}
+
+// Returns the top row of the screen, as it is just now.
+fn title() -> Text {
+  var screen = tui.Pane.new(80, 24, 0)
+  _ = screen.push(Stdout.out)
+  screen.frame(0).text().cut('\n').0
+}
+
+test "a refused save doesn't hide a test, or its counts" {
+  run_as_written()
+  Stdin.after(1s, "s")
+  Stdin.after(3s, "ex\r")
+  Stdin.after(5s, "\tjjjjc")
+  Stdin.after(7s, "q")
+  other_room = storage.to_json(edits.empty_room().room)
+  (exit_code, _) = tasks.all(
+    () => main(),
+    () => {
+      _ = tasks.sleep(2s)
+      Fs.files["room.json"] = copy other_room.bytes
+      _ = tasks.sleep(2s)
+      expect title().starts_with(" NOT SAVED: the file was changed elsewhere, and S overwrites it")
+      _ = tasks.sleep(2s)
+      expect title()
+        .starts_with(" NOT SAVED · FAILURE TEST · 3 dark, 0 on one cord, 1 overload · cut A3")
+    },
+  )
+  expect exit_code == 1 and Fs.files["room.json"] == other_room
 }
 
 test "a file that isn't a room is left alone" {
