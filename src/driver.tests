@@ -7,7 +7,7 @@ import ./room { Name, Room }
 import ./sample { made_up_room }
 import ./view
 
-pub data Driver { state: App, session: ui.Session }
+pub data Driver { state: App, session: ui.Session, saving: view.SaveStatus = :fine("saved") }
 
 pub fn Driver.new(built: Room = made_up_room(), size: (Int, Int) = (80, 24)) -> Driver {
   Driver { state: App.new(Plan.new(built)), session: ui.Session.new(size) }
@@ -17,7 +17,7 @@ pub fn Driver.new(built: Room = made_up_room(), size: (Int, Int) = (80, 24)) -> 
 pub fn Driver.frame(edit self, keys: Str = "") -> Frame {
   @session.send_keys(keys, uses_alt: false)
   @session.render((edit provider) => with ui.View = edit provider {
-    view.show(edit @state, :fine("saved"))
+    view.show(edit @state, @saving)
   })
 }
 

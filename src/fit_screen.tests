@@ -53,3 +53,30 @@ test "from 80 columns up, each face that's in view has its whole name" (seed: In
     }
   }
 }
+
+test "the title has each warning that applies, and from 80 columns up a test's counts" (seed: Int) {
+  set_time_limit(120s)
+  var rng = random.new(seed)
+  made = wordy_room(edit rng)
+  var cuts = model.limits(made).keys()
+  rng.shuffle(edit cuts)
+  cuts.truncate(rng.below(5))
+  outcome = model.outcome(made, cuts)
+  machines = made.devices.values().filter(device => device.kind is not :strip)
+  fates = machines.map(machine => model.fate(made, machine, outcome.off))
+  (dark, survivors) = (fates.count(fate => fate is :dark), fates.count(fate => fate is :lost_cord))
+  counts = "{dark} dark, {survivors} on one cord, {outcome.overloads.size.with_noun("overload", "overloads")}"
+
+  var driver = Driver.new(made)
+  driver.cut(cuts)
+  for has_failed in [false, true] {
+    if has_failed { driver.saving = :failed("why ".repeat(rng.below(40) + 1)) }
+    for columns in [44, 44 + rng.below(36), 80, 80 + rng.below(120)] {
+      driver.session.resize((columns, 24))
+      title = text_of(Screen.new(driver.frame()).rows[0])
+      expect title.contains("NOT SAVED") == has_failed
+      expect title.contains("FAILURE TEST") == not cuts.is_empty()
+      expect title.contains(counts) or cuts.is_empty() or columns < 80
+    }
+  }
+}
