@@ -49,4 +49,5 @@
 - Names have 1 to 24 characters, and no two feeds or devices share one. A rack has up to 99 slots.
 - The made-up room isn't written to the file until it's changed, or `s` is pressed.
 - If a save finds that the file was changed elsewhere, saving stops and the title says so. `S` overwrites it, if it still holds a room.
+- If a save has failed and a test is on, the title has `NOT SAVED`, `FAILURE TEST`, the counts, the cuts and why the save failed, in that order, as far as they fit. From 80 columns up, the counts do.
 - A room that can't be saved is printed on quitting, with exit code 1.

@@ -92,6 +92,8 @@ fn draw_part(
 
 fn draw_title(edit frame: Frame, shown: Scene, saving: SaveStatus) {
   (title, style) = match saving {
+    :failed(problem) if shown.is_testing() =>
+      ("NOT SAVED · FAILURE TEST · {shown.headline()} · {problem}", paint.red_block)
     :failed(problem) => ("NOT SAVED: {problem}", paint.red_block)
     _ if shown.is_testing() => ("FAILURE TEST · {shown.headline()}", paint.red_block)
     :fine(status) => (
