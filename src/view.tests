@@ -207,3 +207,9 @@ test "a strip's load doesn't crowd out the end of its name" {
   var driver = Driver.new(built, (180, 24))
   expect driver.press().contains("12▶rack01-pdu-a ")
 }
+
+test "on the smallest screen, a rack's foot has both counts of racks out of view" {
+  var driver = Driver.new(size: (44, 14))
+  foot = driver.press("l").lines().first_where(row => row.contains("◀")) else panic("it scrolls")
+  expect foot.contains("◀ 1 ─") and foot.contains("─ 2 ▶")
+}
