@@ -3,6 +3,7 @@ import random
 import ./driver { Driver }
 import ./model
 import ./random_room { wordy_room }
+import ./room { Rack, Room }
 import ./screen { Screen, text_of }
 
 // Returns the rows of text that aren't wrapped: the title, the details of what's selected, and the
@@ -78,5 +79,41 @@ test "the title has each warning that applies, and from 80 columns up a test's c
       expect title.contains("FAILURE TEST") == not cuts.is_empty()
       expect title.contains(counts) or cuts.is_empty() or columns < 80
     }
+  }
+}
+
+// Returns what's written on a rack's foot, where its line parts one label from the next.
+fn foot_labels(seen: Screen, rack: screen.Outline) -> List<Text> {
+  text_of(seen.rows[rack.bottom][rack.left + 1..rack.right])
+    .replace("▼", "─")
+    .split_text("─")
+    .map(label => Text(label.trim()))
+    .filter(label => not label.is_empty())
+}
+
+test "the counts of racks out of view are right, whole and apart, at any size" (seed: Int) {
+  set_time_limit(120s)
+  var rng = random.new(seed)
+  (left, right) = (rng.below(10.pow(rng.below(4)) * 2), rng.below(10.pow(rng.below(4)) * 2))
+  racks = List.filled_by(left + 1 + right, at => Rack {
+    name: "R{at}",
+    units: 12,
+    limit_kg: 1,
+    limit_watts: 1,
+  })
+
+  var driver = Driver.new(Room { racks })
+  for _ in 0..left { driver.state.press(:right) }
+  for columns in [44, 45 + rng.below(20), 65 + rng.below(100)] {
+    driver.session.resize((columns, 14 + rng.below(20)))
+    seen = Screen.new(driver.frame())
+    in_view = List.filled_by(21, at => left - 10 + at).filter(at => seen.rack("R{at}") is not none)
+    (before, beyond) = (in_view[0], racks.size - 1 - in_view[in_view.size - 1])
+    var wanted = List<Text>()
+    if before > 0 { wanted.push("◀ {before}") }
+    if beyond > 0 { wanted.push("{beyond} ▶") }
+    labels =
+      in_view.flat_map(at => foot_labels(seen, seen.rack("R{at}") else panic("it's in view")))
+    expect labels.map(label => label.replace(" more", "")) == wanted
   }
 }
