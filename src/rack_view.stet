@@ -117,18 +117,24 @@ fn draw_cabinet(edit frame: Frame, layout: Layout, shown: Room, position: Size) 
   // Arrows show that the rack, or the row, goes on beyond the screen.
   if rack.units > layout.top_slot { frame.put(left + inside, top_row, "▲", paint.strong) }
   if layout.bottom_slot > 1 { frame.put(left + inside, base, "▼", paint.strong) }
-  if position == layout.racks[0] and position > 0 {
-    frame.put(left + 1, base, "◀ {position} more ", paint.strong)
-  }
-
-  beyond = shown.racks.size - 1 - position
-  if position == layout.racks.last() and beyond > 0 {
-    more = " {beyond} more ▶"
-    frame.put(left + inside - more.char_count(), base, more, paint.strong)
-  }
+  before = if position == layout.racks[0] { position } else { 0 }
+  beyond = if position == layout.racks.last() { shown.racks.size - 1 - position } else { 0 }
+  (to_left, to_right) = more_labels(before, beyond, inside - 1)
+  frame.put(left + 1, base, to_left, paint.strong)
+  frame.put(left + inside - to_right.char_count(), base, to_right, paint.strong)
 
   paint.gauge(edit frame, left, base + 1, inside + 2, load.kg, rack.limit_kg, "kg")
   paint.gauge(edit frame, left, base + 2, inside + 2, load.watts, rack.limit_watts, "W")
+}
+
+// Returns the labels for the racks out of view to each side, without their word if they'd touch.
+fn more_labels(before: Int, beyond: Int, columns: Int) -> (Text, Text) {
+  (to_left, to_right) = (
+    if before > 0 { "◀ {before} more " } else { "" },
+    if beyond > 0 { " {beyond} more ▶" } else { "" },
+  )
+  if to_left.char_count() + to_right.char_count() < columns { return (to_left, to_right) }
+  (to_left.replace("more ", ""), to_right.replace("more ", ""))
 }
 
 fn draw_device(edit frame: Frame, layout: Layout, shown: Scene, name: Name, device: Device) {
