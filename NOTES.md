@@ -1,19 +1,5 @@
 # Notes
 
-## Open questions about the spec
-- **Should a machine be called redundant if its other feed can't take the load?** Here it is, since
-  the word is about wiring. gpu-1 is called redundant, and only cutting A3 shows that B3 then trips.
-- **Does a cord that's too short carry power in a test?** Here it does, since the plan means it to be
-  there, and leaving it out would hide the load that it shifts. It stays red, and the report warns
-  about each survivor that depends on one. It doesn't warn of the overload that the other cords would
-  have without it.
-- **If a strip and the feed above it are overloaded together, which trips?** Here both do. The test
-  doesn't bet on one breaker being quicker than another.
-- **Should an open planner watch its file?** Here it only looks when it saves. If the file is deleted
-  or replaced after the last edit, the title still says "saved", and quitting doesn't put it back.
-- **Does a room need more mains feeds than there are letters?** Here there are 26, and any digits in
-  their names. The rest are all `#`, so `##` doesn't say whether a machine is redundant.
-
 ## Rules that must always hold
 1. A machine is never called redundant if its two cords lead to the same feed, however far upstream.
 2. A machine that a cut would leave without power is never shown as running.
@@ -29,9 +15,12 @@
 
 ## Other rules
 - A machine is redundant only if its cords lead to different mains feeds. A feed with nothing upstream is a mains feed.
+- "Redundant" is about wiring, and not capacity, so it's said even of a machine whose other feed can't take the load.
+- Each mains feed has a letter, or a digit from its name. Those beyond them are all `#`.
 - A machine has one cord or two. Two live cords take half of its draw each, and cord 1 takes an odd watt.
 - A load that's exactly at its limit is allowed. There's no derating, so enter the limit that you want kept. Gauges turn yellow above 80%.
 - Feeds and strips trip only in a test. One that was overloaded beforehand trips after the first cut, unless that cut relieves it, and the report says so.
+- A strip and its feed that are overloaded at the same moment both trip.
 - Cuts are made in the order that they're pressed. All that one overloads trips, wave after wave, before the next is made.
 - `c` on something that's cut takes its cut out, and the others are made again from the start. Cutting it again puts it last. Taking out the only cut ends the test.
 - Something that has tripped can be cut too. It's shown, reported and blamed as tripped, unless taking out an earlier cut means that it no longer trips.
@@ -41,13 +30,16 @@
 - A machine's cord goes to a strip, a strip's to a feed or another strip, and a server's network cable to a switch, in any rack.
 - A network cable is marked dead if its switch has no power. A test also lists the running servers whose own switch it darkened. Links between switches aren't modeled.
 - A cable needs 40 cm of slack, 4.5 cm for each slot and 60 cm for each rack along the row. To leave a rack, it climbs to 30 cm above the tallest one on its way, where feeds have their taps.
+- A cord that's too short carries power. It stays red, and the report warns about each survivor that depends on one.
 - A device keeps its cables when it's moved. Deleting something unplugs what was in it.
 - A feed with feeds below it can't be deleted, nor can a rack that isn't empty, or the last rack.
 - Edits and undo are refused during a test. Cuts are never saved.
+- A rack's foot counts the racks out of view to each side, and leaves out the word "more" if the counts would touch.
 - Below 44 by 14, the room isn't shown, and keys do nothing but quit.
 - Undo goes back 200 steps, and isn't kept after quitting.
 - Names have 1 to 24 characters, and no two feeds or devices share one. A rack has up to 99 slots.
 - The made-up room isn't written to the file until it's changed, or `s` is pressed.
+- The planner looks at its file only when it saves. If the file is deleted or replaced after the last edit, the title still says "saved".
 - If a save finds that the file was changed elsewhere, saving stops and the title says so. `S` overwrites it, if it still holds a room.
 - If a save has failed and a test is on, the title has `NOT SAVED`, `FAILURE TEST`, the counts, the cuts and why the save failed, in that order, as far as they fit. From 80 columns up, the counts do.
 - A room that can't be saved is printed on quitting, with exit code 1.

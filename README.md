@@ -7,16 +7,22 @@ dark. It fills the terminal, and looks best at 80 by 24 or larger.
     tmp/main            # keeps the room in room.json
     tmp/main hall.json  # or in a file of your choice
 
-If the file isn't there yet, you get a made-up room. Changes are saved as you make them.
+If the file isn't there yet, you get a made-up room. Changes are saved as you make them. A save
+replaces the file even if it's marked read-only, when you run as root. For any other user that save
+is refused, and the title says `NOT SAVED`.
 
 **To try it,** press Tab, go down to A3 and press `c`. The GPU servers' load shifts to B3, which
 trips and takes `console` with it. Press Esc, and then cut UPS A: `billing` dies although it has two
 cords, since both lead there. Press Esc again, and `N` to start a room of your own.
 
+**The order of your cuts matters.** They're made in turn, and a breaker that has tripped stays
+tripped. Cut A3 and then pdu-3b, and `console` is dark. Cut pdu-3b first, and B3 never trips. Press
+`c` on a cut to take it out: the test is then what the other cuts give, in their order.
+
 | Key | What it does |
 |-|-|
 | arrows or `hjkl`, Tab | Move, and switch between the racks and the feeds |
-| `c`, Esc | Cut or restore a feed or a strip, and end the test |
+| `c`, Esc | Cut a feed or a strip or take its cut out, and end the test |
 | `v` | List the plan's problems, or all that a test found |
 | Space | Pick a device up, and put it down after sliding it with the arrows |
 | `1` `2` `3` | Take a cord or the network cable. Aim with the arrows or the same key, set its length with `+` and `-`, and plug it in with Space or leave it out with `x` |
@@ -41,23 +47,26 @@ test, a machine that dies says `DARK`, and one that survives on one cord turns y
   that's off.
 - A feed's or a strip's load is the sum of what passes through it, and a running machine's whole
   draw is on its live cords.
-- A test makes the cuts that were asked for, comes to an end, and leaves no feed or strip over its
-  limit. Whatever else goes off is listed as a trip, once.
-- A trip has the load that the cuts and the earlier trips really put on it, which is over its limit.
-  It names just the machines whose load moved onto it, and just what was by then off upstream of
-  their lost cords. If it names nothing, it was overloaded before the cut.
+- A test makes the cuts that were asked for in their order, and comes to an end. After each cut, no
+  feed or strip is left over its limit. Whatever else goes off is listed as a trip, once.
+- A trip has the load that the cuts until then and the earlier trips really put on it, which is over
+  its limit. It names just the machines whose load moved onto it, and just what was by then off
+  upstream of their lost cords. If it names nothing, it was overloaded before the test.
+- A further cut never brings a machine back, removes a trip, or changes its figures or causes.
+- A new cut goes last, and taking one out leaves the others in their order. The findings depend on
+  nothing but the plan and that list. That `c` acts on what's under the cursor is only tested.
 - No key or dialog changes the plan as a test starts, runs or ends.
 
 **What's to be shown**
 - A frame in a test is worked out from the plan itself and your cuts.
 - The headline's counts of dark machines, machines on one cord and overloads are right.
-- The report has a line for each trip, and lines made from all the dark machines and all those on
-  one cord. It gives the all clear just when nothing trips or dies. That it has no stray lines is
-  only tested.
+- The report has a line for each trip, and lines made from all the dark machines, all those on one
+  cord and, if there are several, all the cuts. It gives the all clear just when nothing trips or
+  dies. That it has no stray lines is only tested.
 - A machine's face is given `DARK`, or yellow, just when that's its fate. A feed or a strip is given
-  `CUT` if it was cut and `TRIP` if it tripped. One that had power is given `dead` if it lost that
-  upstream, and otherwise its load. A network cable is given the live mark just when power reaches
-  its switch.
+  `TRIP` if it tripped, and otherwise `CUT` if it was cut. One that had power is given `dead` if it
+  lost that upstream, and otherwise its load. A network cable is given the live mark just when power
+  reaches its switch.
 - A rack's weight and power are the sums of what's in it, and its outline is given red just when one
   is over its limit. A cable counts as short just when it's less than the route in NOTES.md.
 
@@ -90,6 +99,8 @@ hang. Indexes and overflow are checked at run time where the compiler can't rule
   and of cables along their routes. Cables are checked only with the whole room in view.
 - **On random rooms or keys:** what keys and renaming change, undo and redo, and that keys do
   nothing on a screen that's too small. Also that faces keep their whole names from 80 columns up,
-  and that details which are cut short end in `…`.
+  that details which are cut short end in `…`, that the title keeps both of its warnings, and that
+  the counts of racks out of view are whole.
 - **By examples and simulation:** the rest of the screen, the forms, and saving, including crashes,
-  disk errors and two planners on one file. A hall of 4,000 machines is run through the built program.
+  disk errors and two planners on one file. A hall of 4,000 machines is run through the built
+  program, with up to 40 cuts.

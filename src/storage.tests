@@ -1,3 +1,4 @@
+import file_details
 import sim
 import system { FakeDisk }
 import tasks
@@ -115,4 +116,16 @@ test "whichever saves have failed, another's room is still left alone" (
   save_on_a_bad_disk(edit file, opened, after)
   file.save("room.json", opened)
   expect file.problem is not none and open("room.json").1 == edits.empty_room()
+}
+
+test "a file that's marked read-only is replaced for root, and for nobody else" {
+  is_root = each(true, false)
+  Fs.ignores_modes = is_root
+  var (file, opened) = open("room.json")
+  file.save("room.json", opened)
+  file_details.chmod("room.json", 0o444)
+  edited = edits.remove(opened, "dns")
+  file.save("room.json", edited, overwrites: each(false, true))
+  expect (file.problem is none) == is_root
+  expect open("room.json").1 == if is_root { edited } else { opened }
 }
