@@ -127,6 +127,9 @@ pub fn findings(built: Room, grid: Grid, outcome: Outage) -> List<Line> {
   var lines = outcome.trips.map(trip => alarm(describe_trip(trip, outcome)))
   for causes, names in dark_by_cause(grid, outcome) { lines.push(dark_line(causes, names)) }
 
+  prove every causes, names in dark_by_cause(grid, outcome) { lines.has(dark_line(causes, names)) }
+  prove lines.is_empty()
+    == (outcome.trips.size == 0 and every name: Name { not has_fate(name, :dark, grid, outcome) })
   if lines.is_empty() { lines.push(Line { tone: :good, text: "Nothing goes dark." }) }
   add_names(
     edit lines,
