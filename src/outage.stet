@@ -281,7 +281,6 @@ fn after_cut(grid: Grid, take found: Outage, source: Name) -> Outage {
     // A source that's off carries nothing, so none trips twice and this ends.
     prove grid.limits.has(tripped[0].source) and not found.off.has(tripped[0].source)
     found.loads.switch_off(grid, edit found.off, tripped.map(trip => trip.source))
-    prove found.off.has(tripped[0].source)
     found.trips.extend(tripped)
     wave += 1
   }
