@@ -12,10 +12,13 @@
 8. A further cut never brings a machine back, removes a reported overload, or changes its figures or
    cause.
 9. The same cuts in the same order give the same findings, whatever I cut and took out on the way.
+10. Each row of the survey says exactly what making that cut would show.
+11. The plan never says "0 problems" if a single cut would trip something.
+12. Opening and closing the survey changes neither my plan nor my cuts.
 
 ## Other rules
 - A machine is redundant only if its cords lead to different mains feeds. A feed with nothing upstream is a mains feed.
-- "Redundant" is about wiring, and not capacity, so it's said even of a machine whose other feed can't take the load.
+- "Redundant" is about wiring, and not capacity, so it's said even of a machine whose other feed can't take the load. If a single cut would darken such a machine, its details warn of that cut. At 80 columns, the warning is in view whenever the word is.
 - Each mains feed has a letter, or a digit from its name. Those beyond them are all `#`.
 - A machine has one cord or two. Two live cords take half of its draw each, and cord 1 takes an odd watt.
 - A load that's exactly at its limit is allowed. There's no derating, so enter the limit that you want kept. Gauges turn yellow above 80%.
@@ -24,10 +27,19 @@
 - Cuts are made in the order that they're pressed. All that one overloads trips, wave after wave, before the next is made.
 - `c` on something that's cut takes its cut out, and the others are made again from the start. Cutting it again puts it last. Taking out the only cut ends the test.
 - Something that has tripped can be cut too. It's shown, reported and blamed as tripped, unless taking out an earlier cut means that it no longer trips.
-- With two cuts or more, each trip says which cut it came after, and the report's last line has all the cuts in order. The full report has that line for one cut too, if its title is too long to show it.
+- With two cuts or more, each trip says which cut it came after, and the findings end in a line that has all the cuts in order. The full report has that line for one cut too, if its title is too long to show it.
 - A dark machine's line lists all that's off upstream of it by the end of the test, even what was cut after it went dark.
+- A finding with more than eight machines gives their count in place of their names. Below all the findings, the full report lists each such finding's machines, one to a row, rack by rack and top down, with their slots.
+- The survey has the most dark first, then the most overloads, then the most on one cord. Ties keep the room's order: feeds as in their tree, then strips by rack, left to right and top down.
+- During a test, the survey leaves out what's cut or tripped, but not what's dead because of something upstream. Each row is one further cut after mine, and its counts are the totals.
+- Worst loads, warnings and problems are about single cuts of the plan, even during a test. Where several cuts qualify, they name the first in the survey with nothing cut. With a device or a cable in hand, they're about the room as it's shown. None of it is saved.
+- A source's worst load is the most that it carries at any moment of any single cut's test: straight after the cut, or after any wave of trips. It's colored as a gauge is.
+- A source that's within its limit, but that a single cut would trip, is one problem, in yellow, which names the cut that brings its worst load. One that's overloaded already has only its line for that.
+- During a test on a small screen, the details keep just their heading and the worst load or the warning, which share a row if they fit.
+- In a hall of 4,000 machines and 400 sources, with nothing overloaded beforehand, an edit or `w` takes under a second, and moving the cursor doesn't wait for the survey. Aiming a cord at another socket counts as an edit.
 - A rack's limits never trip anything or refuse an edit. Its power is the full draw of its machines, plugged in or not, and its weight leaves out the cabinet.
 - A machine's cord goes to a strip, a strip's to a feed or another strip, and a server's network cable to a switch, in any rack.
+- A machine's unplugged cord is first offered the nearest strip in its own rack that has a free outlet and makes it redundant, or else the nearest socket.
 - A network cable is marked dead if its switch has no power. A test also lists the running servers whose own switch it darkened. Links between switches aren't modeled.
 - A cable needs 40 cm of slack, 4.5 cm for each slot and 60 cm for each rack along the row. To leave a rack, it climbs to 30 cm above the tallest one on its way, where feeds have their taps.
 - A cord that's too short carries power. It stays red, and the report warns about each survivor that depends on one.
@@ -35,6 +47,7 @@
 - A feed with feeds below it can't be deleted, nor can a rack that isn't empty, or the last rack.
 - Edits and undo are refused during a test. Cuts are never saved.
 - A rack's foot counts the racks out of view to each side, and leaves out the word "more" if the counts would touch.
+- A feed's name that's too long for the tree or the survey loses its middle, and keeps its end.
 - Below 44 by 14, the room isn't shown, and keys do nothing but quit.
 - Undo goes back 200 steps, and isn't kept after quitting.
 - Names have 1 to 24 characters, and no two feeds or devices share one. A rack has up to 99 slots.
