@@ -109,10 +109,14 @@ pub fn shares(supply: Supply, off: Set<Name>) -> (Watts, Watts) {
     0 <= result.0 - result.1 <= 1
   }
 
-  match (is_live(supply.first, off), is_live(supply.second, off)) {
-    (true, true) => (supply.watts - supply.watts / 2, supply.watts / 2)
-    (true, false) => (supply.watts, 0)
-    (false, true) => (0, supply.watts)
+  split(supply.watts, is_live(supply.first, off), is_live(supply.second, off))
+}
+
+pub fn split(watts: Watts, is_first_live: Bool, is_second_live: Bool) -> (Watts, Watts) {
+  match (is_first_live, is_second_live) {
+    (true, true) => (watts - watts / 2, watts / 2)
+    (true, false) => (watts, 0)
+    (false, true) => (0, watts)
     (false, false) => (0, 0)
   }
 }

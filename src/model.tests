@@ -171,3 +171,19 @@ pub fn without_short_cords(made: Room) -> Room {
 pub fn survives_any_loss(made: Room, machine: Device) -> Bool {
   limits(made).all((lost, _) => not live_cords(made, machine, [lost]).is_empty())
 }
+
+// Returns the machines that a test leaves dark and on one cord, and its overloads.
+pub fn counts(made: Room, cuts: [Name]) -> (Int, Int, Int) {
+  Outcome { overloads, off, .. } = outcome(made, cuts)
+  fates = made.devices.values()
+    .filter(device => device.kind is not :strip)
+    .map(machine => fate(made, machine, off))
+  (fates.count(met => met is :dark), fates.count(met => met is :lost_cord), overloads.size)
+}
+
+// Returns the most that a source carries straight after one cut, or after any wave of its trips.
+pub fn peak(made: Room, source: Name, tested: Outcome) -> Int {
+  var most = carried(made, source, tested.off)
+  for overload in tested.overloads { most = max(most, carried(made, source, overload.before)) }
+  most
+}
