@@ -37,6 +37,6 @@ fn draw_feed(edit frame: Frame, row: Int, width: Int, shown: Scene, branch: Bran
   frame.put(1, row, stem, Style { ..badge.style(), reverse: branch.depth == 0 })
   left = max(indent, 1) + 2
   name_style = Style { bold: branch.depth == 0, reverse: is_selected }
-  frame.put(left, row, paint.fit(branch.name, width - left - status.size - 1), name_style)
+  frame.put(left, row, paint.fit_name(branch.name, width - left - status.size - 1), name_style)
   frame.put(width - status.size, row, status, status_style)
 }

@@ -1,4 +1,5 @@
 // The styles and small drawings that the parts of the screen share.
+import unicode
 import extra/tui { Style }
 import ./report { Line, Tone }
 import ./room
@@ -30,6 +31,19 @@ pub fn fit(text: Str, columns: Int) -> Text {
   if columns <= 0 { return "" }
   shown = tui.truncate(text, columns)
   shown + " ".repeat(columns - tui.display_width(shown))
+}
+
+// Like `fit`, but a name that's too long loses its middle, since similar names differ at the end.
+pub fn fit_name(name: Str, columns: Int) -> Text {
+  if tui.display_width(name) <= columns { return fit(name, columns) }
+  var end = ""
+  for _, grapheme in reverse unicode.graphemes(name).list() {
+    if tui.display_width("{grapheme}{end}") > columns / 2 { break }
+    end = "{grapheme}{end}"
+  }
+
+  start = fit(name, columns - tui.display_width(end))
+  fit("{start.trim_end()}{end}", columns)
 }
 
 // Draws a row of text, which ends in an ellipsis if it runs off the frame.

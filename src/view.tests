@@ -2,6 +2,7 @@ import ./edits
 import ./plan { Plan }
 import ./room
 import ./driver { Driver, red_text, screen_after }
+import ./hall { twelve_racks }
 import ./sample { made_up_room }
 
 test "each rack shows its devices, and its weight and power against their limits" {
@@ -26,6 +27,12 @@ test "the feeds are a tree, with their loads" {
   expect screen_after("").contains(" A Feed A")
     and screen_after("").contains("  └ B3       2550/4600")
   expect screen_after("\tj").contains("▶└ UPS A")
+}
+
+test "the tree tells two feeds apart whose names it has to shorten" {
+  var driver = Driver.new(twelve_racks())
+  expect driver.press().contains("A Ut…y A 39300/140000")
+    and driver.press().contains("B Ut…y B 39300/140000")
 }
 
 test "the racks scroll to follow the cursor" {
