@@ -7,6 +7,8 @@ import ./edits
 import ./form { Form, Subject }
 import ./plan { Plan, Refusal }
 import ./room { Cable, Centimeters, Jack, Name }
+import ./survey
+import ./trials { Trial }
 import ./workspace { Workspace }
 
 // The loose end of a cable, which follows the cursor.
@@ -15,7 +17,13 @@ pub data Lead { device: Name, jack: Jack, cm: Centimeters }
 // While a device is carried, `draft` is the plan as it would be if it were put down.
 pub type Mode = browsing | carrying(name: Name, draft: Plan) | plugging(Lead)
 
-pub type Dialog = help | report | catalog(selected: Size) | form(Form) | confirm_new_room
+pub type Dialog =
+  | help
+  | report
+  | survey(rows: List<Frozen<Trial>>, selected: Size)
+  | catalog(selected: Size)
+  | form(Form)
+  | confirm_new_room
 
 pub type App {
   pub readonly work: Workspace,
@@ -75,6 +83,7 @@ fn App.browse(edit self, key: Key) {
     :char('q') => @has_quit = true
     :char('?') => @dialog = :help
     :char('v') => @dialog = :report
+    :char('w') => @open_survey()
     :char('c') => @cut()
     :char(' ') | :enter if @cursor.feed is not none => @cut()
     :escape => @work.restore_power()
@@ -99,6 +108,23 @@ fn App.open_to_edit(edit self, take dialog: Dialog) {
 }
 
 pub fn App.close_dialog(edit self) { @dialog = none }
+
+fn App.open_survey(edit self) {
+  @dialog = :survey(survey.rows(@work.plan.room, @work.cuts), 0)
+}
+
+pub fn App.select_row(edit self, row: Size) {
+  if edit @dialog is some(:survey(_, selected)) { selected = row }
+}
+
+// The survey has no row for what's already cut, so this never takes a cut out.
+pub fn App.cut_from_survey(edit self, source: Name) {
+  require @mode is :browsing
+
+  @close_dialog()
+  @work.toggle_cut(source)
+  @cursor.point_at(@work.plan.room, source)
+}
 
 pub fn App.select_model(edit self, selected: Size) { @dialog = :catalog(selected) }
 

@@ -7,6 +7,7 @@ import ./form { Form }
 import ./paint
 import ./report
 import ./scene { Scene }
+import ./trials { Trial }
 import ./workspace { max_undo_steps }
 
 pub fn show(edit state: App, columns: Size) {
@@ -14,6 +15,7 @@ pub fn show(edit state: App, columns: Size) {
     none => {}
     some(:help) => show_help(edit state)
     some(:report) => show_report(edit state, columns)
+    some(:survey(rows, selected)) => show_survey(edit state, rows, selected, columns)
     some(:catalog(selected)) => show_catalog(edit state, selected)
     some(:form(opened)) => show_form(edit state, opened)
     some(:confirm_new_room) => confirm_new_room(edit state)
@@ -29,6 +31,7 @@ const help_lines: List<(Text, Text)> = [
   ("←↑↓→ hjkl", "Move. Tab switches between the racks and the feeds."),
   ("c", "Cut a feed or a strip, or restore it. Esc restores all."),
   ("", "Order matters: a trip lasts through later cuts."),
+  ("w", "Survey the weak points: what each cut, or one more, would do."),
   ("v", "List the plan's problems, or all that a test found."),
   ("Space", "Pick a device up. Slide it, and Space puts it down."),
   ("1 2 3", "Take cord 1, cord 2 or the network cable. Aim at a"),
@@ -74,6 +77,41 @@ fn show_report(edit state: App, columns: Size) {
     ui.scroll_list("lines", lines.size, at => ui.styled_text([paint.line_run(lines[at])]))
     close_on_escape(edit state)
   })
+}
+
+const survey_columns = 60
+const scroll_bar_columns = 2
+const count_headings = "  dark  on one cord  overloads"
+
+fn show_survey(edit state: App, rows: [Frozen<Trial>], selected: Size, columns: Size) {
+  title = if state.work.is_testing() { "Weak points, your cuts included" } else { "Weak points" }
+  width = min(columns, survey_columns)
+  name_columns = width - columns_beside_title - scroll_bar_columns - count_headings.size
+  ui.dialog("survey", title, width: :fixed(width), height: :percent(90), () => {
+    if rows.is_empty() {
+      ui.text("There's no feed or strip left to cut.")
+    } else {
+      ui.label(paint.fit("Cut", name_columns) + count_headings, style: paint.faint)
+      chosen =
+        ui.list("cuts", rows.size, selected, at => ui.label(survey_row(rows[at], name_columns)))
+      if chosen != selected { state.select_row(chosen) }
+      if ui.is_pressed(:char('j'), help: "down") {
+        state.select_row(min(chosen + 1, rows.size - 1))
+      }
+
+      if ui.is_pressed(:char('k'), help: "up") { state.select_row(max(chosen - 1, 0)) }
+      if ui.is_pressed(:enter, help: "cut") { state.cut_from_survey(rows[chosen].source) }
+    }
+
+    close_on_escape(edit state)
+  })
+}
+
+fn survey_row(trial: Trial, name_columns: Int) -> Text {
+  paint.fit_name(trial.source, name_columns)
+    + " {trial.dark}".pad_start(6)
+    + " {trial.on_one_cord}".pad_start(13)
+    + " {trial.overloads}".pad_start(11)
 }
 
 fn show_catalog(edit state: App, selected: Size) {

@@ -51,6 +51,12 @@ pub fn Driver.cut(edit self, sources: [Name]) -> ignorable Text {
   @press()
 }
 
+// Types a new limit into a feed's form.
+pub fn Driver.set_limit(edit self, feed: Name, watts: Int) {
+  @go_to(feed)
+  @press("e\t\x15{watts}\r")
+}
+
 // Returns the made-up room's screen after these keys.
 pub fn screen_after(keys: Str) -> Text {
   var driver = Driver.new()

@@ -187,3 +187,45 @@ pub fn peak(made: Room, source: Name, tested: Outcome) -> Int {
   for overload in tested.overloads { most = max(most, carried(made, source, overload.before)) }
   most
 }
+
+// Returns the feeds below this one, each followed by its own.
+fn feeds_below(made: Room, upstream: Name?) -> List<Name> {
+  var found = List<Name>()
+  for name, feed in made.feeds {
+    if feed.upstream == upstream { found += [name] + feeds_below(made, name) }
+  }
+
+  found
+}
+
+// Returns the devices rack by rack, from the top down.
+pub fn walk_racks(made: Room) -> List<Name> {
+  var found = List<Name>()
+  for at, rack in made.racks {
+    for slot in reverse 1..rack.units + 1 {
+      for name, device in made.devices {
+        if device.place.rack == at and device.place.slot == slot { found.push(name) }
+      }
+    }
+  }
+
+  found
+}
+
+// A source, and the dark machines, those on one cord and the overloads once it's cut.
+pub type Row = (Text, Int, Int, Int)
+
+// Each row goes in below all that are as bad or worse.
+pub fn survey(made: Room, cuts: [Name]) -> List<Row> {
+  off = outcome(made, cuts).off
+  strips = walk_racks(made).filter(name => made.devices[name].kind is :strip)
+  var rows = List<Row>()
+  for source in feeds_below(made, none) + strips {
+    if off.has(source) { continue }
+    (dark, survivors, overloads) = counts(made, cuts + [source])
+    at = rows.count(row => (row.1, row.3, row.2) >= (dark, overloads, survivors))
+    rows.insert(at, (source, dark, survivors, overloads))
+  }
+
+  rows
+}

@@ -8,7 +8,7 @@ import ./room { Name, Room }
 import ./storage
 
 // The common keys are there more than once, so that a run gets somewhere.
-const keys: List<Text> = "h j j j k k l l c c 1 2 3 + - x a r f F d e E u u U N y v ? 7".words()
+const keys: List<Text> = "h j j j k k l l c c 1 2 3 + - x a r f F d e E u u U N y v w ? 7".words()
     .map(key => Text(key))
   + [" ", " ", " ", "\r", "\r", "\t", "\t", "\x1b", "\x1b", "\x1b", "\x7f"]
 

@@ -118,6 +118,17 @@ pub fn Room.feed_tree(self) -> List<Branch> {
   tree
 }
 
+// Sorts devices by rack, from left to right, and then from the top down.
+pub fn Room.rack_by_rack(self, names: [Name]) -> List<Name> {
+  names.sorted_by(name => (@devices[name].place.rack, -@devices[name].place.slot))
+}
+
+// Lists the feeds as in their tree, and then the strips rack by rack.
+pub fn Room.sources(self) -> List<Name> {
+  strips = @devices.filter_map((name, device) => if device.is_machine() { none } else { copy name })
+  @feed_tree().map(branch => branch.name) + @rack_by_rack(strips)
+}
+
 pub fn Room.has(self, name: Str) -> Bool { @feeds.has(name) or @devices.has(name) }
 
 // Feeds and strips are the sources that power passes through.

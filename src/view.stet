@@ -127,7 +127,8 @@ fn key_hints(state: App) -> List<(Text, Text)> {
       ("c", "cut or restore"),
       ("Esc", "end the test"),
       ("v", "full report"),
-      ("Tab", "feeds or racks"),
+      ("w", "survey"),
+      ("Tab", "switch"),
       ("q", "quit"),
     ]
   }
@@ -136,6 +137,7 @@ fn key_hints(state: App) -> List<(Text, Text)> {
     return [
       ("?", "help"),
       ("c", "cut"),
+      ("w", "survey"),
       ("e", "edit"),
       ("f", "add below"),
       ("F", "add mains"),
@@ -147,8 +149,9 @@ fn key_hints(state: App) -> List<(Text, Text)> {
   [
     ("?", "help"),
     ("Tab", "cut feeds"),
+    ("w", "survey"),
     ("Space", "pick up"),
-    ("1 2 3", "plug"),
+    ("1-3", "plug"),
     ("a", "add"),
     ("e", "edit"),
     ("q", "quit"),
