@@ -5,9 +5,10 @@ import ./catalog { Model }
 import ./cursor { Cursor, Direction }
 import ./edits
 import ./form { Form, Subject }
+import ./loads { Grid }
 import ./plan { Plan, Refusal }
 import ./room { Cable, Centimeters, Jack, Name }
-import ./survey
+import ./survey { Survey }
 import ./trials { Trial }
 import ./workspace { Workspace }
 
@@ -28,6 +29,7 @@ pub type Dialog =
 pub type App {
   pub readonly work: Workspace,
   pub readonly cursor: Cursor,
+  pub readonly survey: Frozen<Survey>,  // Of the plan that's shown.
   pub readonly mode: Mode = :browsing,
   pub readonly dialog: Dialog? = none,
   pub readonly notice: Text = "",  // A word about the last key, such as why it was refused.
@@ -42,7 +44,11 @@ pub type App {
   }
 
 pub fn App.new(take opened: Plan) -> App {
-  App { cursor: Cursor.new(opened.room), work: Workspace.new(opened) }
+  App {
+    cursor: Cursor.new(opened.room),
+    survey: Survey.new(opened.room, Grid.new(opened.room)),
+    work: Workspace.new(opened),
+  }
 }
 
 // Returns the plan that's on the screen.
@@ -65,6 +71,13 @@ pub fn App.press(edit self, key: Key) {
   @notice.clear()
   @handle(key) catch refusal { @notice = refusal.reason }
   if @mode is :browsing { @cursor.settle(@work.plan.room) }
+  @update_survey()
+}
+
+// A frame would still be right without this, but each one would have to make the survey again.
+fn App.update_survey(edit self) {
+  built = @shown().room
+  if built != @survey.room { @survey = survey.updated(@survey, built, Grid.new(built)) }
 }
 
 fn App.handle(edit self, key: Key) {
@@ -132,6 +145,7 @@ pub fn App.select_model(edit self, selected: Size) { @dialog = :catalog(selected
 pub fn App.add_device(edit self, model: Model) {
   @close_dialog()
   @pick_up_new(model) catch refusal { @notice = refusal.reason }
+  @update_survey()
 }
 
 fn App.pick_up_new(edit self, model: Model) {
@@ -156,6 +170,7 @@ pub fn App.update_form(edit self, take typed: Form) { @dialog = :form(typed) }
 // If an entry is refused, the form stays open and says why.
 pub fn App.submit_form(edit self, typed: Form) {
   @apply_form(typed) catch refusal { @update_form(Form { ..typed, error: refusal.reason }) }
+  @update_survey()
 }
 
 fn App.apply_form(edit self, typed: Form) {
@@ -169,6 +184,7 @@ pub fn App.start_new_room(edit self) {
   @close_dialog()
   @work.apply(edits.empty_room()) catch refusal { @notice = refusal.reason }
   @cursor = Cursor.new(@work.plan.room)
+  @update_survey()
 }
 
 fn App.add_rack(edit self) {

@@ -229,3 +229,16 @@ pub fn survey(made: Room, cuts: [Name]) -> List<Row> {
 
   rows
 }
+
+// Returns the test of each single cut, in the survey's order.
+pub fn single_cuts(made: Room) -> List<(Text, Outcome)> {
+  survey(made, []).map(row => (row.0, outcome(made, [Name.of(row.0) else panic("it's a name")])))
+}
+
+// Returns a source's worst load and the first cut that brings it, if any cut raises its load.
+pub fn worst(made: Room, source: Name, tests: [(Text, Outcome)]) -> (Int, Text)? {
+  peaks = tests.map(((_, tested)) => peak(made, source, tested))
+  most = try peaks.max()
+  if most <= carried(made, source, []) { return none }
+  (most, tests[try peaks.find(most)].0)
+}

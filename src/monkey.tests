@@ -6,6 +6,7 @@ import ./cursor { Cursor }
 import ./driver { Driver }
 import ./room { Name, Room }
 import ./storage
+import ./survey
 
 // The common keys are there more than once, so that a run gets somewhere.
 const keys: List<Text> = "h j j j k k l l c c 1 2 3 + - x a r f F d e E u u U N y v w ? 7".words()
@@ -18,9 +19,13 @@ fn press_all(choices: [u8], size: (Int, Int)) -> Int {
     before = copy driver.state.work
     driver.press(keys[choice % keys.size])
     now = driver.state.work
+
+    // The survey that's kept is up to date, so no frame has to make it again.
+    expect driver.state.survey.room == driver.state.shown().room
     if now.plan == before.plan { continue }
     expect not before.is_testing() and not now.is_testing()
     expect json.decode_saved<Room>(storage.to_json(now.plan.room)) == now.plan.room.value
+    expect driver.state.survey.rows == survey.rows(now.plan.room, [])
     edit_count += 1
   }
 

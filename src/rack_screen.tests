@@ -123,9 +123,21 @@ fn warning(made: Room, name: Name, device: Device) -> Text? {
   if model.survives_any_loss(made, device) { none } else { "{name} isn't redundant" }
 }
 
+// Returns the line for each source that's within its limit, but trips in some single cut's test.
+fn would_trip(made: Room) -> List<Text> {
+  tests = model.single_cuts(made)
+  model.limits(made).filter_map((source, limit) => {
+    trips = tests.any(((_, tested)) => tested.overloads.any(overload => overload.source == source))
+    if not trips or is_overloaded(made, source) { return none }
+    (load, cut) = model.worst(made, source, tests) else panic("its load has to rise")
+    "{source} would trip at {load} W, over its {limit} W limit, if {cut} is cut."
+  })
+}
+
 fn check_problems(made: Room, seen: Screen) {
   red = alarms(made)
-  expected = red + made.devices.filter_map((name, device) => warning(made, name, device))
+  expected =
+    red + would_trip(made) + made.devices.filter_map((name, device) => warning(made, name, device))
   expect text_of(seen.rows[0]).contains(" · {expected.size} problem")
   if expected.is_empty() { return }
   rows = seen.dialog_rows("Problems")
@@ -156,8 +168,12 @@ test "just the racks that are over a limit and the cables that are short are red
 test "that holds of rooms that have each kind of alarm" {
   set_time_limit(120s)
   var found = List<Text>()
-  for seed in 0..40 { found += alarms(check(seed)) }
-  for kind in ["carries", "holds", "draws", "cord 1", "cord 2", "network cable"] {
+  for seed in 0..40 {
+    made = check(seed)
+    found += alarms(made) + would_trip(made)
+  }
+
+  for kind in ["carries", "would trip", "holds", "draws", "cord 1", "cord 2", "network cable"] {
     expect found.count(alarm => alarm.contains(kind)) >= 5
   }
 }

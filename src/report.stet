@@ -4,6 +4,7 @@ import ./loads { Grid }
 import ./outage { Fate, Outage, Trip, is_running }
 import ./power
 import ./room { Device, Jack, Name, Room, is_over }
+import ./survey { Survey }
 
 pub type Tone = alarm | caution | good | plain
 pub data Line { tone: Tone, text: Text }
@@ -12,12 +13,18 @@ fn alarm(take text: Text) -> Line { Line { tone: :alarm, text } }
 fn caution(take text: Text) -> Line { Line { tone: :caution, text } }
 
 // Returns what's wrong with a plan while nothing is cut, with the alarms first.
-pub fn problems(built: Room, grid: Grid) -> List<Line> {
+pub fn problems(built: Room, grid: Grid, surveyed: Survey) -> List<Line> {
   var lines = List<Line>()
   normal = grid.loads(Set())
   for source, limit in grid.limits {
     if is_over(normal.on(source), limit) {
       lines.push(alarm("{source} carries {normal.on(source)} W, over its {limit} W limit."))
+    } else if surveyed.worst.get(source) is some(worst) and is_over(worst.load, limit) {
+      lines.push(
+        caution(
+          "{source} would trip at {worst.load} W, over its {limit} W limit, if {worst.cut} is cut."
+        )
+      )
     }
   }
 

@@ -1,8 +1,10 @@
+import ./hall { twelve_racks }
 import ./room { Cable }
 import ./sample { made_up_room }
 
 fn problems_of(built: Room) -> List<Text> {
-  problems(built, Grid.new(built)).map(line => line.text)
+  grid = Grid.new(built)
+  problems(built, grid, Survey.new(Frozen.of(built), grid)).map(line => line.text)
 }
 
 fn findings_of(built: Room, cuts: [Name]) -> List<Text> {
@@ -10,9 +12,10 @@ fn findings_of(built: Room, cuts: [Name]) -> List<Text> {
   findings(built, grid, outage.cut(grid, cuts)).map(line => line.text)
 }
 
-test "the made-up room has a short cable and a false redundancy" {
+test "the made-up room has a short cable, a circuit that a cut would trip and a false redundancy" {
   expect problems_of(made_up_room()) == [
     "gpu-2's network cable is too short: 2 m, and sw-core is 2.05 m away.",
+    "B3 would trip at 4950 W, over its 4600 W limit, if Feed A is cut.",
     "billing isn't redundant: both cords lead to UPS A.",
   ]
 }
@@ -21,13 +24,50 @@ test "a load is a problem once it's above its limit" {
   var built = made_up_room()
   (built.racks[0].limit_kg, built.racks[0].limit_watts) = (86, 2210)
   built.feeds["A3"].limit_watts = 2400
-  expect problems_of(built).size == 2
+  expect problems_of(built)[1..3] == [
+    "A3 would trip at 4800 W, over its 2400 W limit, if Feed B is cut.",
+    "B3 would trip at 4950 W, over its 4600 W limit, if Feed A is cut.",
+  ]
+  expect problems_of(built).size == 4
   (built.racks[0].limit_kg, built.racks[0].limit_watts) = (85, 2209)
   built.feeds["A3"].limit_watts = 2399
   expect problems_of(built)[..3] == [
     "A3 carries 2400 W, over its 2399 W limit.",
     "Rack Web holds 86 kg, over its 85 kg limit.",
     "Rack Web draws 2210 W, over its 2209 W limit.",
+  ]
+}
+
+test "a source that a cut brings just to its limit is no problem" {
+  var built = made_up_room()
+  built.feeds["B3"].limit_watts = 4950
+  expect problems_of(built).size == 2
+}
+
+test "each source that a cut would trip has one line, even if it trips in a later wave" {
+  var built = made_up_room()
+  built.feeds["UPS B"].limit_watts = 5000
+  built.feeds["A2"].limit_watts = 3000
+  expect problems_of(built).size == 5
+    and problems_of(built)[1..4] == [
+      "A2 would trip at 3350 W, over its 3000 W limit, if A1 is cut.",
+      "UPS B would trip at 8850 W, over its 5000 W limit, if Feed A is cut.",
+      "B3 would trip at 4950 W, over its 4600 W limit, if Feed A is cut.",
+    ]
+}
+
+test "a source that's overloaded already has just its line for that" {
+  var built = made_up_room()
+  built.feeds["B3"].limit_watts = 2500
+  expect problems_of(built).size == 3
+  expect problems_of(built).filter(text => text.contains("B3"))
+    == ["B3 carries 2550 W, over its 2500 W limit."]
+}
+
+test "the hall's only problems are that each UPS would trip" {
+  expect problems_of(twelve_racks()) == [
+    "UPS A would trip at 78600 W, over its 70000 W limit, if Utility B is cut.",
+    "UPS B would trip at 78600 W, over its 70000 W limit, if Utility A is cut.",
   ]
 }
 

@@ -7,6 +7,7 @@ import ./outage { Outage }
 import ./power
 import ./report { Line }
 import ./room { Name, Room }
+import ./survey { Survey }
 
 // The letter and color that stand for a mains feed, on each cord that leads to it.
 pub data Badge { letter: Char, color: Color }
@@ -15,6 +16,7 @@ pub data Scene {
   room: Frozen<Room>,
   grid: Grid,
   outage: Outage,
+  survey: Frozen<Survey>,
   lines: List<Line>,  // What the test found, or else the plan's problems.
   badges: Map<Name, Badge>,
   cursor: Cursor,
@@ -29,7 +31,8 @@ pub fn Scene.new(state: App) -> Scene {
       and identical(result.outage, outage.cut(result.grid, state.work.cuts))
       and result.lines == report.findings(result.room, result.grid, result.outage)
   } else {
-    result.outage.off.is_empty() and result.lines == report.problems(result.room, result.grid)
+    result.outage.off.is_empty()
+      and result.lines == report.problems(result.room, result.grid, result.survey)
   }
 
   claim result.is_testing() == state.work.is_testing()
@@ -37,6 +40,7 @@ pub fn Scene.new(state: App) -> Scene {
 
   shown = state.shown().room
   grid = Grid.new(shown)
+  surveyed = survey.updated(state.survey, shown, grid)
   is_testing = state.work.is_testing()
 
   // Outside a test nothing trips, so that an overload can be seen and mended.
@@ -47,9 +51,10 @@ pub fn Scene.new(state: App) -> Scene {
     lines: if is_testing {
       report.findings(shown, grid, outcome)
     } else {
-      report.problems(shown, grid)
+      report.problems(shown, grid, surveyed)
     },
     outage: outcome,
+    survey: surveyed,
     grid,
     badges: badges_of(shown),
     cursor: state.cursor,

@@ -88,10 +88,17 @@ test "the details follow each cord upstream, and say where two meet" {
 }
 
 test "v lists the problems" {
-  expect screen_after("").contains("2 problems")
+  expect screen_after("").contains("3 problems")
   expect screen_after("v").contains("Problems in the plan")
     and screen_after("v").contains("billing isn't redundant")
   expect not screen_after("v\x1b").contains("Problems in the plan")
+}
+
+test "the count of problems follows an edit, its undo and its redo" {
+  var driver = Driver.new()
+  driver.set_limit("B3", 4950)
+  expect driver.press().contains("2 problems")
+  expect driver.press("u").contains("3 problems") and driver.press("U").contains("2 problems")
 }
 
 test "a cable that's too short is red along its route, and no other is" {

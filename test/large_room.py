@@ -45,16 +45,16 @@ if child == 0:
     fcntl.ioctl(0, termios.TIOCSWINSZ, struct.pack("HHHH", 60, 200, 0, 0))
     os.execv(os.environ["PROGRAM"], ["rackplan", "hall.json"])
 
-press(terminal, "", "0 problems")
+press(terminal, "", " 50 problems")
 press(terminal, "\tc", "2000 dark, 2000 on one cord, 50 overloads")
 press(terminal, "v", "close")
-press(terminal, "qc", "0 problems")
+press(terminal, "qc", " 50 problems")
 
 # Cut 40 A circuits one by one, and take the last cut out. Ctrl-L has the whole title sent again.
 for cuts in range(10, 41, 10):
     press(terminal, "jc" * 10 + "\x0c", f"{20 * cuts} dark, {20 * cuts} on one cord, {cuts // 2} overloads")
 press(terminal, "c\x0c", "760 dark, 800 on one cord, 19 overloads")
-press(terminal, "\x1b", "0 problems")
+press(terminal, "\x1b", " 50 problems")
 
 press(terminal, "\t", "pick up")
 press(terminal, "jjjd", "Deleted s0-39")
