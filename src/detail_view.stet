@@ -15,12 +15,22 @@ pub fn draw(edit frame: Frame, shown: Scene) {
     some(name) => describe_device(shown, name, shown.room.devices[name])
   }
 
-  title = [run("─ ", paint.faint)] + rows.remove(0)
+  var title = [run("─ ", paint.faint)] + rows.remove(0)
+
+  // On a small screen, a test's findings need all the room that the outlook leaves.
+  is_cramped = shown.is_testing() and frame.rows < 10
+  if is_cramped { rows.clear() }
+  if shown.selected is some(name) and outlook(shown, name) is some(row) {
+    joined = title + [run(" · ")] + row
+    if is_cramped and tui.row_width(joined) <= frame.columns {
+      title = joined
+    } else {
+      rows.push(row)
+    }
+  }
+
   frame.put(tui.row_width(title) + 1, 0, "─".repeat(frame.columns), paint.faint)
   paint.put_to_edge(edit frame, 0, 0, title)
-
-  // On a small screen, a test's findings need all the room.
-  if shown.is_testing() and frame.rows < 10 { rows.clear() }
   for at, row in rows { paint.put_to_edge(edit frame, 1, at + 1, row) }
   draw_lines(edit frame, rows.size + 1, shown.lines)
 }
@@ -38,6 +48,25 @@ fn draw_lines(edit frame: Frame, first_row: Int, lines: [Line]) {
     more = "… v shows all"
     frame.put(frame.columns - more.char_count(), frame.rows - 1, more, paint.strong)
   }
+}
+
+// Says what single cuts of the plan would do to a source or a machine, if there's anything to say.
+fn outlook(shown: Scene, name: Name) -> List<Run>? {
+  supply = shown.grid.supplies.get(name) else return describe_worst_load(shown, name)
+  if supply.redundancy() is not :redundant { return none }
+  cut = try shown.survey.darkening_cut(supply)
+  [run("Warning: cutting {cut} darkens it", paint.caution)]
+}
+
+fn describe_worst_load(shown: Scene, source: Name) -> List<Run> {
+  worst = shown.survey.worst.get(source) else return [run("No cut raises its load")]
+  limit = shown.grid.limits[source]
+  mark = if room.is_over(worst.load, limit) { "!" } else { "" }
+  [
+    run("Worst load "),
+    run("{worst.load} W{mark}", paint.load_style(worst.load, limit)),
+    run(" if {worst.cut} is cut"),
+  ]
 }
 
 fn describe_rack(shown: Scene) -> List<List<Run>> {

@@ -1,5 +1,7 @@
 // The survey: what each single cut would do, with the worst first.
 import ./loads { Grid }
+import ./outage
+import ./power { Supply }
 import ./room { Name, Room }
 import ./trials { Trial }
 
@@ -57,4 +59,9 @@ fn worst_loads(tried: [Frozen<Trial>]) -> Map<Name, Worst> {
   }
 
   worst
+}
+
+// Returns the first single cut that would darken a machine.
+pub fn Survey.darkening_cut(self, supply: Supply) -> Name? {
+  @rows.first_where(trial => outage.fate_of(supply, trial.off) is :dark)?.source
 }
