@@ -72,6 +72,7 @@ fn show_report(edit state: App, columns: Size) {
   title_fits = tui.display_width(title) + columns_beside_title <= columns * report_percent / 100
   var lines = copy shown.lines
   if shown.outage.cuts.size == 1 and not title_fits { lines.push(report.cuts_line(shown.outage)) }
+  lines += report.listings(shown.room, shown.lines)
   ui.dialog("report", title, width: :percent(report_percent), height: :percent(80), () => {
     if lines.is_empty() { ui.label("None.", style: paint.good) }
     ui.scroll_list("lines", lines.size, at => ui.styled_text([paint.line_run(lines[at])]))

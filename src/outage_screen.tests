@@ -111,6 +111,10 @@ fn Case.check_screen(self, seen: Screen, shows_all: Bool) {
   }
 }
 
+fn mention(machines: [Name]) -> Text {
+  if machines.size > 8 { "{machines.size} machines" } else { machines.join(", ") }
+}
+
 // The causes may come in any order.
 fn Case.check_overload(self, overload: Overload, text: Str) {
   Overload { source, after, load, before, .. } = overload
@@ -127,14 +131,14 @@ fn Case.check_overload(self, overload: Overload, text: Str) {
   expect (blame is none) == causes.is_empty() and (blame is not none or normal > limit)
   (named, machines) = (blame else return).cut_text(" by ")
   expect named.split_text(" and ").map(cause => Text(cause)).sorted() == causes.sorted()
-  expect machines == "{model.movers(@made, source, before).join(", ")}."
+  expect machines == "{mention(model.movers(@made, source, before))}."
 }
 
 // Returns the lines of the report that should follow the overloads.
 fn Case.lists(self) -> List<Text> {
   var lines = List<Text>()
   for lost, names in @machines([:dark]).group_by(name => @losses(@made.devices[name])) {
-    lines.push("DARK: {names.join(", ")} (lost {lost.join(" and ")}).")
+    lines.push("DARK: {mention(names)} (lost {lost.join(" and ")}).")
   }
 
   if lines.is_empty() and @outcome.overloads.is_empty() { lines.push("Nothing goes dark.") }
@@ -153,7 +157,7 @@ fn Case.lists(self) -> List<Text> {
     ("Had no power before the cut", @machines([:never_on])),
   ]
   for (title, names) in lists {
-    if not names.is_empty() { lines.push("{title}: {names.join(", ")}.") }
+    if not names.is_empty() { lines.push("{title}: {mention(names)}.") }
   }
 
   if @cuts.size > 1 { lines.push("Cuts, in order: {@cuts.join(", ")}.") }

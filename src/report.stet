@@ -7,7 +7,12 @@ import ./room { Device, Jack, Name, Room, is_over }
 import ./survey { Survey }
 
 pub type Tone = alarm | caution | good | plain
-pub data Line { tone: Tone, text: Text }
+pub data Line { tone: Tone, text: Text, counted: Counted? = none }
+
+// The machines that a finding had too many of to name, for the full report to list under `title`.
+pub data Counted { title: Text, machines: List<Name> }
+
+const max_names = 8
 
 fn alarm(take text: Text) -> Line { Line { tone: :alarm, text } }
 fn caution(take text: Text) -> Line { Line { tone: :caution, text } }
@@ -119,10 +124,10 @@ pub fn headline(grid: Grid, outcome: Outage) -> Text {
 // Returns what a test found, with the worst first.
 pub fn findings(built: Room, grid: Grid, outcome: Outage) -> List<Line> {
   // Every trip has an alarm, and so has every group of dark machines.
-  claim every trip in outcome.trips { result.has(alarm(describe_trip(trip, outcome))) }
+  claim every trip in outcome.trips { result.has(trip_line(trip, outcome)) }
   claim every causes, names in dark_by_cause(grid, outcome) { result.has(dark_line(causes, names)) }
   claim if machines_that(:lost_cord, grid, outcome) returns names and names.size > 0 {
-    result.has(Line { tone: :caution, text: list_of("On one cord", names) })
+    result.has(names_line(:caution, "On one cord", names))
   }
 
   claim if outcome.cuts.size > 1 { result.has(cuts_line(outcome)) }
@@ -131,7 +136,7 @@ pub fn findings(built: Room, grid: Grid, outcome: Outage) -> List<Line> {
   claim result.any(line => line.tone is :good)
     == (outcome.trips.size == 0 and every name: Name { not has_fate(name, :dark, grid, outcome) })
 
-  var lines = outcome.trips.map(trip => alarm(describe_trip(trip, outcome)))
+  var lines = outcome.trips.map(trip => trip_line(trip, outcome))
   for causes, names in dark_by_cause(grid, outcome) { lines.push(dark_line(causes, names)) }
 
   prove every causes, names in dark_by_cause(grid, outcome) { lines.has(dark_line(causes, names)) }
@@ -158,20 +163,31 @@ pub fn findings(built: Room, grid: Grid, outcome: Outage) -> List<Line> {
 
 // A title has only the cuts that fit in it, and this has them all.
 pub fn cuts_line(outcome: Outage) -> Line {
-  Line { tone: :plain, text: list_of("Cuts, in order", outcome.cuts) }
+  Line { tone: :plain, text: "Cuts, in order: {outcome.cuts.join(", ")}." }
+}
+
+// Names the machines, or counts them if there are too many. Then they're kept to be listed later.
+fn mention(title: Str, machines: [Name]) -> (Text, Counted?) {
+  if machines.size <= max_names { return (machines.join(", "), none) }
+  ("{machines.size} machines", Counted { title, machines })
 }
 
 fn dark_line(causes: Str, names: [Name]) -> Line {
-  alarm("DARK: {names.join(", ")} (lost {causes}).")
+  (machines, counted) = mention("Dark, having lost {causes}", names)
+  Line { tone: :alarm, text: "DARK: {machines} (lost {causes}).", counted }
 }
 
-fn list_of(title: Str, names: [Name]) -> Text { "{title}: {names.join(", ")}." }
+fn names_line(tone: Tone, title: Str, names: [Name]) -> Line {
+  (machines, counted) = mention(title, names)
+  Line { tone, text: "{title}: {machines}.", counted }
+}
 
 fn add_names(edit lines: List<Line>, tone: Tone, title: Str, names: [Name]) {
-  if not names.is_empty() { lines.push(Line { tone, text: list_of(title, names) }) }
+  if not names.is_empty() { lines.push(names_line(tone, title, names)) }
 }
 
-fn describe_trip(trip: Trip, outcome: Outage) -> Text {
+fn trip_line(trip: Trip, outcome: Outage) -> Line {
+  (machines, counted) = mention("Shifted load onto {trip.source}", trip.shift.machines)
   when = if outcome.cuts.size > 1 { " after {outcome.cuts[trip.turn]} is cut," } else { "" }
   var text = "OVERLOAD: {trip.source} trips{when} at {trip.load} W, over its {trip.limit} W limit."
   if is_over(trip.normal_load, trip.limit) {
@@ -183,12 +199,31 @@ fn describe_trip(trip: Trip, outcome: Outage) -> Text {
     causes = trip.shift.causes.map(
       cause => "{cause} ({if outcome.has_tripped(cause) { "tripped" } else { "cut" }})"
     )
-    text.add(
-      " Cause: load shifted from {causes.join(" and ")} by {trip.shift.machines.join(", ")}."
-    )
+    text.add(" Cause: load shifted from {causes.join(" and ")} by {machines}.")
   }
 
-  text
+  Line { tone: :alarm, text, counted }
+}
+
+// Lists the machines of each finding that only counted them, with where they are.
+pub fn listings(built: Room, found: [Line]) -> List<Line> {
+  var lines = List<Line>()
+  for finding in found {
+    Counted { title, machines } = finding.counted else continue
+    lines.push(Line { tone: :plain, text: "" })
+    lines.push(Line { tone: finding.tone, text: "{title} ({machines.size} machines):" })
+    for name in built.rack_by_rack(machines) {
+      lines.push(Line { tone: :plain, text: "  {whereabouts(built, built.devices[name])}: {name}" })
+    }
+  }
+
+  lines
+}
+
+fn whereabouts(built: Room, device: Device) -> Text {
+  room.Place { rack, slot } = device.place
+  slots = if device.units == 1 { "slot {slot}" } else { "slots {slot}-{device.top_slot()}" }
+  "Rack {built.racks[rack].name}, {slots}"
 }
 
 // Groups the dark machines by what went off upstream of them.

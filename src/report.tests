@@ -1,4 +1,5 @@
 import ./hall { twelve_racks }
+import ./model
 import ./room { Cable }
 import ./sample { made_up_room }
 
@@ -10,6 +11,11 @@ fn problems_of(built: Room) -> List<Text> {
 fn findings_of(built: Room, cuts: [Name]) -> List<Text> {
   grid = Grid.new(built)
   findings(built, grid, outage.cut(grid, cuts)).map(line => line.text)
+}
+
+fn listings_of(built: Room, cuts: [Name]) -> List<Text> {
+  grid = Grid.new(built)
+  listings(built, findings(built, grid, outage.cut(grid, cuts))).map(line => line.text)
 }
 
 test "the made-up room has a short cable, a circuit that a cut would trip and a false redundancy" {
@@ -108,6 +114,49 @@ test "survivors are listed, and so are those that lose their switch" {
     "On one cord: web-1, web-2, web-3, billing.",
     "Running, but the switch is dark: web-1, web-2, dns, billing.",
   ]
+}
+
+test "eight machines are named, and nine are counted and then listed from the top down" {
+  var built = made_up_room()
+  expect findings_of(built, ["Feed B"]).has("On one cord: 9 machines.")
+  expect listings_of(built, ["Feed B"]) == [
+    "",
+    "On one cord (9 machines):",
+    "  Rack Web, slot 7: web-1",
+    "  Rack Web, slot 6: web-2",
+    "  Rack Web, slot 5: web-3",
+    "  Rack Data, slot 10: sw-core",
+    "  Rack Data, slots 6-7: db-1",
+    "  Rack Data, slots 4-5: db-2",
+    "  Rack Data, slots 1-3: archive",
+    "  Rack Compute, slots 5-8: gpu-1",
+    "  Rack Compute, slots 1-4: gpu-2",
+  ]
+
+  built.devices.retain((name, _) => name != "web-2")
+  expect findings_of(built, ["Feed B"])
+    .has("On one cord: web-1, web-3, sw-core, db-1, db-2, archive, gpu-1, gpu-2.")
+  expect listings_of(built, ["Feed B"]).is_empty()
+}
+
+test "an overload and the dark machines are counted too, and each has its own list" {
+  built = twelve_racks()
+  expect findings_of(built, ["UPS A"]) == [
+    "OVERLOAD: UPS B trips at 78600 W, over its 70000 W limit. Cause: load shifted from UPS A (cut) by 228 machines.",
+    "DARK: 228 machines (lost UPS A and UPS B).",
+  ]
+
+  machines = model.walk_racks(built).filter(name => built.devices[name].kind is not :strip)
+  rows = machines.map(name => {
+    place = built.devices[name].place
+    "  Rack R{place.rack + 1}, slot {place.slot}: {name}"
+  })
+
+  expect listings_of(built, ["UPS A"])
+    == ["", "Shifted load onto UPS B (228 machines):"]
+      + rows
+      + ["", "Dark, having lost UPS A and UPS B (228 machines):"]
+      + rows
 }
 
 test "a survivor is flagged if its cord, or its strip's, is too short" {

@@ -134,8 +134,10 @@ test "the second outage and its cause are on the screen" {
 test "a list of machines that's longer than the screen can be read to its end" {
   var built = made_up_room()
   for strip in ["pdu-1a", "pdu-1b"] { built.devices[strip].sockets = 999 }
-  (second_cord, headline) =
-    each((none, "298 dark, 4 on"), (built.devices["web-1"].second_cord, "1 dark, 301 on"))
+  (second_cord, headline, finding) = each(
+    (none, "298 dark, 4 on", "DARK: 298 machines (lost pdu-1a)."),
+    (built.devices["web-1"].second_cord, "1 dark, 301 on", "On one cord: 301 machines."),
+  )
   names =
     List.filled_by(297, at => room.Name.of("a-long-named-machine-{at}") else panic("it's a name"))
   for at, name in names {
@@ -145,11 +147,14 @@ test "a list of machines that's longer than the screen can be read to its end" {
   }
 
   var driver = Driver.new(built)
-  expect driver.press("c").contains(headline) and driver.press().contains("v shows all")
+  expect driver.press("c").contains(headline) and driver.press().contains(finding)
   var pages = driver.press("v")
   for _ in 0..40 { pages += driver.press("\x1b[6~") }
-  expect names.all(name => [",", ".", " "].any(end => pages.contains("{name}{end}")))
-  expect pages.contains("On one cord: web-1")
+  for at, name in names {
+    expect pages.contains("Rack Web, slot {at % 99 + 1}: {name} ")
+  }
+
+  expect pages.contains(if second_cord is none { "On one cord: web-1" } else { "slot 7: web-1" })
 }
 
 test "cuts add up, and a strip can be cut too" {
