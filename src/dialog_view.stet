@@ -22,8 +22,12 @@ pub fn show(edit state: App, columns: Size) {
   }
 }
 
+fn is_closed() -> Bool {
+  ui.is_pressed(:escape, help: "close") or ui.is_pressed(:char('q'))
+}
+
 fn close_on_escape(edit state: App) {
-  if ui.is_pressed(:escape, help: "close") or ui.is_pressed(:char('q')) { state.close_dialog() }
+  if is_closed() { state.close_dialog() }
   ui.key_help()
 }
 
@@ -76,7 +80,12 @@ fn show_report(edit state: App, columns: Size) {
   ui.dialog("report", title, width: :percent(report_percent), height: :percent(80), () => {
     if lines.is_empty() { ui.label("None.", style: paint.good) }
     ui.scroll_list("lines", lines.size, at => ui.styled_text([paint.line_run(lines[at])]))
-    close_on_escape(edit state)
+    if ui.is_pressed(:char('j')) { ui.scroll_by("lines", 1) }
+    if ui.is_pressed(:char('k')) { ui.scroll_by("lines", -1) }
+    if is_closed() { state.close_dialog() }
+
+    // key_help would leave out the keys that the list takes for itself.
+    ui.label("↑↓ j k PgUp PgDn scroll  Esc close", style: paint.faint)
   })
 }
 

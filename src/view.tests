@@ -157,6 +157,32 @@ test "a list of machines that's longer than the screen can be read to its end" {
   expect pages.contains(if second_cord is none { "On one cord: web-1" } else { "slot 7: web-1" })
 }
 
+test "the hall's report begins with the overload and the count, and j goes on to each machine" {
+  set_time_limit(120s)
+  var driver = Driver.new(twelve_racks())
+  expect driver.press().contains(" 2 problems")
+  driver.cut(["UPS A"])
+  top = driver.press("v")
+  expect top.contains("│ OVERLOAD: UPS B trips at 78600 W, over its 70000 W limit. Cause: ")
+  expect top.contains("shifted from UPS A (cut) by 228 machines.")
+  expect top.contains("│ DARK: 228 machines (lost UPS A and UPS B).")
+  expect driver.press("j") != top and driver.press("kk") == top
+
+  var pages = ""
+  for _ in 0..20 { pages += driver.press("j".repeat(12)) }
+  for name, device in twelve_racks().devices {
+    expect pages.contains("Rack R{device.place.rack + 1}, slot {device.place.slot}: {name} ")
+      == device.is_machine()
+  }
+}
+
+test "j and k scroll the report as the arrows do, and its foot names them" {
+  var driver = Driver.new(size: (44, 14)), arrows = Driver.new(size: (44, 14))
+  expect driver.press("\tcv").contains("↑↓ j k PgUp PgDn scroll  Esc close")
+  top = arrows.press("\tcv")
+  expect driver.press("jjjk") == arrows.press("\x1b[B\x1b[B") and driver.press() != top
+}
+
 test "cuts add up, and a strip can be cut too" {
   expect screen_after("cjc").contains("5 dark, 1 on one cord, 0 overloads · cut pdu-1a, pdu-1b")
   expect screen_after("jjc").contains("Point at a feed or a strip")
