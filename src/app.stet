@@ -267,7 +267,7 @@ fn App.take_cable(edit self, jack: Jack) {
   cable = built.devices[name].cable(jack)
     else fail Refusal { reason: "{name} has no {jack.title}." }
   @mode = :plugging(Lead { device: name, jack, cm: cable.cm })
-  if (cable.to else edits.sockets_for(built, name, jack).first()) is some(target) {
+  if (cable.to else edits.first_offer(built, name, jack)) is some(target) {
     @cursor.point_at(built, target)
   }
 }

@@ -86,6 +86,36 @@ test "a cable's key goes round the sockets, from the nearest" {
   expect after("11").target() == "A2"
 }
 
+// Adds a web server in slot 9 of rack Web, and plugs its cord 1 into pdu-1b.
+fn with_new_server(built: Room) -> App {
+  var state = App.new(Plan.new(built))
+  state.type_keys("jjj")
+  state.add_device(:web)
+  state.type_keys(" 1 ")
+  server = state.work.plan.room.devices["srv-1"]
+  expect server.place == Place { rack: 0, slot: 9 } and server.first_cord.to == "pdu-1b"
+  state
+}
+
+test "an unplugged cord is first offered a strip that makes its machine redundant" {
+  var state = with_new_server(made_up_room())
+  state.type_keys("2")
+  expect state.target() == "pdu-1a"
+}
+
+test "if its rack has no such strip with a free outlet, it's offered the nearest" {
+  var built = made_up_room()
+  match each(0..3) {
+    0 => built.devices["pdu-1a"].sockets = 5
+    1 => built.devices["pdu-1a"].first_cord.to = "B2"
+    else => built.devices["pdu-1a"].first_cord.to = none
+  }
+
+  var state = with_new_server(built)
+  state.type_keys("2")
+  expect state.target() == "pdu-1b"
+}
+
 test "a cable can be swapped for a longer one, or unplugged" {
   expect room_after(to_web_1 + "1++- ").devices["web-1"].first_cord
     == Cable { cm: 150, to: "pdu-1a" }

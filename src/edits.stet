@@ -3,6 +3,7 @@ import ./cables
 import ./catalog { Model }
 import ./cursor { Direction }
 import ./plan { Plan, Refusal }
+import ./power
 import ./room { Cable, Device, Feed, Jack, Kind, Name, Place, Rack, Room, Units }
 
 fn changed<E>(current: Plan, change: fn(edit Room) fails E) -> Plan {
@@ -150,6 +151,20 @@ pub fn sockets_for(built: Room, name: Name, jack: Jack) -> List<Name> {
   })
 
   open.sorted_by(target => cables.needed_cm(built, device, target))
+}
+
+// Returns where an unplugged cable is offered first. For a machine's cord, that's a strip in its
+// own rack that makes it redundant, if there is one.
+pub fn first_offer(built: Room, name: Name, jack: Jack) -> Name? {
+  device = built.devices[name]
+  sockets = sockets_for(built, name, jack)
+  if not device.is_machine() or jack is :network { return sockets.first() }
+  sockets.first_where(strip => {
+    var plugged = copy device
+    plugged.set_cable(jack, Cable { cm: 1, to: strip })
+    built.devices[strip].place.rack == device.place.rack
+      and power.supply_of(built, plugged).redundancy() is :redundant
+  }) else sockets.first()
 }
 
 // Returns the first of "stem1", "stem2" and so on that isn't in use.

@@ -52,6 +52,26 @@ test "anything can be deleted but a feed that others hang from" (seed: Int) {
   }
 }
 
+test "the first offer is the nearest socket, unless one in the rack gives redundancy" (seed: Int) {
+  built = random_plan(seed).room
+  for name, device in built.devices {
+    for jack in Jack.all {
+      if device.cable(jack) is none { continue }
+      sockets = sockets_for(built, name, jack)
+      better = sockets.filter(target => {
+        var plugged = copy device
+        plugged.set_cable(jack, Cable { cm: 1, to: target })
+        built.devices.get(target) is some(strip)
+          and strip.kind is :strip
+          and strip.place.rack == device.place.rack
+          and model.survives_any_loss(built, plugged)
+      })
+
+      expect first_offer(built, name, jack) == (better + sockets).first()
+    }
+  }
+}
+
 fn renamed_in_form(start: Plan, from: Name, to: Name) -> Plan {
   subject: Subject = if start.room.feeds.has(from) { :feed(from) } else { :device(from) }
   var typed = Form.new(start.room, subject)
