@@ -1,5 +1,5 @@
 #!/usr/bin/env python3
-"""Opens a hall of 100 full racks in the built program, cuts half its power, edits it and quits."""
+"""Opens halls of 100 full racks in the built program, and cuts, surveys and edits them."""
 import fcntl, json, os, pty, select, struct, termios, time
 
 RACKS, SERVERS_PER_RACK = 100, 39
@@ -28,24 +28,58 @@ def hall():
     return {"racks": racks, "feeds": feeds, "devices": devices}
 
 
+def domino_hall():
+    """Half of each rack's second cords go next door, and no circuit has a watt to spare."""
+    room = hall()
+    for rack in range(RACKS):
+        for slot in range(1, 21):
+            room["devices"][f"s{rack}-{slot}"]["second_cord"]["to"] = f"pdu-B{(rack + 1) % RACKS}"
+            room["devices"][f"s{rack}-{slot}"]["second_cord"]["cm"] = 10_000
+        for side in "AB":
+            room["feeds"][f"{side}{rack}"]["limit_watts"] = 4925
+    return room
+
+
 def press(terminal, keys, expected):
     start, seen = time.monotonic(), b""
     os.write(terminal, keys.encode())
     while expected.encode() not in seen:
         assert select.select([terminal], [], [], 30)[0], f"{keys!r} didn't show {expected!r}: {seen[-2000:]}"
         seen += os.read(terminal, 1 << 16)
-    print(f"{keys!r} showed {expected!r} in {time.monotonic() - start:.3f} s")
+    seconds = time.monotonic() - start
+    print(f"{keys!r} showed {expected!r} in {seconds:.3f} s")
+    return seconds
 
 
-with open("hall.json", "w") as file:
-    json.dump(hall(), file)
+def launch(path, room):
+    with open(path, "w") as file:
+        json.dump(room, file)
+    child, terminal = pty.fork()
+    if child == 0:
+        fcntl.ioctl(0, termios.TIOCSWINSZ, struct.pack("HHHH", 60, 200, 0, 0))
+        os.execv(os.environ["PROGRAM"], ["rackplan", path])
+    return child, terminal
 
-child, terminal = pty.fork()
-if child == 0:
-    fcntl.ioctl(0, termios.TIOCSWINSZ, struct.pack("HHHH", 60, 200, 0, 0))
-    os.execv(os.environ["PROGRAM"], ["rackplan", "hall.json"])
 
+def finish(child, terminal):
+    os.write(terminal, b"q")
+
+    # Read to the end, since it can't exit while the terminal's buffer is full.
+    try:
+        while os.read(terminal, 1 << 16):
+            pass
+    except OSError:
+        pass
+
+    assert os.waitpid(child, 0)[1] == 0
+
+
+child, terminal = launch("hall.json", hall())
 press(terminal, "", " 50 problems")
+press(terminal, "w", "2000         2000         50")
+press(terminal, "\r", "2000 dark, 2000 on one cord, 50 overloads")
+press(terminal, "w", "your cuts included")
+press(terminal, "qc\t", " 50 problems")
 press(terminal, "\tc", "2000 dark, 2000 on one cord, 50 overloads")
 press(terminal, "v", "close")
 press(terminal, "qc", " 50 problems")
@@ -60,18 +94,23 @@ press(terminal, "\t", "pick up")
 press(terminal, "jjjd", "Deleted s0-39")
 press(terminal, "j ", "slide")
 press(terminal, "k ", "pick up")
-os.write(terminal, b"q")
+finish(child, terminal)
 
-# Read to the end, since it can't exit while the terminal's buffer is full.
-try:
-    while os.read(terminal, 1 << 16):
-        pass
-except OSError:
-    pass
-
-assert os.waitpid(child, 0)[1] == 0
 expected = hall()
 del expected["devices"]["s0-39"]
 expected["devices"]["s0-38"]["place"]["slot"] = 39
 with open("hall.json") as file:
     assert json.load(file) == expected
+
+# Here each cut goes round the whole hall, in dozens of waves. The best of three tries counts, so
+# that a busy machine doesn't fail this.
+child, terminal = launch("domino.json", domino_hall())
+press(terminal, "", " 200 problems")
+press(terminal, "jjj\x0c", "3 net ")
+edits, surveys = [], []
+for _ in range(3):
+    edits.append(press(terminal, "d", "Deleted s0-39"))
+    surveys.append(press(terminal, "w", "Weak points"))
+    press(terminal, "qu", "pick up")
+assert min(edits) < 1 and min(surveys) < 1
+finish(child, terminal)
