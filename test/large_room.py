@@ -111,6 +111,6 @@ edits, surveys = [], []
 for _ in range(3):
     edits.append(press(terminal, "d", "Deleted s0-39"))
     surveys.append(press(terminal, "w", "Weak points"))
-    press(terminal, "qu", "pick up")
+    press(terminal, "qu\x0c", "s0-39")
 assert min(edits) < 1 and min(surveys) < 1
 finish(child, terminal)
