@@ -1,4 +1,5 @@
 // The failure test: what happens to a room when some of its feeds or strips are cut.
+import ./cascade
 import ./loads { Grid, Loads, is_live, load_on, watts_through }
 import ./power { Supply }
 import ./room { Name, Room, Watts }
@@ -252,6 +253,19 @@ pub spec fn keeps_all(later: Outage, earlier: Outage) -> Bool {
     and every trip in later.trips[earlier.trips.size..] { trip.turn >= earlier.cuts.size }
 }
 
+// Whether one more cut after `earlier` ends with just these off, and this many trips in all.
+pub spec fn is_end(
+  off: Set<Name>,
+  overloads: Int,
+  grid: Grid,
+  earlier: Outage,
+  source: Name,
+) -> Bool {
+  start = earlier.off.keys() + [source]
+  cascade.has_just(off, start + cascade.trips(grid, start))
+    and overloads == earlier.trips.size + cascade.trips(grid, start).size
+}
+
 // With nothing cut, nothing trips.
 fn before_any_cut(grid: Grid) -> Outage {
   normal = grid.loads(Set())
@@ -264,8 +278,11 @@ fn after_cut(grid: Grid, take found: Outage, source: Name) -> Outage {
   claim result.cuts == old found.cuts + [source]
   claim is_sound(result, grid) and keeps_all(result, old found)
   claim every name, limit in grid.limits { load_on(grid, name, result.off) <= limit }
+  claim is_end(result.off, result.trips.size, grid, old found, source)
   claim terminates
 
+  spec start = found.off.keys() + [source]
+  spec var gone: [Name] = start
   turn = found.cuts.size
   found.cuts.push(source)
   found.loads.switch_off(grid, edit found.off, [source])
@@ -273,10 +290,17 @@ fn after_cut(grid: Grid, take found: Outage, source: Name) -> Outage {
   loop {
     invariant is_sound(found, grid) and keeps_all(found, old found)
     invariant every trip in found.trips { is_before(trip, turn, wave) }
+    invariant cascade.has_just(found.off, gone)
+    invariant gone + cascade.trips(grid, gone) == start + cascade.trips(grid, start)
+    invariant found.trips.size - gone.size == (old found).trips.size - start.size
     decreases grid.limits.keys().count(name => not found.off.has(name))
 
     tripped = overloads(grid, found.off, found.loads, found.normal, turn, wave)
+    proof trips_are_a_wave(tripped, grid, found.off, turn, wave)
+    proof cascade.waves_agree(tripped.map(trip => trip.source), grid, found.off, gone)
     if tripped.is_empty() { return found }
+    proof cascade.a_wave_later(grid, gone)
+    spec gone = gone + cascade.wave(grid, gone)
 
     // A source that's off carries nothing, so none trips twice and this ends.
     prove grid.limits.has(tripped[0].source) and not found.off.has(tripped[0].source)
@@ -284,6 +308,12 @@ fn after_cut(grid: Grid, take found: Outage, source: Name) -> Outage {
     found.trips.extend(tripped)
     wave += 1
   }
+}
+
+proof fn trips_are_a_wave(tripped: [Trip], grid: Grid, off: Set<Name>, turn: Int, wave: Int) {
+  require misses_none(tripped, turn, wave, grid, off), is_each_once(tripped)
+  require every trip in tripped { is_explained(trip, off) and is_true_to(trip, grid, off) }
+  claim cascade.is_wave(tripped.map(trip => trip.source), grid, off)
 }
 
 // What `cut` has found once it has made these cuts, for comparing one test with another.
@@ -302,6 +332,16 @@ pub fn cut(grid: Grid, cuts: [Name]) -> Outage {
 
   claim identical(result, found_after(grid, cuts))
   claim if cuts.size > 0 { keeps_all(result, found_after(grid, cuts[..cuts.size - 1])) }
+  claim if cuts.size > 0 {
+    is_end(
+      result.off,
+      result.trips.size,
+      grid,
+      found_after(grid, cuts[..cuts.size - 1]),
+      cuts[cuts.size - 1],
+    )
+  }
+
   claim terminates
 
   var found = before_any_cut(grid)
@@ -309,11 +349,21 @@ pub fn cut(grid: Grid, cuts: [Name]) -> Outage {
     invariant found.cuts == cuts[..turn] and is_sound(found, grid)
     invariant identical(found, found_after(grid, cuts[..turn]))
     invariant if turn > 0 { keeps_all(found, found_after(grid, cuts[..turn - 1])) }
+    invariant if turn > 0 {
+      is_end(found.off, found.trips.size, grid, found_after(grid, cuts[..turn - 1]), cuts[turn - 1])
+    }
 
     found = after_cut(grid, found, source)
   }
 
   found
+}
+
+pub proof fn a_further_cut_ends_as_foreseen(grid: Grid, cuts: [Name]) {
+  require cuts.size > 0
+  claim if cut(grid, cuts[..cuts.size - 1]) returns earlier and cut(grid, cuts) returns later {
+    is_end(later.off, later.trips.size, grid, earlier, cuts[cuts.size - 1])
+  }
 }
 
 // A further cut never brings a machine back, removes a trip, or changes its figures or causes.
