@@ -120,19 +120,28 @@ fn App.open_to_edit(edit self, take dialog: Dialog) {
   @dialog = dialog
 }
 
-pub fn App.close_dialog(edit self) { @dialog = none }
+pub fn App.close_dialog(edit self) {
+  claim identical(@work, old @work)
+
+  @dialog = none
+}
 
 fn App.open_survey(edit self) {
+  claim identical(@work, old @work)
+
   @dialog = :survey(survey.rows(@work.plan.room, @work.cuts), 0)
 }
 
 pub fn App.select_row(edit self, row: Size) {
+  claim identical(@work, old @work)
+
   if edit @dialog is some(:survey(_, selected)) { selected = row }
 }
 
 // The survey has no row for what's already cut, so this never takes a cut out.
 pub fn App.cut_from_survey(edit self, source: Name) {
   require @mode is :browsing
+  claim if not (old @work.cuts).has(source) { @work.cuts == old @work.cuts + [source] }
 
   @close_dialog()
   @work.toggle_cut(source)

@@ -19,18 +19,14 @@ fn caution(take text: Text) -> Line { Line { tone: :caution, text } }
 
 // Returns what's wrong with a plan while nothing is cut, with the alarms first.
 pub fn problems(built: Room, grid: Grid, surveyed: Survey) -> List<Line> {
-  var lines = List<Line>()
-  normal = grid.loads(Set())
-  for source, limit in grid.limits {
-    if is_over(normal.on(source), limit) {
-      lines.push(alarm("{source} carries {normal.on(source)} W, over its {limit} W limit."))
-    } else if surveyed.worst.get(source) is some(worst) and is_over(worst.load, limit) {
-      lines.push(
-        caution(
-          "{source} would trip at {worst.load} W, over its {limit} W limit, if {worst.cut} is cut."
-        )
-      )
-    }
+  claim every source: Name {
+    if surveyed.is_at_risk(source) { result.size > 0 }
+  }
+
+  var lines =
+    surveyed.grid.limits.filter_map((source, limit) => load_problem(surveyed, source, limit))
+  prove every source: Name {
+    if surveyed.is_at_risk(source) { lines.size > 0 }
   }
 
   for position, rack in built.racks {
@@ -52,6 +48,33 @@ pub fn problems(built: Room, grid: Grid, surveyed: Survey) -> List<Line> {
   }
 
   lines.sorted_by(line => Int(line.tone))
+}
+
+fn load_problem(surveyed: Survey, source: Name, limit: Int) -> Line? {
+  claim if surveyed.grid.limits.get(source) == limit {
+    (result is not none) == surveyed.is_at_risk(source)
+  }
+
+  load = surveyed.normal.on(source)
+  if is_over(load, limit) {
+    return alarm("{source} carries {load} W, over its {limit} W limit.")
+  }
+
+  worst = try surveyed.worst.get(source)
+  if not is_over(worst.load, limit) { return none }
+  caution("{source} would trip at {worst.load} W, over its {limit} W limit, if {worst.cut} is cut.")
+}
+
+// The plan never has "0 problems" if a single cut would trip something.
+pub proof fn a_trip_is_always_a_problem(built: Room, grid: Grid, surveyed: Survey, source: Name) {
+  require surveyed.grid.limits.has(source)
+  claim if outage.cut(surveyed.grid, []) returns _
+      and outage.cut(surveyed.grid, [source]) returns found
+      and problems(built, grid, surveyed) returns lines {
+    found.trips.size == 0 or lines.size > 0
+  }
+
+  survey.no_trip_is_unforeseen(surveyed, source)
 }
 
 fn short_cables(built: Room, name: Name, device: Device) -> List<Line> {

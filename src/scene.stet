@@ -26,6 +26,7 @@ pub data Scene {
 
 pub fn Scene.new(state: App) -> Scene {
   claim identical(result.grid, Grid.new(result.room))
+  claim result.survey.room == result.room and result.survey.grid == result.grid
   claim if state.work.is_testing() {
     identical(result.room, state.work.plan.room)
       and identical(result.outage, outage.cut(result.grid, state.work.cuts))

@@ -1,5 +1,6 @@
 // The survey: what each single cut would do, with the worst first.
-import ./loads { Grid }
+import ./cascade
+import ./loads { Grid, Loads }
 import ./outage
 import ./power { Supply }
 import ./room { Name, Room }
@@ -7,10 +8,23 @@ import ./trials { Trial }
 
 // Returns a row for each source that could be cut after these.
 pub fn rows(built: Room, cuts: [Name]) -> List<Frozen<Trial>> {
+  claim trials.are_true_to(result, Grid.new(built), outage.cut(Grid.new(built), cuts))
+  claim is_worst_first(result)
+
   ranked(built, trials.try_each(Grid.new(built), cuts))
 }
 
+pub spec fn is_worst_first(tried: [Frozen<Trial>]) -> Bool {
+  every at in 1..tried.size {
+    (above, below) = (tried[at - 1], tried[at])
+    (above.dark, above.overloads, above.on_one_cord)
+      >= (below.dark, below.overloads, below.on_one_cord)
+  }
+}
+
 fn ranked(built: Room, tried: [Frozen<Trial>]) -> List<Frozen<Trial>> {
+  claim is_permutation(result, tried) and is_worst_first(result)
+
   order = Set.of(built.sources())
   tried.sorted_by(
     trial => (
@@ -25,43 +39,157 @@ fn ranked(built: Room, tried: [Frozen<Trial>]) -> List<Frozen<Trial>> {
 // The most that a source carries in any single cut's test, and the first cut that brings it.
 pub data Worst { load: Int, cut: Name }
 
+// Whether this is a source's highest peak in any of the trials, and the first trial that has it.
+spec fn is_worst(worst: Worst?, source: Name, tried: [Frozen<Trial>]) -> Bool {
+  found = worst else return every trial in tried { not trial.peaks.has(source) }
+  (every trial in tried {
+    if trial.peaks.get(source) is some(load) { load <= found.load }
+  }) and tried.first_where(trial => trial.peaks.get(source) == found.load)?.source == found.cut
+}
+
 // The survey of a room with nothing cut. It's kept between frames, since it's slow to make.
 pub type Survey {
   pub readonly room: Frozen<Room>,
   pub readonly grid: Grid,
+  pub readonly normal: Loads,
   pub readonly rows: List<Frozen<Trial>>,
   pub readonly worst: Map<Name, Worst>,  // A source whose load no cut raises has no entry.
 }
+  claim @normal.is_true_to(@grid, Set())
+  claim trials.are_true_to(@rows, @grid, outage.cut(@grid, [])) and is_worst_first(@rows)
+  claim every source: Name { is_worst(@worst.get(source), source, @rows) }
 
 pub fn Survey.new(built: Frozen<Room>, grid: Grid) -> Frozen<Survey> {
+  claim identical(result.room, built) and identical(result.grid, grid)
+
   from_trials(built, grid, trials.try_each(grid, []))
 }
 
 // Returns the survey of a room, and reuses what it can of an earlier one. Sliding a device can
 // change the order of the rows, but not what's in them.
 pub fn updated(earlier: Frozen<Survey>, built: Frozen<Room>, grid: Grid) -> Frozen<Survey> {
+  claim result.room == built and result.grid == grid
+
   if grid != earlier.grid { return Survey.new(built, grid) }
-  if built == earlier.room { earlier } else { from_trials(built, grid, earlier.rows) }
+  if built == earlier.room { earlier } else { from_trials(built, earlier.grid, earlier.rows) }
 }
 
 fn from_trials(built: Frozen<Room>, grid: Grid, tried: [Frozen<Trial>]) -> Frozen<Survey> {
+  proved require trials.are_true_to(tried, grid, outage.cut(grid, []))
+  claim identical(result.room, built) and identical(result.grid, grid)
+
   sorted = ranked(built, tried)
-  Frozen.of(Survey { room: built, grid, worst: worst_loads(sorted), rows: sorted })
+  Frozen.of(Survey {
+    room: built,
+    grid,
+    normal: grid.loads(Set()),
+    worst: worst_loads(sorted),
+    rows: sorted,
+  })
 }
 
 fn worst_loads(tried: [Frozen<Trial>]) -> Map<Name, Worst> {
+  claim every source: Name { is_worst(result.get(source), source, tried) }
+
   var worst = Map<Name, Worst>()
-  for trial in tried {
-    for source, load in trial.peaks {
-      if worst.get(source) is some(known) and known.load >= load { continue }
-      worst[source] = Worst { load, cut: trial.source }
+  for at, trial in tried {
+    invariant every source: Name { is_worst(worst.get(source), source, tried[..at]) }
+
+    spec before = worst
+    add_peaks(edit worst, trial)
+    prove every source: Name { is_worst(worst.get(source), source, tried[..at + 1]) } by {
+      prove tried[..at + 1] == tried[..at] + [trial]
+      one_more_trial(before.get(source), source, tried[..at], trial)
     }
   }
 
   worst
 }
 
+spec fn worse(known: Worst?, source: Name, trial: Trial) -> Worst? {
+  load = trial.peaks.get(source) else return known
+  if known is some(other) and other.load >= load {
+    known
+  } else {
+    Worst { load, cut: trial.source }
+  }
+}
+
+fn add_peaks(edit worst: Map<Name, Worst>, trial: Trial) {
+  claim every source: Name {
+    worst.get(source) == worse((old worst).get(source), source, trial)
+  }
+
+  for source, load in trial.peaks {
+    invariant every name: Name {
+      worst.get(name)
+        == if _rest.has(name) {
+          (old worst).get(name)
+        } else {
+          worse((old worst).get(name), name, trial)
+        }
+    }
+
+    if worst.get(source) is some(known) and known.load >= load { continue }
+    worst[source] = Worst { load, cut: trial.source }
+  }
+}
+
+proof fn one_more_trial(known: Worst?, source: Name, tried: [Frozen<Trial>], trial: Frozen<Trial>) {
+  require is_worst(known, source, tried)
+  claim is_worst(worse(known, source, trial), source, tried + [trial])
+}
+
+// Whether a source is over its limit now, or would be after some single cut.
+pub spec fn Survey.is_at_risk(self, source: Name) -> Bool {
+  @grid.limits.get(source) is some(limit)
+    and (@normal.on(source) > limit or (@worst.get(source) is some(worst) and worst.load > limit))
+}
+
+// If a single cut would trip anything, the survey has a source at risk.
+pub proof fn no_trip_is_unforeseen(surveyed: Survey, source: Name) {
+  require surveyed.grid.limits.has(source)
+  claim if outage.cut(surveyed.grid, []) returns _
+      and outage.cut(surveyed.grid, [source]) returns found
+      and found.trips.size > 0 {
+    any name: Name { surveyed.is_at_risk(name) }
+  }
+
+  grid = surveyed.grid
+  cuts: [Name] = [source]
+  outage.a_further_cut_ends_as_foreseen(grid, cuts)
+  prove cuts[..0] == []
+  if outage.cut(grid, []) returns uncut
+      and outage.cut(grid, cuts) returns found
+      and found.trips.size > 0 {
+    prove uncut.trips.size == 0 and every name: Name { not uncut.off.has(name) }
+    start = uncut.off.keys() + [source]
+    prove cascade.trips(grid, start).size > 0
+    prove cascade.wave(grid, start).size > 0
+    first = cascade.wave(grid, start)[0]
+    prove cascade.wave(grid, start).has(first)
+    prove grid.limits.has(first) and cascade.peak(grid, first, start) > grid.limits[first]
+    cascade.loads_agree(grid, uncut.off, [])
+    cascade.loads_agree(grid, Set(), [])
+    prove surveyed.rows.any(trial => trial.source == source)
+    if surveyed.rows.first_where(trial => trial.source == source) is some(trial) {
+      prove trials.is_true_to(trial, grid, uncut)
+      prove surveyed.normal.on(first) > grid.limits[first]
+        or trial.peaks.get(first) == cascade.peak(grid, first, start)
+      prove is_worst(surveyed.worst.get(first), first, surveyed.rows)
+      prove surveyed.is_at_risk(first)
+    }
+  }
+}
+
 // Returns the first single cut that would darken a machine.
 pub fn Survey.darkening_cut(self, supply: Supply) -> Name? {
+  claim (result is none) == every trial in @rows { outage.fate_of(supply, trial.off) is not :dark }
+  claim if result is some(cut) {
+    any trial in @rows {
+      trial.source == cut and outage.fate_of(supply, trial.off) is :dark
+    }
+  }
+
   @rows.first_where(trial => outage.fate_of(supply, trial.off) is :dark)?.source
 }
