@@ -293,7 +293,7 @@ fn after_cut(grid: Grid, take found: Outage, source: Name) -> Outage {
     invariant cascade.has_just(found.off, gone)
     invariant gone + cascade.trips(grid, gone) == start + cascade.trips(grid, start)
     invariant found.trips.size - gone.size == (old found).trips.size - start.size
-    decreases grid.limits.keys().count(name => not found.off.has(name))
+    decreases cascade.trips(grid, gone).size
 
     tripped = overloads(grid, found.off, found.loads, found.normal, turn, wave)
     proof trips_are_a_wave(tripped, grid, found.off, turn, wave)
