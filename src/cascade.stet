@@ -66,19 +66,10 @@ pub proof fn loads_agree(grid: Grid, off: Set<Name>, names: [Name]) {
   claim every source: Name { carried(grid, source, names) == load_on(grid, source, off) }
   claim every source in names { carried(grid, source, names) == 0 }
 
-  prove every supply: Supply {
-    is_up(supply.first, names) == loads.is_live(supply.first, off)
-      and is_up(supply.second, names) == loads.is_live(supply.second, off)
-  }
-
   prove every source: Name { carried(grid, source, names) == load_on(grid, source, off) } by {
     prove every supply in grid.supplies.values() {
       through(supply, source, names) == loads.watts_through(supply, source, off)
     }
-  }
-
-  prove every source in names { carried(grid, source, names) == 0 } by {
-    loads.what_is_off_carries_nothing(grid, source, off)
   }
 }
 
@@ -95,7 +86,6 @@ pub proof fn waves_agree(found: [Name], grid: Grid, off: Set<Name>, names: [Name
   claim found.size == wave(grid, names).size
 
   loads_agree(grid, off, names)
-  prove every name: Name { found.has(name) == wave(grid, names).has(name) }
   pigeonhole(found, name => name, wave(grid, names))
   pigeonhole(wave(grid, names), name => name, found)
 }

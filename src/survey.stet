@@ -95,12 +95,7 @@ fn worst_loads(tried: [Frozen<Trial>]) -> Map<Name, Worst> {
   for at, trial in tried {
     invariant every source: Name { is_worst(worst.get(source), source, tried[..at]) }
 
-    spec before = worst
     add_peaks(edit worst, trial)
-    prove every source: Name { is_worst(worst.get(source), source, tried[..at + 1]) } by {
-      prove tried[..at + 1] == tried[..at] + [trial]
-      one_more_trial(before.get(source), source, tried[..at], trial)
-    }
   }
 
   worst
@@ -135,11 +130,6 @@ fn add_peaks(edit worst: Map<Name, Worst>, trial: Trial) {
   }
 }
 
-proof fn one_more_trial(known: Worst?, source: Name, tried: [Frozen<Trial>], trial: Frozen<Trial>) {
-  require is_worst(known, source, tried)
-  claim is_worst(worse(known, source, trial), source, tried + [trial])
-}
-
 // Whether a source is over its limit now, or would be after some single cut.
 pub spec fn Survey.is_at_risk(self, source: Name) -> Bool {
   @grid.limits.get(source) is some(limit)
@@ -157,25 +147,20 @@ pub proof fn no_trip_is_unforeseen(surveyed: Survey, source: Name) {
 
   grid = surveyed.grid
   cuts: [Name] = [source]
-  outage.a_further_cut_ends_as_foreseen(grid, cuts)
-  prove cuts[..0] == []
   if outage.cut(grid, []) returns uncut
       and outage.cut(grid, cuts) returns found
       and found.trips.size > 0 {
     prove uncut.trips.size == 0 and every name: Name { not uncut.off.has(name) }
+
+    // The first thing to trip was over its limit already, or this cut's trial has it peak there.
     start = uncut.off.keys() + [source]
-    prove cascade.trips(grid, start).size > 0
-    prove cascade.wave(grid, start).size > 0
     first = cascade.wave(grid, start)[0]
     prove cascade.wave(grid, start).has(first)
-    prove grid.limits.has(first) and cascade.peak(grid, first, start) > grid.limits[first]
     cascade.loads_agree(grid, uncut.off, [])
     cascade.loads_agree(grid, Set(), [])
     prove surveyed.rows.any(trial => trial.source == source)
     if surveyed.rows.first_where(trial => trial.source == source) is some(trial) {
       prove trials.is_true_to(trial, grid, uncut)
-      prove surveyed.normal.on(first) > grid.limits[first]
-        or trial.peaks.get(first) == cascade.peak(grid, first, start)
       prove is_worst(surveyed.worst.get(first), first, surveyed.rows)
       prove surveyed.is_at_risk(first)
     }

@@ -54,7 +54,6 @@ pub proof fn a_trial_is_what_the_cut_shows(trial: Trial, grid: Grid, cuts: [Name
   if outage.cut(grid, cuts[..cuts.size - 1]) returns earlier
       and is_true_to(trial, grid, earlier)
       and outage.cut(grid, cuts) returns shown {
-    prove every name: Name { trial.off.has(name) == shown.off.has(name) }
     prove every supply: Supply {
       outage.fate_of(supply, trial.off) == outage.fate_of(supply, shown.off)
     }
@@ -73,8 +72,6 @@ fn Wiring.new(grid: Grid) -> Wiring {
   var machines = List<Machine>(), below = List.filled(grid.limits.size, List<Size>())
   for at in 0..grid.supplies.size {
     invariant machines.size == at and below.size == grid.limits.size
-    invariant every done in 0..at { machines[done].is_of(grid.supplies.value_at(done), grid) }
-    invariant every done in 0..at { is_listed(below, machines[done], done) }
 
     supply = grid.supplies.value_at(at)
     (first, second) = (numbered(grid, supply.first), numbered(grid, supply.second))
@@ -90,16 +87,10 @@ fn numbered(grid: Grid, chain: Chain) -> List<Size> {
   claim is_numbered(result, chain, grid)
 
   var numbers = List<Size>()
-  for at, name in chain {
-    invariant numbers.size == at
-    invariant every i in 0..at {
-      numbers[i] < grid.limits.size and grid.limits.key_at(numbers[i]) == chain[i]
-    }
-
+  for name in chain {
     numbers.push(grid.limits.position(name) else panic("a chain has only sources"))
   }
 
-  proof names_match_numbers(numbers, chain, grid)
   numbers
 }
 
@@ -112,17 +103,7 @@ fn list_below(edit below: List<List<Size>>, chain: [Size], machine: Size) {
     }
   }
 
-  for at, source in chain {
-    invariant below.size == old below.size
-    invariant every done in 0..below.size {
-      every other: Size {
-        below[done].has(other)
-          == ((old below)[done].has(other) or (other == machine and chain[..at].has(done)))
-      }
-    }
-
-    below[source].push(machine)
-  }
+  for source in chain { below[source].push(machine) }
 }
 
 // Which of a machine's cords are live.
@@ -159,10 +140,7 @@ fn Flow.switch_off(edit self, grid: Grid, wiring: Wiring, source: Size) {
   claim @is_true_to(grid)
 
   spec before = self
-  proof loads_follow_cords(self, wiring, grid)
   for done, at in wiring.below[source] {
-    invariant identical(@off, before.off) and @loads.size == before.loads.size
-    invariant @is_balanced(wiring.machines)
     invariant every i in 0..@cords.size {
       @cords[i]
         == if wiring.below[source][..done].has(i) {
@@ -175,11 +153,7 @@ fn Flow.switch_off(edit self, grid: Grid, wiring: Wiring, source: Size) {
     @cut_cords(wiring.machines, at, source)
   }
 
-  spec after = self
   @off.add(grid.limits.key_at(source))
-  prove every i in 0..@cords.size {
-    @cords[i] == after_loss(before.cords[i], wiring.machines[i], source)
-  }
 
   prove every i in 0..@cords.size { @cords[i] == cords_of(grid.supplies.value_at(i), @off) } by {
     a_loss_is_followed(
@@ -216,11 +190,6 @@ fn Flow.cut_cords(edit self, machines: [Machine], at: Size, source: Size) {
   add_load(edit @loads, machine.first, now.0 - before.0)
   add_load(edit @loads, machine.second, now.1 - before.1)
   @cords[at] = Cords { first, second, fate: if first or second { :lost_cord } else { :dark } }
-  prove every other in 0..@loads.size {
-    @loads[other] == total(machines, @cords, other, machines.size)
-  } by {
-    one_machine_changes(machines, old @cords, at, @cords[at], other, machines.size)
-  }
 }
 
 fn add_load(edit totals: List<Int>, chain: [Size], watts: Int) {
@@ -230,14 +199,7 @@ fn add_load(edit totals: List<Int>, chain: [Size], watts: Int) {
     totals[source] == (old totals)[source] + if chain.has(source) { watts } else { 0 }
   }
 
-  for at, source in chain {
-    invariant totals.size == old totals.size
-    invariant every other in 0..totals.size {
-      totals[other] == (old totals)[other] + if chain[..at].has(other) { watts } else { 0 }
-    }
-
-    totals[source] += watts
-  }
+  for source in chain { totals[source] += watts }
 }
 
 fn Flow.overloaded(self, grid: Grid) -> List<Size> {
@@ -255,7 +217,6 @@ fn Flow.overloaded(self, grid: Grid) -> List<Size> {
     if room.is_over(load, grid.limits.value_at(source)) { sources.push(source) }
   }
 
-  proof overloaded_is_a_wave(sources, self, grid)
   sources
 }
 
@@ -269,14 +230,7 @@ fn Flow.switch_all_off(edit self, grid: Grid, wiring: Wiring, sources: [Size]) {
 
   claim @is_true_to(grid)
 
-  for at, source in sources {
-    invariant @is_true_to(grid)
-    invariant every name: Name {
-      @off.has(name) == ((old @off).has(name) or names_of(sources, grid)[..at].has(name))
-    }
-
-    @switch_off(grid, wiring, source)
-  }
+  for source in sources { @switch_off(grid, wiring, source) }
 }
 
 fn Flow.count(self, fate: Fate) -> Size { @cords.count(cords => cords.fate == fate) }

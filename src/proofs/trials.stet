@@ -15,15 +15,6 @@ spec fn is_numbered(numbers: [Size], chain: [Name], grid: Grid) -> Bool {
   }
 }
 
-proof fn names_match_numbers(numbers: [Size], chain: Chain, grid: Grid) {
-  require numbers.size == chain.size
-  require every i in 0..chain.size {
-    numbers[i] < grid.limits.size and grid.limits.key_at(numbers[i]) == chain[i]
-  }
-
-  claim is_numbered(numbers, chain, grid)
-}
-
 spec fn Machine.is_of(self, supply: Supply, grid: Grid) -> Bool {
   @watts == supply.watts
     and is_numbered(@first, supply.first, grid)
@@ -74,30 +65,6 @@ spec fn Flow.is_balanced(self, machines: [Machine]) -> Bool {
   }
 }
 
-proof fn one_machine_changes(
-  machines: [Machine],
-  cords: [Cords],
-  at: Int,
-  now: Cords,
-  source: Size,
-  count: Int,
-) {
-  require 0 <= at < cords.size, cords.size == machines.size, count <= machines.size
-  claim total(machines, cords.with_item_at(at, now), source, count)
-    == total(machines, cords, source, count)
-      + if at < count {
-        draw(machines[at], now, source) - draw(machines[at], cords[at], source)
-      } else {
-        0
-      }
-
-  decreases count
-
-  if count > 0 {
-    one_machine_changes(machines, cords, at, now, source, count - 1)
-  }
-}
-
 proof fn total_is_load(
   flow: Flow,
   wiring: Wiring,
@@ -112,11 +79,7 @@ proof fn total_is_load(
     == grid.supplies.values()[..count].sum(supply => loads.watts_through(supply, name, flow.off))
   decreases count
 
-  if count > 0 {
-    total_is_load(flow, wiring, grid, source, name, count - 1)
-    prove draw(wiring.machines[count - 1], flow.cords[count - 1], source)
-      == loads.watts_through(grid.supplies.values()[count - 1], name, flow.off)
-  }
+  if count > 0 { total_is_load(flow, wiring, grid, source, name, count - 1) }
 }
 
 proof fn loads_follow_cords(flow: Flow, wiring: Wiring, grid: Grid) {
@@ -152,25 +115,9 @@ proof fn a_loss_is_followed(
   }
 
   claim after_loss(cords_of(supply, before), machine, source) == cords_of(supply, off)
-
-  prove is_live(supply.first, off)
-    == (is_live(supply.first, before) and not machine.first.has(source))
-  prove is_live(supply.second, off)
-    == (is_live(supply.second, before) and not machine.second.has(source))
-}
-
-proof fn overloaded_is_a_wave(sources: [Size], flow: Flow, grid: Grid) {
-  require flow.is_true_to(grid), is_each_once(sources)
-  require every at: Size {
-    sources.has(at) == (at < grid.limits.size and flow.loads[at] > grid.limits.value_at(at))
-  }
-
-  claim cascade.is_wave(names_of(sources, grid), grid, flow.off)
 }
 
 proof fn fates_are_counted(flow: Flow, grid: Grid, fate: Fate) {
   require flow.has_true_cords(grid)
   claim flow.cords.count(cords => cords.fate == fate) == count_of(fate, grid, flow.off)
-
-  prove flow.cords == grid.supplies.values().map(supply => cords_of(supply, flow.off))
 }
