@@ -15,6 +15,12 @@ is refused, and the title says `NOT SAVED`.
 trips and takes `console` with it. Press Esc, and then cut UPS A: `billing` dies although it has two
 cords, since both lead there. Press Esc again, and `N` to start a room of your own.
 
+**To find the weak points without cutting anything,** press `w`. The survey tries each feed and strip
+for you, and lists the worst first. Enter makes the cut that you choose. During a test, it shows what
+one more failure would do. The plan also tells you unasked: a feed's or a strip's details give its
+worst load in any single cut, one that a single cut would trip counts as a problem, and a redundant
+machine that a single cut would darken has a warning.
+
 **The order of your cuts matters.** They're made in turn, and a breaker that has tripped stays
 tripped. Cut A3 and then pdu-3b, and `console` is dark. Cut pdu-3b first, and B3 never trips. Press
 `c` on a cut to take it out: the test is then what the other cuts give, in their order.
@@ -23,7 +29,8 @@ tripped. Cut A3 and then pdu-3b, and `console` is dark. Cut pdu-3b first, and B3
 |-|-|
 | arrows or `hjkl`, Tab | Move, and switch between the racks and the feeds |
 | `c`, Esc | Cut a feed or a strip or take its cut out, and end the test |
-| `v` | List the plan's problems, or all that a test found |
+| `w` | Survey what each cut, or one more, would do. Choose a row with the arrows or `j` and `k`, and press Enter to make that cut, or Esc to close the list |
+| `v` | List the plan's problems, or all that a test found. The arrows, `j`, `k`, Page Up and Page Down scroll it. A finding with more than eight machines counts them, and they're listed further down |
 | Space | Pick a device up, and put it down after sliding it with the arrows |
 | `1` `2` `3` | Take a cord or the network cable. Aim with the arrows or the same key, set its length with `+` and `-`, and plug it in with Space or leave it out with `x` |
 | `a` `r` `f` `F` | Add equipment, a rack, a feed below this one, or a mains feed |
@@ -56,6 +63,22 @@ test, a machine that dies says `DARK`, and one that survives on one cord turns y
 - A new cut goes last, and taking one out leaves the others in their order. The findings depend on
   nothing but the plan and that list. That `c` acts on what's under the cursor is only tested.
 - No key or dialog changes the plan as a test starts, runs or ends.
+
+**The survey**
+- It has a row for each feed and strip that's neither cut nor tripped, and for nothing else. A row's
+  three counts are just what the test gives once that cut is made after yours.
+- The most dark come first, then the most overloads, then the most on one cord. The order of ties is
+  only tested.
+- A source's worst load is the most that it carries straight after any single cut, or after any wave
+  of its trips, and the cut that's named is the first in the survey to bring it. It has none just
+  when no cut raises its load.
+- If a single cut would trip anything, the list of problems isn't empty. That it has one line for
+  each such source, and that the title counts them, are only tested.
+- A cut is found for a machine's warning just when some single cut would darken it, and that cut
+  does. That it's the first such cut is only tested.
+- The survey that a frame uses was made for the same wiring, loads and limits as the room it shows.
+- Opening the list, choosing a row and closing it change neither the plan nor the cuts. That `w`,
+  the arrows and Esc do just those things is only tested.
 
 **What's to be shown**
 - A frame in a test is worked out from the plan itself and your cuts.
@@ -95,12 +118,14 @@ hang. Indexes and overflow are checked at run time where the compiler can't rule
 ### Only tested
 - **Against a separate slow model, on random rooms:** the failure test again, and the screen as it's
   read back from its cells. That takes in the title, each face and its marks, the feed tree, the
-  report, the list of problems, the details' word on redundancy, the gauges, and the red of racks
-  and of cables along their routes. Cables are checked only with the whole room in view.
+  report, the list of problems, the survey, the details' word on redundancy, their worst loads and
+  warnings, the gauges, and the red of racks and of cables along their routes. Cables are checked
+  only with the whole room in view. The model also checks which strip a cord is offered first.
 - **On random rooms or keys:** what keys and renaming change, undo and redo, and that keys do
   nothing on a screen that's too small. Also that faces keep their whole names from 80 columns up,
   that details which are cut short end in `…`, that the title keeps both of its warnings, and that
   the counts of racks out of view are whole.
-- **By examples and simulation:** the rest of the screen, the forms, and saving, including crashes,
-  disk errors and two planners on one file. A hall of 4,000 machines is run through the built
-  program, with up to 40 cuts.
+- **By examples and simulation:** the rest of the screen, the report's lists of machines and slots,
+  the forms, and saving, including crashes, disk errors and two planners on one file. A hall of 4,000
+  machines is run through the built program, with up to 40 cuts. In another, where each cut trips
+  circuits all round the hall, an edit and `w` have to take under a second.
