@@ -74,11 +74,10 @@ fn show_report(edit state: App, columns: Size) {
 
   // The findings leave a lone cut for the title to name, so it's added here if that's too long.
   title_fits = tui.display_width(title) + columns_beside_title <= columns * report_percent / 100
-  var lines = copy shown.lines
-  if shown.outage.cuts.size == 1 and not title_fits { lines.push(report.cuts_line(shown.outage)) }
-  lines += report.listings(shown.room, shown.lines)
+  var found = copy shown.lines
+  if shown.outage.cuts.size == 1 and not title_fits { found.push(report.cuts_line(shown.outage)) }
+  lines = report.in_full(shown.room, found)
   ui.dialog("report", title, width: :percent(report_percent), height: :percent(80), () => {
-    if lines.is_empty() { ui.label("None.", style: paint.good) }
     ui.scroll_list("lines", lines.size, at => ui.styled_text([paint.line_run(lines[at])]))
     if ui.is_pressed(:char('j')) { ui.scroll_by("lines", 1) }
     if ui.is_pressed(:char('k')) { ui.scroll_by("lines", -1) }

@@ -228,8 +228,14 @@ fn trip_line(trip: Trip, outcome: Outage) -> Line {
   Line { tone: :alarm, text, counted }
 }
 
+// Returns the lines of the full report, for the screen and for its file.
+pub fn in_full(built: Room, found: [Line]) -> List<Line> {
+  if found.is_empty() { return [Line { tone: :good, text: "None." }] }
+  found + listings(built, found)
+}
+
 // Lists the machines of each finding that only counted them, with where they are.
-pub fn listings(built: Room, found: [Line]) -> List<Line> {
+fn listings(built: Room, found: [Line]) -> List<Line> {
   var lines = List<Line>()
   for finding in found {
     Counted { title, machines } = finding.counted else continue
