@@ -64,7 +64,7 @@
 - If a save finds that the file was changed elsewhere, saving stops and the title says so. `S` overwrites it, if it still holds a room.
 - If a save has failed and a test is on, the title has `NOT SAVED`, `FAILURE TEST`, the counts, the cuts and why the save failed, in that order, as far as they fit. From 80 columns up, the counts do.
 - A room that can't be saved is printed on quitting, with exit code 1.
-- The report's file begins `Rack and Power Planner report on` and the room's file name, in which a control character becomes `?`. Then come the title's counts and all its cuts, an empty line, and the full report's lines, unwrapped. It has "Cuts, in order" only with two cuts or more.
+- The report's file begins `Rack and Power Planner report on` and the room's file name, in which a control character becomes `�`. Then come the title's counts and all its cuts, an empty line, and the full report's lines, unwrapped. It has "Cuts, in order" only with two cuts or more.
 - `p` replaces only an empty file, or one that begins as a report does, even if it was edited further down. A write that fails leaves a whole report or none, and doesn't count as a failed save.
 - `p` never writes to the room's own file, so a room that's kept in a `.txt` file gets no report. While neither file exists, it also refuses if either is a link or their names differ only in case, since they could turn out to be one.
 - After `p`, the bottom row names the report without its folder, until the next key on the main screen or until the full report closes.

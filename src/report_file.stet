@@ -1,11 +1,60 @@
 // The full report as a text file, to attach to a change request.
+import io
+import printf
+import system
+import ./plan { Refusal }
 import ./report
 import ./scene { Scene }
 
 const heading = "Rack and Power Planner report on "
 
-pub fn text_of(room_name: Str, shown: Scene) -> Text {
+fn text_of(room_name: Str, shown: Scene) -> Text {
   var text = "{heading}{room_name}\n{shown.headline()}\n\n"
   for line in report.in_full(shown.room, shown.lines) { text.add("{line.text}\n") }
   text
+}
+
+// Returns the file's name without its folder, as text that's safe to show on one line.
+fn name_of(path: Path) -> Text {
+  name = path.name() else fail Refusal { reason: "the room's file has no name" }
+  printf.replace_control_chars(name.bytes.utf8_lossy())
+}
+
+// The disk can only tell once one of them is there. Until then a link could join them, and so could
+// a disk that ignores case.
+fn may_be_one_file(first: Path, second: Path) -> Bool {
+  if io.stat(first) is not none or io.stat(second) is not none {
+    return io.is_same_file(first, second)
+  }
+
+  io.exists(first) or io.exists(second) or name_of(first).equals_no_case_ascii(name_of(second))
+}
+
+// Whether nothing would be lost but an earlier report.
+fn is_replaceable(path: Path) -> Bool {
+  found = io.stat(path) else return true
+  found.kind is :file and (found.size == 0 or io.open(path).read_exact(0, heading.size) == heading)
+}
+
+fn save(path: Path, room_path: Path, shown: Scene) {
+  if may_be_one_file(path, room_path) { fail Refusal { reason: "it may replace your room" } }
+  if not is_replaceable(path) { fail Refusal { reason: "{name_of(path)} isn't a report" } }
+  io.save(path, text_of(name_of(room_path), shown))
+}
+
+// Writes the report beside the room's file, and returns what to tell the operator. That leaves out
+// the folder, which could crowd the rest off the screen.
+pub fn write(room_file: system.Setting, shown: Scene) -> Text {
+  {
+    beside = room_file.with_extension("txt")
+      else fail Refusal { reason: "the room's file has no name" }
+    path: Path = "{beside}"
+    save(path, "{room_file}", shown)
+    "Wrote {name_of(path)}"
+  } catch e {
+    match e {
+      Refusal(refusal) => "Report not written: {refusal.reason}"
+      io.Error(error) => "Report not written: {error.reason}"
+    }
+  }
 }

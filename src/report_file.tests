@@ -1,11 +1,19 @@
+import file_details
 import random
+import sim
+import system { FakeDisk }
+import tasks
 import ./driver { Driver }
 import ./edits
 import ./hall { twelve_racks }
 import ./model
 import ./random_room { wordy_room }
 import ./room { Name, Room }
+import ./sample { made_up_room }
 import ./screen { Screen }
+import ./storage
+
+with Fs, Disk, FileInfo, FileControl = FakeDisk.new()
 
 fn Driver.report_text(self) -> Text { text_of("room.json", Scene.new(@state)) }
 
@@ -45,4 +53,103 @@ test "the text has the title's counts and the full report's lines, whole" (seed:
 
 test "it has the lists of machines too, however long" {
   check_against_screen(twelve_racks(), each(["UPS A"], ["A1", "B1", "UPS A"]), 700)
+}
+
+fn after_cuts(cuts: [Name]) -> Scene {
+  var driver = Driver.new()
+  driver.cut(cuts)
+  Scene.new(driver.state)
+}
+
+test "the report takes the room's name, with its last ending changed" {
+  (room_file, folder, room_name, name): (system.Setting, Text, Text, Text) = each(
+    ("plans/hall.v2.json", "plans/", "hall.v2.json", "hall.v2.txt"),
+    ("east", "", "east", "east.txt"),
+    ("v1.2/east", "v1.2/", "east", "east.txt"),
+    (".hall", "", ".hall", ".hall.txt"),
+    ("Zé 1.json", "", "Zé 1.json", "Zé 1.txt"),
+  )
+  io.make_folders("plans")
+  io.make_folders("v1.2")
+  expect write(room_file, after_cuts([])) == "Wrote {name}" and Fs.files.size == 1
+  expect Fs.files["{folder}{name}"].starts_with("Rack and Power Planner report on {room_name}\n")
+}
+
+test "a file's name can't add a line or a color" {
+  expect write("a\nb\x1b[31m.json", after_cuts([])) == "Wrote a�b�[31m.txt"
+  expect Fs.files["a\nb\x1b[31m.txt"].starts_with("{heading}a�b�[31m.json\n3 problems\n")
+}
+
+test "nothing is left of a longer report, and an empty file is replaced too" {
+  Fs.files["room.txt"] = []
+  for shown in [after_cuts(["Feed B"]), after_cuts(["pdu-4"])] {
+    expect write("room.json", shown) == "Wrote room.txt"
+    expect Fs.files["room.txt"] == text_of("room.json", shown)
+  }
+}
+
+test "a file that isn't a report is left alone" {
+  contents = each("shopping list", "Rack and Power", storage.to_json(made_up_room()))
+  Fs.files["room.txt"] = copy contents.bytes
+  expect write("room.json", after_cuts([])) == "Report not written: room.txt isn't a report"
+  expect Fs.files["room.txt"] == contents
+}
+
+test "neither a folder, a pipe nor a device takes the report" {
+  match each(0..3) {
+    0 => io.make_folders("room.txt")
+    1 => file_details.make_pipe("room.txt", 0o644)
+    else => file_details.make_symlink("/dev/null", "room.txt")
+  }
+
+  expect write("room.json", after_cuts([])) == "Report not written: room.txt isn't a report"
+}
+
+test "the report never takes the place of the room, even of one that's not yet saved" {
+  var room_file: system.Setting = "room.json"
+  match each(0..4) {
+    0 => room_file = "room.txt"
+    1 => (room_file, Fs.ignores_case) = ("room.TXT", true)
+    2 => file_details.make_symlink("room.json", "room.txt")
+    else => file_details.make_symlink("room.txt", "room.json")
+  }
+
+  if each(false, true) { io.save("{room_file}", storage.to_json(made_up_room())) }
+  before = copy Fs.files
+  expect write(room_file, after_cuts([])) == "Report not written: it may replace your room"
+  expect Fs.files == before
+}
+
+test "a saved room gets its report if it's behind a link, or differs from it only in case" {
+  io.save("hall.TXT", storage.to_json(made_up_room()))
+  file_details.make_symlink("hall.TXT", "room.json")
+  expect write("room.json", after_cuts([])) == "Wrote room.txt"
+  expect write("hall.TXT", after_cuts([])) == "Wrote hall.txt"
+}
+
+test "it says why a report can't be written, and the last one stays whole" {
+  shown = after_cuts(["A3"])
+  expect write("missing/hall.json", shown) == "Report not written: no such file or folder"
+  expect write("missing/..", shown) == "Report not written: the room's file has no name"
+  expect write("room.json", after_cuts([])) == "Wrote room.txt"
+  before = copy Fs.files
+  Fs.free_bytes = 10
+  expect write("room.json", shown) == "Report not written: the disk is full" and Fs.files == before
+}
+
+test "whatever fails, the file has one whole report, and the new one if it said so" {
+  (earlier, later) = (after_cuts(["Feed B"]), after_cuts(["A3"]))
+  io.save("room.txt", text_of("room.json", earlier))
+  notice = simulate(() => sim.with_crashes(() => write("room.json", later)))
+  Disk.restart(Sim.below(9))
+  found = Fs.files["room.txt"]
+  expect found == text_of("room.json", later)
+    or (found == text_of("room.json", earlier) and notice.starts_with("Report not written: "))
+}
+
+test "two planners that write at once leave one whole report" {
+  scenes = [after_cuts(["Feed B"]), after_cuts(["A3"])]
+  notices = tasks.map(scenes, shown => write("room.json", shown))
+  expect notices == ["Wrote room.txt", "Wrote room.txt"] and Fs.files.size == 1
+  expect scenes.any(shown => Fs.files["room.txt"] == text_of("room.json", shown))
 }
