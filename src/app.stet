@@ -33,6 +33,7 @@ pub type App {
   pub readonly mode: Mode = :browsing,
   pub readonly dialog: Dialog? = none,
   pub readonly notice: Text = "",  // A word about the last key, such as why it was refused.
+  pub readonly wants_report: Bool = false,  // Set until the report's file has been seen to.
   pub readonly has_quit: Bool = false,
 }
   // Nothing is in hand during a test, so there's no draft to show in place of the plan.
@@ -96,6 +97,7 @@ fn App.browse(edit self, key: Key) {
     :char('q') => @has_quit = true
     :char('?') => @dialog = :help
     :char('v') => @dialog = :report
+    :char('p') => @ask_for_report()
     :char('w') => @open_survey()
     :char('c') => @cut()
     :char(' ') | :enter if @cursor.feed is not none => @cut()
@@ -124,6 +126,14 @@ pub fn App.close_dialog(edit self) {
   claim identical(@work, old @work)
 
   @dialog = none
+  @notice.clear()
+}
+
+pub fn App.ask_for_report(edit self) { @wants_report = true }
+
+pub fn App.tell_of_report(edit self, take notice: Text) {
+  @wants_report = false
+  @notice = notice
 }
 
 fn App.open_survey(edit self) {

@@ -81,6 +81,7 @@ fn show_report(edit state: App, columns: Size) {
     ui.scroll_list("lines", lines.size, at => ui.styled_text([paint.line_run(lines[at])]))
     if ui.is_pressed(:char('j')) { ui.scroll_by("lines", 1) }
     if ui.is_pressed(:char('k')) { ui.scroll_by("lines", -1) }
+    if ui.is_pressed(:char('p')) { state.ask_for_report() }
     if is_closed() { state.close_dialog() }
 
     // key_help would leave out the keys that the list takes for itself.

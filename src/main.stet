@@ -9,6 +9,8 @@ import terminal
 import extra/term_ui as ui
 import ./app { App }
 import ./plan { Refusal }
+import ./report_file
+import ./scene { Scene }
 import ./storage { RoomFile }
 import ./view
 
@@ -23,12 +25,13 @@ const time_to_stop = 5s
 // How soon a change is saved, and how often a save that failed is tried again.
 const save_interval = 300ms
 
-// Nothing else writes, so nothing gets round the check that RoomFile.save makes.
-claim never uses files except [files.read, storage.RoomFile.save]
+// Nothing else writes, so nothing gets round the checks that these two make.
+claim never uses files except [files.read, storage.RoomFile.save, report_file.write]
 
 type State { app: App, file: RoomFile }
 
-fn show(path: Path, edit state: State) {
+fn show(room_file: system.Setting, edit state: State) {
+  path: Path = "{room_file}"
   current = state.app.work.plan
   if ui.is_pressed(:char('s')) { state.file.save(path, current) }
   if ui.is_pressed(:char('S')) { state.file.save(path, current, overwrites: true) }
@@ -37,6 +40,9 @@ fn show(path: Path, edit state: State) {
   }
 
   view.show(edit state.app, save_status(path, state))
+  if state.app.wants_report {
+    state.app.tell_of_report(report_file.write(room_file, Scene.new(state.app)))
+  }
 }
 
 fn save_status(path: Path, state: State) -> view.SaveStatus {
@@ -46,11 +52,11 @@ fn save_status(path: Path, state: State) -> view.SaveStatus {
 }
 
 // Takes over the terminal, runs the view until it ends, and then puts the terminal back.
-fn run_on_screen(path: Path, edit state: State) -> ui.Ending {
+fn run_on_screen(room_file: system.Setting, edit state: State) -> ui.Ending {
   options = ui.Options { uses_mouse: false, uses_alt: false }
   (ending, received) = terminal.full_screen(time_to_stop, screen => with ScreenIo = screen.io() {
     ui.run(edit state, options, (edit draft, edit provider) => with ui.View = edit provider {
-      show(path, edit draft)
+      show(room_file, edit draft)
     })
   })
 
@@ -71,7 +77,13 @@ fn finish_saving(path: Path, edit state: State) {
 
 fn main() -> u8 {
   options = cli.read<Options>("rackplan") catch e { return cli.report(e) }
-  path: Path = if options.file is some(named) { named.path() } else { "room.json" }
+  room_file: system.Setting = if options.file is some(named) {
+    named.setting()
+  } else {
+    "room.json"
+  }
+
+  path: Path = "{room_file}"
   (file, opened) = storage.open(path) catch e {
     return match e {
       io.Error(error) => io.report(1, "rackplan: can't read {error}")
@@ -83,7 +95,7 @@ fn main() -> u8 {
   }
 
   var state = State { app: App.new(opened), file }
-  ending: ui.Ending? = run_on_screen(path, edit state) catch e {
+  ending: ui.Ending? = run_on_screen(room_file, edit state) catch e {
     _ = io.report(1, "rackplan: can't use the terminal: {e}")
     none
   }

@@ -87,7 +87,7 @@ test "s and S in a form are just letters" {
 test "while the screen is too small, no key writes the file, and q still quits" {
   run_as_written()
   Terminal.rows = 13
-  Stdin.after(1s, each("s", "S", "d", "Ny"))
+  Stdin.after(1s, each("s", "S", "d", "Ny", "p"))
   Stdin.after(2s, "q")
   expect main() == 0 and Fs.files.is_empty()
 }
@@ -108,12 +108,14 @@ test "a room that can't be saved is printed at the end" {
   expect main() == 1 and Stdout.out.contains("NOT SAVED") and Stdout.out.contains(`"racks"`)
 }
 
-// Returns the top row of the screen, as it is just now.
-fn title() -> Text {
-  var screen = tui.Pane.new(80, 24, 0)
+// Returns what's on the screen just now.
+fn screen_text() -> Text {
+  var screen = tui.Pane.new(Terminal.columns, Terminal.rows, 0)
   _ = screen.push(Stdout.out)
-  screen.frame(0).text().cut('\n').0
+  screen.frame(0).text()
 }
+
+fn title() -> Text { screen_text().cut('\n').0 }
 
 test "a refused save doesn't hide a test, or its counts" {
   run_as_written()
@@ -150,4 +152,131 @@ test "a file that it may not read isn't taken for a missing one" {
   Fs.denied = ["room.json"]
   expect main() == 1 and Fs.files["room.json"] == "private"
   expect Log.lines.any(line => line.contains("can't read"))
+}
+
+// What the operator has after typing some keys: the screen's rows, and the files.
+data Seen { rows: List<Text>, files: Map<Text, List<u8>> }
+
+fn Seen.bottom_row(self) -> Text { @rows[@rows.size - 1].trim() }
+fn Seen.shows(self, text: Str) -> Bool { @rows.any(row => row.contains(text)) }
+
+fn Seen.lines_of(self, file: Str) -> List<Text> {
+  @files[file].utf8_lossy().lines().map(line => Text(line))
+}
+
+// Runs the planner, looks after each burst of keys, and then quits from the main screen.
+fn session(bursts: [Str]) -> List<Seen> {
+  run_as_written()
+  Stdout.out.clear()
+  for at, keys in bursts { Stdin.after(2s * at + 1s, keys) }
+  Stdin.after(2s * bursts.size + 1s, "q")
+  (exit_code, seen) = tasks.all(
+    () => main(),
+    () => bursts.map(_ => {
+      _ = tasks.sleep(2s)
+      Seen { rows: screen_text().lines().map(row => Text(row)), files: Fs.files }
+    }),
+  )
+  expect exit_code == 0
+  seen
+}
+
+const problems_report = """
+  Rack and Power Planner report on room.json
+  3 problems
+
+  gpu-2's network cable is too short: 2 m, and sw-core is 2.05 m away.
+  B3 would trip at 4950 W, over its 4600 W limit, if Feed A is cut.
+  billing isn't redundant: both cords lead to UPS A.
+
+  """
+
+const a3_report = """
+  Rack and Power Planner report on room.json
+  3 dark, 0 on one cord, 1 overload · cut A3
+
+  OVERLOAD: B3 trips at 4950 W, over its 4600 W limit. Cause: load shifted from A3 (cut) by gpu-1, gpu-2.
+  DARK: gpu-1, gpu-2 (lost A3 and B3).
+  DARK: console (lost B3).
+
+  """
+
+test "p writes the plan's problems, and no other file" {
+  seen = session(["p", "j"])
+  expect seen[0].bottom_row() == "Wrote room.txt" and seen[1].bottom_row().starts_with("? help")
+  expect Fs.files.keys() == ["room.txt"] and Fs.files["room.txt"] == problems_report
+}
+
+test "p writes what a test found over the last report, at any size, and the test stays on" {
+  (Terminal.columns, Terminal.rows) = each((80, 24), (44, 14))
+  seen = session(["p", "\tjjjjcp", "vpq"])
+  expect seen[1].rows[0].starts_with(" FAILURE TEST · 3 dark") and seen[1].shows("CUT")
+  expect seen[1].files["room.txt"] == a3_report
+  expect Fs.files.keys() == ["room.txt"] and Fs.files["room.txt"] == a3_report
+}
+
+test "p works in the full report, which stays open" {
+  (Terminal.columns, Terminal.rows) = each((80, 24), (44, 14))
+  seen = session(["\tjjjjc\tlljcv", "p", "\x1b"])
+  expect seen[0].files.is_empty()
+  expect seen[1].shows("PgUp") and seen[1].bottom_row() == "Wrote room.txt"
+  lines = seen[1].lines_of("room.txt")
+  expect lines.size == 7 and lines[6] == "Cuts, in order: A3, pdu-3b."
+  expect lines[1] == "3 dark, 0 on one cord, 1 overload · cut A3, pdu-3b"
+  expect seen[2].bottom_row().starts_with("c cut or restore")
+}
+
+test "the file has the lists of machines, and is the same on a small screen" {
+  _ = session(["p"])
+  (Terminal.columns, Terminal.rows) = (44, 14)
+  small = session(["\tjjjjjcp"])[0]
+  lines = small.lines_of("room.txt")
+  expect lines.size == 16 and lines[15] == "  Rack Compute, slots 1-4: gpu-2"
+  expect lines[3..8] == [
+    "DARK: dns, console (lost Feed B).",
+    "On one cord: 9 machines.",
+    "",
+    "On one cord (9 machines):",
+    "  Rack Web, slot 7: web-1",
+  ]
+
+  (Terminal.columns, Terminal.rows) = (80, 24)
+  expect session(["p", "\tjjjjjcp"])[1].files == small.files
+}
+
+test "the report goes beside the file that's named" {
+  (room_file, report, name) =
+    each(("plans/hall.v2.json", "plans/hall.v2.txt", "hall.v2.json"), ("east", "east.txt", "east"))
+  io.make_folders("plans")
+  Env.arguments = [room_file]
+  seen = session(["p"])[0]
+  expect seen.files.size == 1 and seen.lines_of(report)[0].ends_with(" report on {name}")
+}
+
+test "a report that can't be written says why, and isn't a failed save" {
+  Env.arguments = ["missing/hall.json"]
+  Terminal.columns = each(80, 44)
+  seen = session(["\tjjjjcp"])[0]
+  expect seen.bottom_row() == "Report not written: no such file or folder"
+  expect seen.rows[0].starts_with(" FAILURE TEST · 3 dark") and seen.files.is_empty()
+}
+
+test "p is just a letter in a form, and writes nothing with something in hand or a list open" {
+  seen = session(["jjjjj" + each(" ", "1", "w", "?", "a", "N") + "p", "\x1b", "ep\r"])
+  expect seen[1].files.is_empty()
+  expect has_saved_device("web-1p") and Fs.files.keys() == ["room.json"]
+}
+
+test "the file is of the moment when p was pressed, whatever is typed straight after" {
+  expect session(["p\tjjjjc"])[0].files["room.txt"] == problems_report
+  expect session(["\tjjjjcvpqc"])[0].files["room.txt"] == a3_report
+}
+
+test "a room that's kept in a .txt file comes back after p" {
+  Env.arguments = ["hall.txt"]
+  for seen in session(["p", "dp", "p"]) {
+    expect seen.bottom_row() == "Report not written: it may replace your room"
+  }
+
+  expect storage.open("hall.txt").1 == edits.remove(storage.open("none.json").1, "pdu-1a")
 }

@@ -9,7 +9,7 @@ import ./storage
 import ./survey
 
 // The common keys are there more than once, so that a run gets somewhere.
-const keys: List<Text> = "h j j j k k l l c c 1 2 3 + - x a r f F d e E u u U N y v w ? 7".words()
+const keys: List<Text> = "h j j j k k l l c c 1 2 3 + - x a r f F d e E u u U N y v w p ? 7".words()
     .map(key => Text(key))
   + [" ", " ", " ", "\r", "\r", "\t", "\t", "\x1b", "\x1b", "\x1b", "\x7f"]
 

@@ -1,6 +1,6 @@
 #!/usr/bin/env python3
-"""Opens halls of 100 full racks in the built program, and cuts, surveys and edits them."""
-import fcntl, json, os, pty, select, struct, termios, time
+"""Opens halls of 100 full racks in the built program, and cuts, surveys, edits and reports on them."""
+import fcntl, json, os, pty, select, struct, tempfile, termios, time
 
 RACKS, SERVERS_PER_RACK = 100, 39
 
@@ -114,3 +114,18 @@ for _ in range(3):
     press(terminal, "qu\x0c", "s0-39")
 assert min(edits) < 1 and min(surveys) < 1
 finish(child, terminal)
+
+# The limits in package.stet bind only the built program, so this room is outside its working folder.
+with tempfile.TemporaryDirectory() as folder:
+    child, terminal = launch(f"{folder}/hall.v2.json", hall())
+    press(terminal, "", " 50 problems")
+    press(terminal, "\tcp", "Wrote hall.v2.txt")
+    finish(child, terminal)
+    assert sorted(os.listdir(folder)) == ["hall.v2.json", "hall.v2.txt"]
+    with open(f"{folder}/hall.v2.txt", encoding="utf-8") as file:
+        lines = file.read().splitlines()
+
+assert lines[0] == "Rack and Power Planner report on hall.v2.json"
+assert lines[1] == "2000 dark, 2000 on one cord, 50 overloads · cut A"
+listed = {line.split(": ")[1] for line in lines if line.startswith("  Rack ")}
+assert listed == {name for name, device in hall()["devices"].items() if device["kind"] != "strip"}
