@@ -25,12 +25,18 @@ machine that a single cut would darken has a warning.
 tripped. Cut A3 and then pdu-3b, and `console` is dark. Cut pdu-3b first, and B3 never trips. Press
 `c` on a cut to take it out: the test is then what the other cuts give, in their order.
 
+**To attach the findings to a change request,** press `p`. It writes the full report as plain text
+beside the room's file, so `plans/hall.json` gets `plans/hall.txt`. That replaces the last report
+without asking, but never the room or a file that isn't a report. The bottom row says whether it was
+written, and if not, why.
+
 | Key | What it does |
 |-|-|
 | arrows or `hjkl`, Tab | Move, and switch between the racks and the feeds |
 | `c`, Esc | Cut a feed or a strip or take its cut out, and end the test |
 | `w` | Survey what each cut, or one more, would do. Choose a row with the arrows or `j` and `k`, and press Enter to make that cut, or Esc to close the list |
 | `v` | List the plan's problems, or all that a test found. The arrows, `j`, `k`, Page Up and Page Down scroll it. A finding with more than eight machines counts them, and they're listed further down |
+| `p` | Write that report to a file, from the main screen or while it's open |
 | Space | Pick a device up, and put it down after sliding it with the arrows |
 | `1` `2` `3` | Take a cord or the network cable. Aim with the arrows or the same key, set its length with `+` and `-`, and plug it in with Space or leave it out with `x` |
 | `a` `r` `f` `F` | Add equipment, a rack, a feed below this one, or a mains feed |

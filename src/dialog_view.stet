@@ -37,6 +37,7 @@ const help_lines: List<(Text, Text)> = [
   ("", "Order matters: a trip lasts through later cuts."),
   ("w", "Survey the weak points: what each cut, or one more, would do."),
   ("v", "List the plan's problems, or all that a test found."),
+  ("p", "Write that report to a .txt file beside the room's file."),
   ("Space", "Pick a device up. Slide it, and Space puts it down."),
   ("1 2 3", "Take cord 1, cord 2 or the network cable. Aim at a"),
   ("", "socket, and Space plugs it in. + and - set its length."),
@@ -68,12 +69,19 @@ fn show_help(edit state: App) {
 const report_percent = 90
 const columns_beside_title = 4
 
+// key_help would leave out the keys that the list takes for itself.
+const report_keys: List<Text> = ["↑↓ j k PgUp PgDn scroll  Esc close", "p write to a file"]
+
+fn fits_in_report(text: Str, columns: Size) -> Bool {
+  tui.display_width(text) + columns_beside_title <= columns * report_percent / 100
+}
+
 fn show_report(edit state: App, columns: Size) {
   shown = Scene.new(state)
   title = if shown.is_testing() { shown.headline() } else { "Problems in the plan" }
 
   // The findings leave a lone cut for the title to name, so it's added here if that's too long.
-  title_fits = tui.display_width(title) + columns_beside_title <= columns * report_percent / 100
+  title_fits = fits_in_report(title, columns)
   var found = copy shown.lines
   if shown.outage.cuts.size == 1 and not title_fits { found.push(report.cuts_line(shown.outage)) }
   lines = report.in_full(shown.room, found)
@@ -84,8 +92,8 @@ fn show_report(edit state: App, columns: Size) {
     if ui.is_pressed(:char('p')) { state.ask_for_report() }
     if is_closed() { state.close_dialog() }
 
-    // key_help would leave out the keys that the list takes for itself.
-    ui.label("↑↓ j k PgUp PgDn scroll  Esc close", style: paint.faint)
+    foot = report_keys.join("  ")
+    ui.text(if fits_in_report(foot, columns) { foot } else { report_keys.join("\n") }, paint.faint)
   })
 }
 

@@ -183,6 +183,14 @@ test "j and k scroll the report as the arrows do, and its foot names them" {
   expect driver.press("jjjk") == arrows.press("\x1b[B\x1b[B") and driver.press() != top
 }
 
+test "the help tells of p, and so does the report's foot at any width" {
+  expect screen_after("?").contains("p          Write that report to a .txt file")
+  var driver = Driver.new(size: (each(44..=80), 14))
+  report = driver.press("\tcv")
+  expect report.contains("↑↓ j k PgUp PgDn scroll  Esc close")
+    and report.contains("p write to a file")
+}
+
 test "cuts add up, and a strip can be cut too" {
   expect screen_after("cjc").contains("5 dark, 1 on one cord, 0 overloads · cut pdu-1a, pdu-1b")
   expect screen_after("jjc").contains("Point at a feed or a strip")
