@@ -113,9 +113,13 @@ and drawing each thing in its place with what was chosen for it, are only tested
   for the right one, are only tested.
 - The JSON that's written for any plan opens as that plan. The made-up room stands in only for a
   missing file.
-- Only the save writes files. Its check lets it replace what the planner last read or wrote, and
-  otherwise just another room, when told to overwrite. Keeping track of what it last wrote, making
-  this check before writing, and what reaches the disk are only tested.
+- Only the save and the report write files. The save's check lets it replace what the planner last
+  read or wrote, and otherwise just another room, when told to overwrite. Keeping track of what it
+  last wrote, making this check before writing, and what reaches the disk are only tested.
+- The report's writer answers `Wrote` only if it has saved the report's text without an error. That
+  the text is the whole report, and that the answer reaches the bottom row, are only tested.
+- It writes a file only after checking that it isn't the room's, and that it holds nothing but an
+  earlier report. That those two checks judge rightly is only tested.
 
 The proofs share a few small lookups with the code, such as what a strip is plugged into, and those
 are only tested. Apart from the failure test coming to an end, they don't rule out a crash or a
@@ -130,8 +134,10 @@ hang. Indexes and overflow are checked at run time where the compiler can't rule
 - **On random rooms or keys:** what keys and renaming change, undo and redo, and that keys do
   nothing on a screen that's too small. Also that faces keep their whole names from 80 columns up,
   that details which are cut short end in `…`, that the title keeps both of its warnings, and that
-  the counts of racks out of view are whole.
+  the counts of racks out of view are whole. The report's file is compared with the full report on a
+  screen that's large enough for all of it.
 - **By examples and simulation:** the rest of the screen, the report's lists of machines and slots,
-  the forms, and saving, including crashes, disk errors and two planners on one file. A hall of 4,000
-  machines is run through the built program, with up to 40 cuts. In another, where each cut trips
-  circuits all round the hall, an edit and `w` have to take under a second.
+  the forms, and saving the room and writing the report, including crashes, disk errors and two
+  planners on one file. A hall of 4,000 machines is run through the built program, with up to 40
+  cuts, and its report is written. In another, where each cut trips circuits all round the hall, an
+  edit and `w` have to take under a second.

@@ -230,6 +230,9 @@ fn trip_line(trip: Trip, outcome: Outage) -> Line {
 
 // Returns the lines of the full report, for the screen and for its file.
 pub fn in_full(built: Room, found: [Line]) -> List<Line> {
+  // It begins with every finding or problem, in order.
+  claim result.size >= found.size and result[..found.size] == found
+
   if found.is_empty() { return [Line { tone: :good, text: "None." }] }
   found + listings(built, found)
 }

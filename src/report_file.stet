@@ -37,6 +37,16 @@ fn is_replaceable(path: Path) -> Bool {
 }
 
 fn save(path: Path, room_path: Path, shown: Scene) {
+  claim if succeeds {
+    io.save(path, text_of(name_of(room_path), shown).bytes, true) returned _
+  }
+
+  claim before io.save(target, _, _) {
+    may_be_one_file(target, room_path) returned false and is_replaceable(target) returned true
+  }
+
+  claim never uses files except [files.read, io.save]
+
   if may_be_one_file(path, room_path) { fail Refusal { reason: "it may replace your room" } }
   if not is_replaceable(path) { fail Refusal { reason: "{name_of(path)} isn't a report" } }
   io.save(path, text_of(name_of(room_path), shown))
@@ -45,6 +55,10 @@ fn save(path: Path, room_path: Path, shown: Scene) {
 // Writes the report beside the room's file, and returns what to tell the operator. That leaves out
 // the folder, which could crowd the rest off the screen.
 pub fn write(room_file: system.Setting, shown: Scene) -> Text {
+  // The operator is never told that a report was written when it wasn't.
+  claim if result.starts_with("Wrote") { save(shown: shown) returned _ }
+  claim never uses files except [files.read, save]
+
   {
     beside = room_file.with_extension("txt")
       else fail Refusal { reason: "the room's file has no name" }
