@@ -27,8 +27,8 @@ tripped. Cut A3 and then pdu-3b, and `console` is dark. Cut pdu-3b first, and B3
 
 **To attach the findings to a change request,** press `p`. It writes the full report as plain text
 beside the room's file, so `plans/hall.json` gets `plans/hall.txt`. That replaces the last report
-without asking, but never the room or a file that isn't a report. The bottom row says whether it was
-written, and if not, why.
+without asking, along with any notes that you added to it. It never replaces the room, or text that
+doesn't begin as a report does. The bottom row says whether it was written, and if not, why.
 
 | Key | What it does |
 |-|-|
@@ -54,6 +54,7 @@ test, a machine that dies says `DARK`, and one that survives on one cord turns y
 
 **The failure test**
 - Two cords that lead to the same feed are never called redundant, however far upstream they meet.
+  The letters on a face, such as `AB`, are only tested.
 - "Redundant" is about wiring, and not capacity. One cut can still darken such a machine, as A3 does
   gpu-1, but only by a trip upstream of it that the test lists.
 - A machine counts as running exactly when one of its cords leads to the mains through nothing
@@ -62,9 +63,9 @@ test, a machine that dies says `DARK`, and one that survives on one cord turns y
   draw is on its live cords.
 - A test makes the cuts that were asked for in their order, and comes to an end. After each cut, no
   feed or strip is left over its limit. Whatever else goes off is listed as a trip, once.
-- A trip has the load that the cuts until then and the earlier trips really put on it, which is over
-  its limit. It names just the machines whose load moved onto it, and just what was by then off
-  upstream of their lost cords. If it names nothing, it was overloaded before the test.
+- A trip gives the real load at that moment, which is over the limit. It names exactly the machines
+  whose load moved there, and the cuts and trips that took their other cords. If it names none, the
+  overload was there before the test.
 - A further cut never brings a machine back, removes a trip, or changes its figures or causes.
 - A new cut goes last, and taking one out leaves the others in their order. The findings depend on
   nothing but the plan and that list. That `c` acts on what's under the cursor is only tested.
@@ -75,32 +76,34 @@ test, a machine that dies says `DARK`, and one that survives on one cord turns y
   three counts are just what the test gives once that cut is made after yours.
 - The most dark come first, then the most overloads, then the most on one cord. The order of ties is
   only tested.
-- A source's worst load is the most that it carries straight after any single cut, or after any wave
-  of its trips, and the cut that's named is the first in the survey to bring it. It has none just
-  when no cut raises its load.
-- If a single cut would trip anything, the list of problems isn't empty. That it has one line for
-  each such source, and that the title counts them, are only tested.
-- A cut is found for a machine's warning just when some single cut would darken it, and that cut
-  does. That it's the first such cut is only tested.
-- The survey that a frame uses was made for the same wiring, loads and limits as the room it shows.
-- Opening the list, choosing a row and closing it change neither the plan nor the cuts. That `w`,
-  the arrows and Esc do just those things is only tested.
+- A feed's or a strip's worst load is the most that it carries after any single cut, or during the
+  trips that follow. It names the first cut in the survey to bring that load. There's a worst load
+  exactly when some cut raises the load.
+- If a single cut would trip anything, the list of problems isn't empty.
+- If any single cut would darken a machine, the survey finds such a cut, and otherwise it finds
+  none. That a redundant machine's details then warn of the first one is only tested.
+- Worst loads and warnings come from a survey of the room as it's shown, and never an outdated one.
+- Opening the list, moving through it and closing it change neither the plan nor the cuts.
+
+These proofs stop short of the keys. That `w` surveys your present plan and cuts, that the arrows and
+Esc only move and close, and that Enter cuts the row you chose, are only tested.
 
 **What's to be shown**
-- A frame in a test is worked out from the plan itself and your cuts.
+- During a test, the screen is worked out from the plan itself and your cuts.
 - The headline's counts of dark machines, machines on one cord and overloads are right.
-- The report has a line for each trip, and lines made from all the dark machines, all those on one
-  cord and, if there are several, all the cuts. It gives the all clear just when nothing trips or
-  dies. That it has no stray lines is only tested.
-- A machine's face is given `DARK`, or yellow, just when that's its fate. A feed or a strip is given
-  `TRIP` if it tripped, and otherwise `CUT` if it was cut. One that had power is given `dead` if it
-  lost that upstream, and otherwise its load. A network cable is given the live mark just when power
-  reaches its switch.
-- A rack's weight and power are the sums of what's in it, and its outline is given red just when one
-  is over its limit. A cable counts as short just when it's less than the route in NOTES.md.
+- A test's report covers every trip, every dark machine, every machine left on one cord and, if there
+  are several cuts, all of them. It gives the all clear exactly when nothing trips or dies.
+- A machine is marked `DARK` exactly when it dies, and yellow exactly when it's left on one cord. A
+  network cable is marked live exactly when power reaches its switch.
+- A feed or a strip is marked `TRIP` if it tripped, and otherwise `CUT` if it was cut. Any other that
+  had power is marked `dead` if it lost that upstream, and otherwise shows its load.
+- A rack's weight and power are the sums of what's in it, and its outline is red exactly when one is
+  over its limit. A cable counts as short exactly when it's less than the route in NOTES.md.
 
-These proofs stop at the words and colors that are chosen. Putting names and figures into words,
-and drawing each thing in its place with what was chosen for it, are only tested.
+These proofs stop at choosing a line, a mark or a color. Wording the lines, and drawing each thing in
+its place, are only tested. So is the rest of the report: its lists of machines, its warnings of
+short cords and dark switches, and that it has no stray lines. **That the list of problems is
+complete is only tested,** as is the title's count of them.
 
 **Edits and files**
 - Every edit, and every file that's opened, goes through one check. It lets through exactly the
@@ -113,13 +116,15 @@ and drawing each thing in its place with what was chosen for it, are only tested
   for the right one, are only tested.
 - The JSON that's written for any plan opens as that plan. The made-up room stands in only for a
   missing file.
-- Only the save and the report write files. The save's check lets it replace what the planner last
-  read or wrote, and otherwise just another room, when told to overwrite. Keeping track of what it
-  last wrote, making this check before writing, and what reaches the disk are only tested.
-- The report's writer answers `Wrote` only if it has saved the report's text without an error. That
-  the text is the whole report, and that the answer reaches the bottom row, are only tested.
-- It writes a file only after checking that it isn't the room's, and that it holds nothing but an
-  earlier report. That those two checks judge rightly is only tested.
+- Only saving the room and writing the report change any file. Which files they pick is only tested.
+- The check before a save refuses to replace changes made elsewhere, unless you ask to overwrite and
+  the file still holds a room. That every save makes this check, remembers what it wrote and puts
+  the right text on the disk is only tested.
+- Writing the report answers `Wrote` only if a file was saved without an error. That the file has the
+  whole report, and that the answer reaches the bottom row, are only tested.
+- The report is written only after two checks pass. One is for the room's own file, and the other
+  for text that doesn't begin as a report does. **That they really keep `p` off your room and your
+  other files is only tested.**
 
 The proofs share a few small lookups with the code, such as what a strip is plugged into, and those
 are only tested. Apart from the failure test coming to an end, they don't rule out a crash or a
