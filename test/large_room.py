@@ -1,78 +1,7 @@
 #!/usr/bin/env python3
 """Opens halls of 100 full racks in the built program, and cuts, surveys, edits and reports on them."""
-import fcntl, json, os, pty, select, struct, tempfile, termios, time
-
-RACKS, SERVERS_PER_RACK = 100, 39
-
-
-def device(kind, rack, slot, watts, sockets, **plugs):
-    cables = {jack: {"cm": 300, "to": target} for jack, target in plugs.items()}
-    place = {"rack": rack, "slot": slot}
-    return dict(kind=kind, model=kind, place=place, units=1, kg=10, watts=watts, sockets=sockets, **cables)
-
-
-def hall():
-    racks, devices = [], {}
-    feeds = {side: {"limit_watts": 2_000_000} for side in "AB"}
-    for rack in range(RACKS):
-        racks.append({"name": f"R{rack}", "units": 42, "limit_kg": 900, "limit_watts": 12_000})
-        for side, slot in ("A", 42), ("B", 41):
-            # Every other rack's B circuit is too small to carry the rack alone.
-            limit = 6000 if side == "B" and rack % 2 else 12_000
-            feeds[f"{side}{rack}"] = {"limit_watts": limit, "upstream": side}
-            devices[f"pdu-{side}{rack}"] = device("strip", rack, slot, 12_000, 48, first_cord=f"{side}{rack}")
-        cords = {"first_cord": f"pdu-A{rack}", "second_cord": f"pdu-B{rack}"}
-        devices[f"sw-{rack}"] = device("switch", rack, 40, 100, 48, **cords)
-        for slot in range(1, SERVERS_PER_RACK + 1):
-            devices[f"s{rack}-{slot}"] = device("server", rack, slot, 250, 0, network=f"sw-{rack}", **cords)
-    return {"racks": racks, "feeds": feeds, "devices": devices}
-
-
-def domino_hall():
-    """Half of each rack's second cords go next door, and no circuit has a watt to spare."""
-    room = hall()
-    for rack in range(RACKS):
-        for slot in range(1, 21):
-            room["devices"][f"s{rack}-{slot}"]["second_cord"]["to"] = f"pdu-B{(rack + 1) % RACKS}"
-            room["devices"][f"s{rack}-{slot}"]["second_cord"]["cm"] = 10_000
-        for side in "AB":
-            room["feeds"][f"{side}{rack}"]["limit_watts"] = 4925
-    return room
-
-
-def press(terminal, keys, expected):
-    start, seen = time.monotonic(), b""
-    os.write(terminal, keys.encode())
-    while expected.encode() not in seen:
-        assert select.select([terminal], [], [], 30)[0], f"{keys!r} didn't show {expected!r}: {seen[-2000:]}"
-        seen += os.read(terminal, 1 << 16)
-    seconds = time.monotonic() - start
-    print(f"{keys!r} showed {expected!r} in {seconds:.3f} s")
-    return seconds
-
-
-def launch(path, room):
-    with open(path, "w") as file:
-        json.dump(room, file)
-    child, terminal = pty.fork()
-    if child == 0:
-        fcntl.ioctl(0, termios.TIOCSWINSZ, struct.pack("HHHH", 60, 200, 0, 0))
-        os.execv(os.environ["PROGRAM"], ["rackplan", path])
-    return child, terminal
-
-
-def finish(child, terminal):
-    os.write(terminal, b"q")
-
-    # Read to the end, since it can't exit while the terminal's buffer is full.
-    try:
-        while os.read(terminal, 1 << 16):
-            pass
-    except OSError:
-        pass
-
-    assert os.waitpid(child, 0)[1] == 0
-
+import json, os, tempfile
+from halls import domino_hall, finish, hall, launch, press
 
 child, terminal = launch("hall.json", hall())
 press(terminal, "", " 50 problems")
