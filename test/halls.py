@@ -62,12 +62,34 @@ def launch(path, room, columns=200, rows=60):
 
 def finish(child, terminal):
     os.write(terminal, b"q")
+    drain(terminal)
+    assert os.waitpid(child, 0)[1] == 0
 
-    # Read to the end, since it can't exit while the terminal's buffer is full.
+
+def watch(terminal, seconds):
+    """Returns all that's drawn in this time."""
+    end, seen = time.monotonic() + seconds, b""
+    while (left := end - time.monotonic()) > 0:
+        if select.select([terminal], [], [], left)[0]:
+            seen += os.read(terminal, 1 << 16)
+    return seen
+
+
+def hold(terminal, keys):
+    """Sends keys 30 times a second, as a key that's held does, and returns all that's drawn."""
+    start, seen = time.monotonic(), b""
+    for at, key in enumerate(keys, 1):
+        os.write(terminal, key.encode())
+        seen += watch(terminal, start + at / 30 - time.monotonic())
+    return seen
+
+
+def drain(terminal):
+    """Reads to the end, since the program can't exit while the terminal's buffer is full."""
+    seen = b""
     try:
-        while os.read(terminal, 1 << 16):
-            pass
+        while output := os.read(terminal, 1 << 16):
+            seen += output
     except OSError:
         pass
-
-    assert os.waitpid(child, 0)[1] == 0
+    return seen
