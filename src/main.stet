@@ -31,6 +31,10 @@ claim never uses files except [files.read, storage.RoomFile.save, report_file.wr
 type State { app: App, file: RoomFile }
 
 fn show(room_file: system.Setting, edit state: State) {
+  // A frame is only painted once this has returned. So however the planner ends, each edit that was
+  // shown is in the file, unless its own save failed.
+  claim state.file.has_seen_to(state.app.work.plan)
+
   path: Path = "{room_file}"
   current = state.app.work.plan
   if ui.is_pressed(:char('s')) { state.file.save(path, current) }

@@ -4,6 +4,7 @@ import system { FakeDisk, FakeEnv, FakeLog, FakeStdin, FakeStdout }
 import tasks
 import unix { FakeTerminal }
 import extra/tui
+import ./driver { Driver }
 import ./edits
 
 with Env = FakeEnv.new(),
@@ -60,6 +61,33 @@ test "a change just before a hangup is saved" {
   Signals.after(1100ms, :hup)
   _ = main()
   expect not has_saved_device("pdu-1a")
+}
+
+// All but the last two are edits, if the cursor is in the right place.
+const steps: List<Text> = ["d", "F", "r", "u", "U", "Ny", "a\r\r", "Ex\r", "\tf\t", "j", "l"]
+
+type FewSteps = List<u8> where it.size <= 8
+
+test "whatever the edits, they're in the file as soon as they're on the screen" (
+  choices: FewSteps,
+) {
+  run_as_written()
+  set_time_limit(120s)
+  bursts = choices.map(choice => copy steps[choice % steps.size])
+  for at, keys in bursts { Stdin.after(10ms * at + 1s, keys) }
+  Stdin.after(2s, "\x03")
+  _ = tasks.all(
+    () => main(),
+    () => {
+      var driver = Driver.new()
+      _ = tasks.sleep(995ms)
+      for keys in bursts {
+        _ = tasks.sleep(10ms)
+        expect screen_text().lines()[1..] == driver.press(keys).lines()[1..]
+        expect storage.open("room.json").1 == driver.state.work.plan
+      }
+    },
+  )
 }
 
 test "testing neither creates the file nor changes it" {

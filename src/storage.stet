@@ -8,7 +8,7 @@ import ./sample
 pub type RoomFile {
   contents: List<u8>?,  // What the file held when it was last read or written, if it was there.
   unconfirmed: List<u8>? = none,  // What a save that failed may still have put in the file.
-  settled: Plan,  // The plan that needs no saving.
+  settled: Plan,  // The plan that was opened, or that the last save was of, even if it failed.
   pub readonly problem: Text? = none,  // Why the last save failed.
 }
 
@@ -50,8 +50,11 @@ pub fn open(path: Path) -> (RoomFile, Plan) {
 
 pub fn RoomFile.exists(self) -> Bool { @contents is not none }
 
+// Whether this plan needs no saving, or else it's the very one whose save failed.
+pub fn RoomFile.has_seen_to(self, current: Plan) -> Bool { current == @settled }
+
 pub fn RoomFile.is_behind(self, current: Plan) -> Bool {
-  @problem is not none or current != @settled
+  @problem is not none or not @has_seen_to(current)
 }
 
 // What was last read or written here was a room, so that needs no second look.
@@ -71,7 +74,9 @@ fn RoomFile.check_replaceable(self, found: [u8], bytes: [u8], overwrites: Bool) 
 pub fn RoomFile.save(edit self, path: Path, current: Plan, overwrites: Bool = false) {
   // The plan only counts as saved once it has been written.
   claim if @problem is none { @settled == current and io.update returned _ }
+  claim @has_seen_to(current) and io.update called
 
+  @settled = current
   bytes = to_json(current.room).into_bytes()
   io.update(path, wait: 2s, found => {
     if found is some(other) {
