@@ -23,6 +23,7 @@
 13. The report's file says what the full report says at that moment, with nothing cut short and
     nothing left from an earlier report.
 14. I'm never told that a report was written when it wasn't.
+15. Every edit that I've seen is in my file when the planner ends, unless the save itself failed.
 
 ## Other rules
 - A machine is redundant only if its cords lead to different mains feeds. A feed with nothing upstream is a mains feed.
@@ -59,6 +60,7 @@
 - Below 44 by 14, the room isn't shown, and keys do nothing but quit.
 - Undo goes back 200 steps, and isn't kept after quitting.
 - Names have 1 to 24 characters, and no two feeds or devices share one. A rack has up to 99 slots.
+- Each edit is saved before it's shown. A save that failed is tried again at each edit, about three times a second, and on quitting.
 - The made-up room isn't written to the file until it's changed, or `s` is pressed.
 - The planner looks at its file only when it saves. If the file is deleted or replaced after the last edit, the title still says "saved".
 - If a save finds that the file was changed elsewhere, saving stops and the title says so. `S` overwrites it, if it still holds a room.

@@ -22,8 +22,8 @@ Options is cli.Cli { file as "FILE" }
 // How long the program has to finish after a signal such as SIGTERM.
 const time_to_stop = 5s
 
-// How soon a change is saved, and how often a save that failed is tried again.
-const save_interval = 300ms
+// How often a save that failed is tried again.
+const retry_interval = 300ms
 
 // Nothing else writes, so nothing gets round the checks that these two make.
 claim never uses files except [files.read, storage.RoomFile.save, report_file.write]
@@ -39,11 +39,13 @@ fn show(room_file: system.Setting, edit state: State) {
   current = state.app.work.plan
   if ui.is_pressed(:char('s')) { state.file.save(path, current) }
   if ui.is_pressed(:char('S')) { state.file.save(path, current, overwrites: true) }
-  if state.file.is_behind(current) and ui.every("save", save_interval) {
+  if state.file.problem is not none and ui.every("retry", retry_interval) {
     state.file.save(path, current)
   }
 
   view.show(edit state.app, save_status(path, state))
+  edited = state.app.work.plan
+  if not state.file.has_seen_to(edited) { state.file.save(path, edited) }
   if state.app.wants_report {
     state.app.tell_of_report(report_file.write(room_file, Scene.new(state.app)))
   }
@@ -51,7 +53,6 @@ fn show(room_file: system.Setting, edit state: State) {
 
 fn save_status(path: Path, state: State) -> view.SaveStatus {
   if state.file.problem is some(problem) { return :failed(problem) }
-  if state.file.is_behind(state.app.work.plan) { return :fine("saving") }
   :fine(if state.file.exists() { "saved in {path.display()}" } else { "made-up room" })
 }
 
@@ -69,7 +70,8 @@ fn run_on_screen(room_file: system.Setting, edit state: State) -> ui.Ending {
   ending
 }
 
-// Saves the last changes. If that fails, it prints the room so that they aren't lost, and fails.
+// Tries a failed save once more. If that fails, it prints the room so that it isn't lost, and
+// fails.
 fn finish_saving(path: Path, edit state: State) {
   current = state.app.work.plan
   if state.file.is_behind(current) { state.file.save(path, current) }

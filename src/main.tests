@@ -1,4 +1,5 @@
 // These tests run the real main on a fake terminal. Time is simulated, so waiting takes no time.
+import sim
 import sockets { FakeSignals }
 import system { FakeDisk, FakeEnv, FakeLog, FakeStdin, FakeStdout }
 import tasks
@@ -73,6 +74,7 @@ test "whatever the edits, they're in the file as soon as they're on the screen" 
 ) {
   run_as_written()
   set_time_limit(120s)
+  sim.set_max_delay(0ms)
   bursts = choices.map(choice => copy steps[choice % steps.size])
   for at, keys in bursts { Stdin.after(10ms * at + 1s, keys) }
   Stdin.after(2s, "\x03")
@@ -126,6 +128,29 @@ test "the screen's size stops neither the save of an earlier change, nor Ctrl-C"
   Terminal.after(1100ms, 80, 13)
   Stdin.after(2s, "\x03")
   expect main() == 130 and not has_saved_device("pdu-1a")
+}
+
+test "a failed save doesn't put off the next edit's" {
+  run_as_written()
+  sim.set_max_delay(0ms)
+  Fs.failing_changes = [0]
+  Stdin.after(1s, "d")
+  Stdin.after(1020ms, "jd")
+  Stdin.after(2s, "q")
+  _ = tasks.all(
+    () => main(),
+    () => {
+      _ = tasks.sleep(1010ms)
+      expect title().starts_with(" NOT SAVED")
+      _ = tasks.sleep(20ms)
+      expect title().contains("saved in room.json") and not has_saved_device("pdu-1b")
+    },
+  )
+}
+
+test "a failed save is tried again by itself" {
+  Fs.failing_changes = [0]
+  expect session(["d"])[0].shows("saved in room.json") and Stdout.out.contains("NOT SAVED")
 }
 
 test "a room that can't be saved is printed at the end" {
