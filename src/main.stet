@@ -5,6 +5,7 @@ import cli
 import io
 import screen_io { ScreenIo }
 import system
+import tasks
 import terminal
 import extra/term_ui as ui
 import ./app { App }
@@ -34,6 +35,9 @@ fn show(room_file: system.Setting, edit state: State) {
   // A frame is only painted once this has returned. So however the planner ends, each edit that was
   // shown is in the file, unless its own save failed.
   claim state.file.has_seen_to(state.app.work.plan)
+
+  // A signal is only noticed at a wait, and there may be minutes of keys before the next one.
+  if not tasks.yield_now() { ui.quit() }
 
   path: Path = "{room_file}"
   current = state.app.work.plan
@@ -66,8 +70,8 @@ fn run_on_screen(room_file: system.Setting, edit state: State) -> ui.Ending {
   })
 
   // If a signal stopped the program, it exits by that signal once main has returned.
-  if received is some(signal) { Signals.exit_with_signal(signal) }
-  ending
+  Signals.exit_with_signal(received else return ending)
+  :interrupted
 }
 
 // Tries a failed save once more. If that fails, it prints the room so that it isn't lost, and

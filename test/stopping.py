@@ -19,7 +19,12 @@ def end(child, terminal, stop):
     start = time.monotonic()
     seen = stop(child, terminal)
     status = os.waitpid(child, 0)[1]
-    print(f"{stop.__name__} ended it in {time.monotonic() - start:.3f} s, with status {status}")
+    seconds = time.monotonic() - start
+    print(f"{stop.__name__} ended it in {seconds:.3f} s")
+
+    # It has 5 s to stop, and would then be killed, maybe in the middle of a save.
+    assert seconds < 4 and os.listdir() == ["hall.json"]
+    assert os.waitstatus_to_exitcode(status) == -(signal.SIGHUP if stop is close else signal.SIGTERM)
     with open("hall.json") as file:
         return seen, json.load(file)
 
