@@ -5,9 +5,12 @@ import ./app { App }
 import ./detail_view
 import ./dialog_view
 import ./feed_view
+import ./outage
 import ./paint
 import ./rack_view
+import ./report
 import ./scene { Scene }
+import ./survey
 
 const min_columns = 44
 const min_rows = 14
@@ -16,6 +19,13 @@ const min_detail_rows = 5
 pub type SaveStatus = fine(Text) | failed(Text)
 
 pub fn show(edit state: App, saving: SaveStatus) {
+  // This runs several times for each key, so it leaves the slow work to what keeps its results.
+  claim never uses outage.cut except [survey.rows, survey.updated]
+  claim never uses report.problems
+  claim never uses report.findings
+  claim never uses report.headline
+  claim never uses report.in_full
+
   ui.with_size((columns, rows) => if columns < min_columns or rows < min_rows {
     show_too_small()
   } else {
