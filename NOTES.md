@@ -24,6 +24,7 @@
     nothing left from an earlier report.
 14. I'm never told that a report was written when it wasn't.
 15. Every edit that I've seen is in my file when the planner ends, unless the save itself failed.
+16. What a test shows is always about my present plan and cuts, however fast I type.
 
 ## Other rules
 - A machine is redundant only if its cords lead to different mains feeds. A feed with nothing upstream is a mains feed.
@@ -46,6 +47,7 @@
 - A source that's within its limit, but that a single cut would trip, is one problem, in yellow, which names the cut that brings its worst load. One that's overloaded already has only its line for that.
 - During a test on a small screen, the details keep just their heading and the worst load or the warning, which share a row if they fit.
 - In a hall of 4,000 machines and 400 sources, with nothing overloaded beforehand, an edit or `w` takes under a second, and moving the cursor doesn't wait for the survey. Aiming a cord at another socket counts as an edit.
+- Moving and scrolling keep up as well during a test as with none on: on the main screen, in the survey and in the full report.
 - A rack's limits never trip anything or refuse an edit. Its power is the full draw of its machines, plugged in or not, and its weight leaves out the cabinet.
 - A machine's cord goes to a strip, a strip's to a feed or another strip, and a server's network cable to a switch, in any rack.
 - A machine's unplugged cord is first offered the nearest strip in its own rack that has a free outlet and makes it redundant, or else the nearest socket.

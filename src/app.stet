@@ -1,14 +1,14 @@
 // The planner's state, and what each key does to it.
 import extra/tui { Key }
+import ./analysis { Analysis }
 import ./cables
 import ./catalog { Model }
 import ./cursor { Cursor, Direction }
 import ./edits
 import ./form { Form, Subject }
-import ./loads { Grid }
 import ./plan { Plan, Refusal }
 import ./room { Cable, Centimeters, Jack, Name }
-import ./survey { Survey }
+import ./survey
 import ./trials { Trial }
 import ./workspace { Workspace }
 
@@ -29,7 +29,7 @@ pub type Dialog =
 pub type App {
   pub readonly work: Workspace,
   pub readonly cursor: Cursor,
-  pub readonly survey: Frozen<Survey>,  // Of the plan that's shown.
+  pub readonly analysis: Frozen<Analysis>,  // Of the plan that's shown, and the cuts.
   pub readonly mode: Mode = :browsing,
   pub readonly dialog: Dialog? = none,
   pub readonly notice: Text = "",  // A word about the last key, such as why it was refused.
@@ -39,6 +39,11 @@ pub type App {
   // Nothing is in hand during a test, so there's no draft to show in place of the plan.
   claim @work.cuts.size == 0 or @mode is :browsing
 
+  // What a test shows is about the present plan and cuts.
+  claim if @work.cuts.size > 0 {
+    identical(@analysis.room, @work.plan.room) and @analysis.outage.cuts == @work.cuts
+  }
+
   // No key or dialog changes the plan as a test starts, while it's on, or as it ends.
   claim every method {
     if (old @work.cuts).size > 0 or @work.cuts.size > 0 { identical(@work.plan, old @work.plan) }
@@ -47,7 +52,7 @@ pub type App {
 pub fn App.new(take opened: Plan) -> App {
   App {
     cursor: Cursor.new(opened.room),
-    survey: Survey.new(opened.room, Grid.new(opened.room)),
+    analysis: Analysis.new(opened.room, [], none),
     work: Workspace.new(opened),
   }
 }
@@ -72,13 +77,12 @@ pub fn App.press(edit self, key: Key) {
   @notice.clear()
   @handle(key) catch refusal { @notice = refusal.reason }
   if @mode is :browsing { @cursor.settle(@work.plan.room) }
-  @update_survey()
+  @update_analysis()
 }
 
-// A frame would still be right without this, but each one would have to make the survey again.
-fn App.update_survey(edit self) {
-  built = @shown().room
-  if built != @survey.room { @survey = survey.updated(@survey, built, Grid.new(built)) }
+// A frame would still be right without this, but each one would have to work it all out again.
+fn App.update_analysis(edit self) {
+  @analysis = analysis.updated(@analysis, @shown().room, @work.cuts)
 }
 
 fn App.handle(edit self, key: Key) {
@@ -154,7 +158,7 @@ pub fn App.cut_from_survey(edit self, source: Name) {
   claim if not (old @work.cuts).has(source) { @work.cuts == old @work.cuts + [source] }
 
   @close_dialog()
-  @work.toggle_cut(source)
+  @toggle_cut(source)
   @cursor.point_at(@work.plan.room, source)
 }
 
@@ -164,7 +168,7 @@ pub fn App.select_model(edit self, selected: Size) { @dialog = :catalog(selected
 pub fn App.add_device(edit self, model: Model) {
   @close_dialog()
   @pick_up_new(model) catch refusal { @notice = refusal.reason }
-  @update_survey()
+  @update_analysis()
 }
 
 fn App.pick_up_new(edit self, model: Model) {
@@ -189,7 +193,7 @@ pub fn App.update_form(edit self, take typed: Form) { @dialog = :form(typed) }
 // If an entry is refused, the form stays open and says why.
 pub fn App.submit_form(edit self, typed: Form) {
   @apply_form(typed) catch refusal { @update_form(Form { ..typed, error: refusal.reason }) }
-  @update_survey()
+  @update_analysis()
 }
 
 fn App.apply_form(edit self, typed: Form) {
@@ -203,7 +207,7 @@ pub fn App.start_new_room(edit self) {
   @close_dialog()
   @work.apply(edits.empty_room()) catch refusal { @notice = refusal.reason }
   @cursor = Cursor.new(@work.plan.room)
-  @update_survey()
+  @update_analysis()
 }
 
 fn App.add_rack(edit self) {
@@ -244,8 +248,15 @@ fn App.move_cursor(edit self, key: Key) {
 fn App.cut(edit self) {
   proved require @mode is :browsing
 
-  if @target() is some(name) and @work.plan.room.is_source(name) { return @work.toggle_cut(name) }
+  if @target() is some(name) and @work.plan.room.is_source(name) { return @toggle_cut(name) }
   fail Refusal { reason: "Point at a feed or a strip to cut it. Tab goes to the feeds." }
+}
+
+fn App.toggle_cut(edit self, source: Name) {
+  proved require @mode is :browsing
+
+  @work.toggle_cut(source)
+  @analysis = Analysis.new(@work.plan.room, @work.cuts, @analysis.survey)
 }
 
 fn App.pick_up(edit self) {

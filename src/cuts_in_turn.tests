@@ -88,6 +88,15 @@ test "it names a lone cut once, in its title if there's room" {
   expect report.contains(" · cut pdu-4 ") != report.contains("Cuts, in order: pdu-4.")
 }
 
+test "the line for a lone cut comes after the findings, and all the machines still follow it" {
+  var driver = Driver.new(size: (50, 40))
+  driver.cut(["Feed B"])
+  rows = driver.press("v").lines()
+  at = rows.find_where(row => row.contains("Cuts, in order: Feed B.")) else panic("it has the line")
+  expect rows[at - 1].contains("On one cord: 9 machines.")
+  expect rows[at + 2].contains("On one cord (9 machines):") and rows[at + 11].contains(": gpu-2")
+}
+
 test "the help says that order matters" { expect screen_after("?").contains("Order matters") }
 
 fn check_nothing_is_taken_back(before: Scene, now: Scene) {

@@ -81,12 +81,12 @@ fn show_report(edit state: App, columns: Size) {
   title = if shown.is_testing() { shown.headline() } else { "Problems in the plan" }
 
   // The findings leave a lone cut for the title to name, so it's added here if that's too long.
-  title_fits = fits_in_report(title, columns)
-  var found = copy shown.lines
-  if shown.outage.cuts.size == 1 and not title_fits { found.push(report.cuts_line(shown.outage)) }
-  lines = report.in_full(shown.room, found)
+  adds_cut = shown.outage.cuts.size == 1 and not fits_in_report(title, columns)
   ui.dialog("report", title, width: :percent(report_percent), height: :percent(80), () => {
-    ui.scroll_list("lines", lines.size, at => ui.styled_text([paint.line_run(lines[at])]))
+    ui.scroll_list("lines", shown.full_report.size + Int(adds_cut), at => {
+      ui.styled_text([paint.line_run(report_line(shown, at, adds_cut))])
+    })
+
     if ui.is_pressed(:char('j')) { ui.scroll_by("lines", 1) }
     if ui.is_pressed(:char('k')) { ui.scroll_by("lines", -1) }
     if ui.is_pressed(:char('p')) { state.ask_for_report() }
@@ -95,6 +95,12 @@ fn show_report(edit state: App, columns: Size) {
     foot = report_keys.join("  ")
     ui.text(if fits_in_report(foot, columns) { foot } else { report_keys.join("\n") }, paint.faint)
   })
+}
+
+// The line for the cut goes between the findings and the lists of machines.
+fn report_line(shown: Scene, at: Size, adds_cut: Bool) -> report.Line {
+  if not adds_cut or at < shown.lines.size { return shown.full_report[at] }
+  if at == shown.lines.size { report.cuts_line(shown.outage) } else { shown.full_report[at - 1] }
 }
 
 const survey_columns = 60

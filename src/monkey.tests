@@ -20,12 +20,14 @@ fn press_all(choices: [u8], size: (Int, Int)) -> Int {
     driver.press(keys[choice % keys.size])
     now = driver.state.work
 
-    // The survey that's kept is up to date, so no frame has to make it again.
-    expect driver.state.survey.room == driver.state.shown().room
+    // The analysis that's kept is up to date, so no frame has to make it again.
+    kept = driver.state.analysis
+    expect kept.room == driver.state.shown().room and kept.survey.room == kept.room
+    expect kept.outage.cuts == now.cuts
     if now.plan == before.plan { continue }
     expect not before.is_testing() and not now.is_testing()
     expect json.decode_saved<Room>(storage.to_json(now.plan.room)) == now.plan.room.value
-    expect driver.state.survey.rows == survey.rows(now.plan.room, [])
+    expect kept.survey.rows == survey.rows(now.plan.room, [])
     edit_count += 1
   }
 

@@ -3,14 +3,13 @@ import io
 import printf
 import system
 import ./plan { Refusal }
-import ./report
 import ./scene { Scene }
 
 const heading = "Rack and Power Planner report on "
 
 fn text_of(room_name: Str, shown: Scene) -> Text {
   var text = "{heading}{room_name}\n{shown.headline()}\n\n"
-  for line in report.in_full(shown.room, shown.lines) { text.add("{line.text}\n") }
+  for line in shown.full_report.value { text.add("{line.text}\n") }
   text
 }
 

@@ -1,5 +1,6 @@
-// All that one frame shows, worked out once for the parts of the screen to share.
+// All that one frame shows, gathered once for the parts of the screen to share.
 import extra/tui { Color, Style }
+import ./analysis
 import ./app { App }
 import ./cursor { Cursor }
 import ./loads { Grid }
@@ -14,10 +15,12 @@ pub data Badge { letter: Char, color: Color }
 
 pub data Scene {
   room: Frozen<Room>,
-  grid: Grid,
-  outage: Outage,
+  grid: Frozen<Grid>,
+  outage: Frozen<Outage>,
   survey: Frozen<Survey>,
-  lines: List<Line>,  // What the test found, or else the plan's problems.
+  counts: Text,               // Of what the test found.
+  lines: Frozen<List<Line>>,  // What the test found, or else the plan's problems.
+  full_report: Frozen<List<Line>>,
   badges: Map<Name, Badge>,
   cursor: Cursor,
   selected: Name?,  // What the details and the drawn cables are about.
@@ -25,38 +28,33 @@ pub data Scene {
 }
 
 pub fn Scene.new(state: App) -> Scene {
-  claim identical(result.grid, Grid.new(result.room))
-  claim result.survey.room == result.room and result.survey.grid == result.grid
+  claim result.room == state.shown().room
+  claim identical(result.grid.value, Grid.new(result.room))
+  claim result.survey.room == result.room and result.survey.grid == result.grid.value
   claim if state.work.is_testing() {
     identical(result.room, state.work.plan.room)
-      and identical(result.outage, outage.cut(result.grid, state.work.cuts))
-      and result.lines == report.findings(result.room, result.grid, result.outage)
+      and identical(result.outage.value, outage.cut(result.grid, state.work.cuts))
+      and result.lines.value == report.findings(result.room, result.grid, result.outage)
   } else {
     result.outage.off.is_empty()
-      and result.lines == report.problems(result.room, result.grid, result.survey)
+      and result.lines.value == report.problems(result.room, result.grid, result.survey)
   }
 
+  claim result.counts == report.headline(result.grid, result.outage)
+  claim result.full_report.value == report.in_full(result.room, result.lines.value)
   claim result.is_testing() == state.work.is_testing()
   claim if result.is_testing() { result.held is none }
 
-  shown = state.shown().room
-  grid = Grid.new(shown)
-  surveyed = survey.updated(state.survey, shown, grid)
-  is_testing = state.work.is_testing()
-
-  // Outside a test nothing trips, so that an overload can be seen and mended.
-  outcome = outage.cut(grid, state.work.cuts)
-
+  found = analysis.updated(state.analysis, state.shown().room, state.work.cuts)
+  shown = found.room
   Scene {
     room: shown,
-    lines: if is_testing {
-      report.findings(shown, grid, outcome)
-    } else {
-      report.problems(shown, grid, surveyed)
-    },
-    outage: outcome,
-    survey: surveyed,
-    grid,
+    grid: found.grid,
+    outage: found.outage,
+    survey: found.survey,
+    counts: found.counts,
+    lines: found.lines,
+    full_report: found.full_report,
     badges: badges_of(shown),
     cursor: state.cursor,
     selected: if state.mode is :plugging(lead) { lead.device } else { state.cursor.target(shown) },
@@ -96,7 +94,7 @@ pub fn Scene.state_of(self, source: Name) -> SourceState {
 
 pub fn Scene.headline(self) -> Text {
   if not @is_testing() { return @lines.size.with_noun("problem", "problems") }
-  "{report.headline(@grid, @outage)} · cut {@outage.cuts.join(", ")}"
+  "{@counts} · cut {@outage.cuts.join(", ")}"
 }
 
 // Red and yellow are left out, since they mean trouble.

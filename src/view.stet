@@ -1,6 +1,7 @@
 // Lays out the screen, and passes keys to the app.
 import extra/term_ui as ui
 import extra/tui { Frame, Style }
+import ./analysis { Analysis }
 import ./app { App }
 import ./detail_view
 import ./dialog_view
@@ -20,11 +21,12 @@ pub type SaveStatus = fine(Text) | failed(Text)
 
 pub fn show(edit state: App, saving: SaveStatus) {
   // This runs several times for each key, so it leaves the slow work to what keeps its results.
-  claim never uses outage.cut except [survey.rows, survey.updated]
-  claim never uses report.problems
-  claim never uses report.findings
-  claim never uses report.headline
-  claim never uses report.in_full
+  claim never uses outage.cut except [survey.rows, Analysis.new]
+  claim never uses report.problems except [Analysis.new]
+  claim never uses report.findings except [Analysis.new]
+  claim never uses report.headline except [Analysis.new]
+  claim never uses report.in_full except [Analysis.new]
+  claim never uses Analysis.new except [analysis.updated, App.toggle_cut]
 
   ui.with_size((columns, rows) => if columns < min_columns or rows < min_rows {
     show_too_small()
