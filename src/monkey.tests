@@ -13,11 +13,28 @@ const keys: List<Text> = "h j j j k k l l c c 1 2 3 + - x a r f F d e E u u U N 
     .map(key => Text(key))
   + [" ", " ", " ", "\r", "\r", "\t", "\t", "\x1b", "\x1b", "\x1b", "\x7f"]
 
+fn mains_in(built: Room) -> Set<Name> {
+  Set.of(built.feeds.keys().filter(name => built.feeds[name].upstream is none))
+}
+
+// A supply that the operator didn't ask for could make a machine look redundant. These are the only
+// ways to ask: F, a feed's own form, a new room, and undo or redo.
+fn asks_for_mains(dialog: Dialog?, key: Str) -> Bool {
+  match dialog {
+    none => key == "F" or key == "u" or key == "U"
+    some(:form(typed)) => typed.subject is :feed(_)
+    some(:confirm_new_room) => key == "y"
+    else => false
+  }
+}
+
 fn press_all(choices: [u8], size: (Int, Int)) -> Int {
   var driver = Driver.new(size: size), edit_count = 0
   for choice in choices {
     before = copy driver.state.work
-    driver.press(keys[choice % keys.size])
+    key = keys[choice % keys.size]
+    may_add_mains = asks_for_mains(driver.state.dialog, key)
+    driver.press(key)
     now = driver.state.work
 
     // The analysis that's kept is up to date, so no frame has to make it again.
@@ -28,13 +45,16 @@ fn press_all(choices: [u8], size: (Int, Int)) -> Int {
     expect not before.is_testing() and not now.is_testing()
     expect json.decode_saved<Room>(storage.to_json(now.plan.room)) == now.plan.room.value
     expect kept.survey.rows == survey.rows(now.plan.room, [])
+    expect may_add_mains or mains_in(before.plan.room).has_all(mains_in(now.plan.room))
     edit_count += 1
   }
 
   edit_count
 }
 
-test "no keys crash it, or change the plan during a test" (choices: List<u8>) {
+test "no keys crash it, change the plan during a test, or add a mains feed unasked" (
+  choices: List<u8>,
+) {
   set_time_limit(120s)
   _ = press_all(choices, (80, 24))
 }
