@@ -55,6 +55,7 @@
 - A cable needs 40 cm of slack, 4.5 cm for each slot and 60 cm for each rack along the row. To leave a rack, it climbs to 30 cm above the tallest one on its way, where feeds have their taps.
 - A cord that's too short carries power. It stays red, and the report warns about each survivor that depends on one.
 - A device keeps its cables when it's moved. Deleting something unplugs what was in it.
+- With the cursor in the racks, `f` changes nothing, and says to point at a feed. During a test it says that the plan is locked, as every edit does.
 - A feed with feeds below it can't be deleted, nor can a rack that isn't empty, or the last rack.
 - Edits and undo are refused during a test. Cuts are never saved.
 - A rack's foot counts the racks out of view to each side, and leaves out the word "more" if the counts would touch.

@@ -111,7 +111,7 @@ fn App.browse(edit self, key: Key) {
     :char('e') => @open_form(@subject())
     :char('E') => @open_form(:rack(@cursor.place.rack))
     :char('r') => @add_rack()
-    :char('f') => @add_feed(@cursor.feed)
+    :char('f') => @add_feed_below()
     :char('F') => @add_feed(none)
     :char('d') | :delete => @delete()
     :char('N') => @open_to_edit(:confirm_new_room)
@@ -219,6 +219,13 @@ fn App.add_feed(edit self, upstream: Name?) {
   (edited, name) = edits.add_feed(@work.plan, upstream)
   @work.apply(edited)
   @cursor.point_at(@work.plan.room, name)
+}
+
+fn App.add_feed_below(edit self) {
+  @work.check_unlocked()
+  upstream = @cursor.feed
+    else fail Refusal { reason: "Point at a feed to add one below it. F adds a mains feed." }
+  @add_feed(upstream)
 }
 
 fn App.delete(edit self) {

@@ -166,7 +166,8 @@ test "the devices stay in their racks as others come and go" {
 
 test "a new feed hangs from the one that's selected, or from the mains" {
   expect room_after("\tjf").feeds["C1"].upstream == "UPS A"
-  expect room_after(each("f", "\tjF")).is_mains("Feed 1")
+  expect room_after(each("F", "\tjF")).is_mains("Feed 1")
+  expect room_after(each("f", "jjjf", to_web_1 + "f")) == made_up_room()
 }
 
 test "an empty room keeps its last rack, and can lose all its feeds" {
