@@ -242,3 +242,36 @@ pub fn worst(made: Room, source: Name, tests: [(Text, Outcome)]) -> (Int, Text)?
   if most <= carried(made, source, []) { return none }
   (most, tests[try peaks.find(most)].0)
 }
+
+// Returns the last letter or digit that has only a space, a hyphen, an underscore or an end of the
+// name on each side.
+fn lone_letter(name: Name) -> Char? {
+  chars = " {name.upper_ascii()} ".char_list()
+  for at in reverse 1..chars.size - 1 {
+    is_alone = [chars[at - 1], chars[at + 1]].all(char => char is ' ' | '-' | '_')
+    if is_alone and chars[at] is 'A'..='Z' | '0'..='9' { return chars[at] }
+  }
+
+  none
+}
+
+// Returns the letters of the mains feeds, in the room's order.
+pub fn letters(made: Room) -> List<Char> {
+  mains = made.feeds.keys().filter(name => made.feeds[name].upstream is none)
+  lone = mains.map(name => lone_letter(name))
+  var given = List<Char>()
+  for at, name in mains {
+    if lone[at] is some(letter) and not lone[..at].has(letter) {
+      given.push(letter)
+      continue
+    }
+
+    choices = "{name.cut_last(' ').1 else name}ABCDEFGHIJKLMNOPQRSTUVWXYZ".upper_ascii().char_list()
+    left = choices.filter(
+      char => char is 'A'..='Z' | '0'..='9' and not lone.has(char) and not given.has(char)
+    )
+    given.push(left.first() else '#')
+  }
+
+  given
+}
