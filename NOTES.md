@@ -25,11 +25,12 @@
 14. I'm never told that a report was written when it wasn't.
 15. Every edit that I've seen is in my file when the planner ends, unless the save itself failed.
 16. What a test shows is always about my present plan and cuts, however fast I type.
+17. No two mains feeds share a letter, apart from `#`.
 
 ## Other rules
 - A machine is redundant only if its cords lead to different mains feeds. A feed with nothing upstream is a mains feed.
 - "Redundant" is about wiring, and not capacity, so it's said even of a machine whose other feed can't take the load. If a single cut would darken such a machine, its details warn of that cut. At 80 columns, the warning is in view whenever the word is.
-- Each mains feed has a letter, or a digit from its name. Those beyond them are all `#`.
+- A mains feed that gets no letter by README.md's rule takes the first free letter or digit in the last word of its name, or else the first free letter from A to Z, or else `#`. Only spaces part words for that.
 - A machine has one cord or two. Two live cords take half of its draw each, and cord 1 takes an odd watt.
 - A load that's exactly at its limit is allowed. There's no derating, so enter the limit that you want kept. Gauges turn yellow above 80%.
 - Feeds and strips trip only in a test. One that was overloaded beforehand trips after the first cut, unless that cut relieves it, and the report says so.

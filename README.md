@@ -48,6 +48,12 @@ Each device shows the mains feed that each of its cords leads to, so `AB` is red
 isn't. If the letters run out, further mains feeds are all `#`, and the details tell them apart. In a
 test, a machine that dies says `DARK`, and one that survives on one cord turns yellow.
 
+**To choose a mains feed's letter,** put that letter or digit by itself in the feed's name, set off by
+spaces, hyphens or underscores. `Mains-A`, `A side` and `mains_a` all get `A`. If a name has several,
+the last counts, so `Hall 1 feed B` gets `B`. Only A to Z and 0 to 9 will do. If two feeds ask for the
+same one, the earlier has it, so `East A` and `West A` are `A` and `B`. Feeds that are left without
+one then get a free letter, from the last word of their name if they can.
+
 ## How far it can be trusted
 
 ### Proved

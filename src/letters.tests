@@ -65,7 +65,7 @@ test "whatever the names, the letters are the model's, and only # is shared" (se
   }
 
   // In the tree, a mains feed's letter is in the second column, where the others have a branch.
-  var driver = Driver.new(made, (80, 100))
+  var driver = Driver.new(made, (80, 120))
   letters = driver.press()
     .lines()[2..2 + made.feeds.size]
     .map(row => row.char_list()[1])

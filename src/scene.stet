@@ -100,15 +100,54 @@ pub fn Scene.headline(self) -> Text {
 // Red and yellow are left out, since they mean trouble.
 const badge_colors: [Color; 4] = [:numbered(51), :numbered(213), :numbered(120), :numbered(147)]
 
-// A feed's letter begins the last word of its name, unless an earlier feed has that one.
+const name_separators = ascii_set(" -_")
+
+fn can_be_letter(char: Char) -> Bool { char is 'A'..='Z' | '0'..='9' }
+
+// Returns the last letter or digit that stands alone in a name.
+fn own_letter(name: Name) -> Char? {
+  name.upper_ascii()
+    .split_in(name_separators)
+    .filter_map(part => if part.char_list() is [char] and can_be_letter(char) {
+      char
+    } else {
+      none
+    })
+    .last()
+}
+
+// Returns the first free letter from the last word of a name, or else from the alphabet.
+fn spare_letter(name: Name, reserved: Set<Char>, taken: Set<Char>) -> Char {
+  claim result == '#' or not (reserved.has(result) or taken.has(result))
+
+  word = name.words().last() else panic("a name isn't blank")
+  choices = "{word.upper_ascii()}ABCDEFGHIJKLMNOPQRSTUVWXYZ".char_list()
+  choices.first_where(
+    char => can_be_letter(char) and not reserved.has(char) and not taken.has(char)
+  ) else '#'
+}
+
+// A mains feed gets its own letter, unless an earlier one has the same.
 fn badges_of(shown: Room) -> Map<Name, Badge> {
+  claim every name: Name { result.has(name) == shown.is_mains(name) }
+
+  // No two share a letter.
+  claim every name, badge in result {
+    every other, its in result {
+      name == other or badge.letter != its.letter or badge.letter == '#'
+    }
+  }
+
+  mains = shown.feeds.keys().filter(name => shown.is_mains(name))
+  reserved = Set.of(mains.filter_map(name => own_letter(name)))
   var badges = Map<Name, Badge>(), taken = Set<Char>()
-  for name, feed in shown.feeds {
-    if feed.upstream is not none { continue }
-    word = name.words().last() else panic("a name isn't blank")
-    choices = "{word.upper_ascii()}ABCDEFGHIJKLMNOPQRSTUVWXYZ".char_list()
-    letter =
-      choices.first_where(char => char is 'A'..='Z' | '0'..='9' and not taken.has(char)) else '#'
+  for name in mains {
+    letter = if own_letter(name) is some(own) and not taken.has(own) {
+      own
+    } else {
+      spare_letter(name, reserved, taken)
+    }
+
     taken.add(letter)
     color = badge_colors[badges.size % badge_colors.size]
     badges[name] = Badge { letter, color }
