@@ -348,3 +348,33 @@ test "a room that's kept in a .txt file comes back after p" {
 
   expect storage.open("hall.txt").1 == edits.remove(storage.open("none.json").1, "pdu-1a")
 }
+
+const unsaved_line = "NOT SAVED: room.json may not hold this plan.\n"
+
+const unsaved_report = """
+  Rack and Power Planner report on room.json
+  2 problems
+  NOT SAVED: room.json may not hold this plan.
+
+  gpu-2's network cable is too short: 2 m, and sw-core is 2.05 m away.
+  B3 would trip at 4950 W, over its 4600 W limit, if Feed A is cut.
+
+  """
+
+test "a report says that its plan wasn't saved, even of an edit just before p, until it is" {
+  run_as_written()
+  Stdin.after(1s, "s")
+  Stdin.after(3s, "j".repeat(10) + each("dp", "dvpq"))
+  Stdin.after(5s, "Sp")
+  Stdin.after(7s, "q")
+  (exit_code, _) = tasks.all(
+    () => main(),
+    () => {
+      _ = tasks.sleep(2s)
+      io.save("room.json", io.read_text("room.json").replace("Spare", "Extra"))
+      _ = tasks.sleep(2s)
+      expect io.read_text("room.txt") == unsaved_report
+    },
+  )
+  expect exit_code == 0 and io.read_text("room.txt") == unsaved_report.replace(unsaved_line, "")
+}
