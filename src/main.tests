@@ -378,3 +378,42 @@ test "a report says that its plan wasn't saved, even of an edit just before p, u
   )
   expect exit_code == 0 and io.read_text("room.txt") == unsaved_report.replace(unsaved_line, "")
 }
+
+// Has the next save fail or work, in one of the ways that it can.
+fn meddle(choice: u8) {
+  match choice % 5 {
+    0 => io.save("room.json", storage.to_json(edits.empty_room().room))
+    1 => io.save("room.json", "shopping list")
+    2 => io.remove("room.json")
+    else => {}
+  }
+}
+
+const saving_keys: List<Text> = ["F", "r", "Fu", "s", "S"]
+
+type FewRounds = List<(u8, u8)> where it.size <= 6
+
+test "after any save, a report warns exactly if the file doesn't hold its plan" (
+  rounds: FewRounds,
+) {
+  run_as_written()
+  set_time_limit(120s)
+  bursts = rounds.map(((_, choice)) => copy saving_keys[choice % saving_keys.size])
+  for at, keys in bursts { Stdin.after(2s * at + 1s, keys + "p") }
+  Stdin.after(2s * bursts.size + 1s, "q")
+  _ = tasks.all(
+    () => main(),
+    () => {
+      var driver = Driver.new()
+      _ = tasks.sleep(500ms)
+      for at, keys in bursts {
+        meddle(rounds[at].0)
+        _ = tasks.sleep(2s)
+        driver.press(keys)
+        is_saved = Fs.files["room.json"] == storage.to_json(driver.state.work.plan.room)
+        third_line = io.read_text("room.txt").lines()[2] + "\n"
+        expect third_line == if is_saved { "\n" } else { unsaved_line }
+      }
+    },
+  )
+}
