@@ -1,10 +1,5 @@
 # Notes
 
-## Open question
-- Should `p` replace a file of the report's name that isn't a report, such as your own notes in
-  room.txt? The ticket speaks only of "the last report", and rule 7 protects other files. So for now
-  it's left alone, and the bottom row says why the report wasn't written.
-
 ## Rules that must always hold
 1. A machine is never called redundant if its two cords lead to the same feed, however far upstream.
 2. A machine that a cut would leave without power is never shown as running.
@@ -71,7 +66,8 @@
 - If a save has failed and a test is on, the title has `NOT SAVED`, `FAILURE TEST`, the counts, the cuts and why the save failed, in that order, as far as they fit. From 80 columns up, the counts do.
 - A room that can't be saved is printed on quitting, with exit code 1.
 - The report's file begins `Rack and Power Planner report on` and the room's file name, in which a control character becomes `�`. Then come the title's counts and all its cuts, an empty line, and the full report's lines, unwrapped. It has "Cuts, in order" only with two cuts or more.
-- `p` replaces only an empty file, or one that begins as a report does, even if it was edited further down. A write that fails leaves a whole report or none, and doesn't count as a failed save.
+- While the title says `NOT SAVED`, the report's file has a third line before the empty one: `NOT SAVED: room.json may not hold this plan.`, with the name as in its first line. An edit just before `p` has had its save by then. `p` itself saves no room.
+- `p` replaces only an empty file, or one that begins as a report does, even if it was edited further down. It leaves any other alone, and the bottom row says why. A write that fails leaves a whole report or none, and doesn't count as a failed save.
 - `p` never writes to the room's own file, so a room that's kept in a `.txt` file gets no report. While neither file exists, it also refuses if either is a link or their names differ only in case, since they could turn out to be one.
 - After `p`, the bottom row names the report without its folder, until the next key on the main screen or until the full report closes.
 - On a narrow screen, the full report's foot takes a second row for `p`.

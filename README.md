@@ -28,7 +28,8 @@ tripped. Cut A3 and then pdu-3b, and `console` is dark. Cut pdu-3b first, and B3
 **To attach the findings to a change request,** press `p`. It writes the full report as plain text
 beside the room's file, so `plans/hall.json` gets `plans/hall.txt`. That replaces the last report
 without asking, along with any notes that you added to it. It never replaces the room, or text that
-doesn't begin as a report does. The bottom row says whether it was written, and if not, why.
+doesn't begin as a report does. The bottom row says whether it was written, and if not, why. If
+saving the room has failed, the report's third line says `NOT SAVED`.
 
 | Key | What it does |
 |-|-|

@@ -51,7 +51,8 @@ fn show(room_file: system.Setting, edit state: State) {
   edited = state.app.work.plan
   if not state.file.has_seen_to(edited) { state.file.save(path, edited) }
   if state.app.wants_report {
-    state.app.tell_of_report(report_file.write(room_file, Scene.new(state.app)))
+    is_unsaved = state.file.is_behind(edited)
+    state.app.tell_of_report(report_file.write(room_file, Scene.new(state.app), is_unsaved))
   }
 }
 

@@ -7,8 +7,10 @@ import ./scene { Scene }
 
 const heading = "Rack and Power Planner report on "
 
-fn text_of(room_name: Str, shown: Scene) -> Text {
-  var text = "{heading}{room_name}\n{shown.headline()}\n\n"
+fn text_of(room_name: Str, shown: Scene, is_unsaved: Bool = false) -> Text {
+  var text = "{heading}{room_name}\n{shown.headline()}\n"
+  if is_unsaved { text.add("NOT SAVED: {room_name} may not hold this plan.\n") }
+  text.add("\n")
   for line in shown.full_report.value { text.add("{line.text}\n") }
   text
 }
@@ -35,9 +37,9 @@ fn is_replaceable(path: Path) -> Bool {
   found.kind is :file and (found.size == 0 or io.open(path).read_exact(0, heading.size) == heading)
 }
 
-fn save(path: Path, room_path: Path, shown: Scene) {
+fn save(path: Path, room_path: Path, shown: Scene, is_unsaved: Bool) {
   claim if succeeds {
-    io.save(path, text_of(name_of(room_path), shown).bytes, true) returned _
+    io.save(path, text_of(name_of(room_path), shown, is_unsaved).bytes, true) returned _
   }
 
   claim before io.save(target, _, _) {
@@ -48,12 +50,12 @@ fn save(path: Path, room_path: Path, shown: Scene) {
 
   if may_be_one_file(path, room_path) { fail Refusal { reason: "it may replace your room" } }
   if not is_replaceable(path) { fail Refusal { reason: "{name_of(path)} isn't a report" } }
-  io.save(path, text_of(name_of(room_path), shown))
+  io.save(path, text_of(name_of(room_path), shown, is_unsaved))
 }
 
 // Writes the report beside the room's file, and returns what to tell the operator. That leaves out
 // the folder, which could crowd the rest off the screen.
-pub fn write(room_file: system.Setting, shown: Scene) -> Text {
+pub fn write(room_file: system.Setting, shown: Scene, is_unsaved: Bool = false) -> Text {
   // The operator is never told that a report was written when it wasn't.
   claim if result.starts_with("Wrote") { save(shown: shown) returned _ }
   claim never uses files except [files.read, save]
@@ -62,7 +64,7 @@ pub fn write(room_file: system.Setting, shown: Scene) -> Text {
     beside = room_file.with_extension("txt")
       else fail Refusal { reason: "the room's file has no name" }
     path: Path = "{beside}"
-    save(path, "{room_file}", shown)
+    save(path, "{room_file}", shown, is_unsaved)
     "Wrote {name_of(path)}"
   } catch e {
     match e {

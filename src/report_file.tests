@@ -80,6 +80,16 @@ test "a file's name can't add a line or a color" {
   expect Fs.files["a\nb\x1b[31m.txt"].starts_with("{heading}a�b�[31m.json\n3 problems\n")
 }
 
+test "the warning of an unsaved plan names the room as the first line does" {
+  expect write("./a\nb.json", after_cuts(["A3"]), is_unsaved: true) == "Wrote a�b.txt"
+  expect io.read_text("a\nb.txt").lines()[..4] == [
+    "{heading}a�b.json",
+    "3 dark, 0 on one cord, 1 overload · cut A3",
+    "NOT SAVED: a�b.json may not hold this plan.",
+    "",
+  ]
+}
+
 test "nothing is left of a longer report, and an empty file is replaced too" {
   Fs.files["room.txt"] = []
   for shown in [after_cuts(["Feed B"]), after_cuts(["pdu-4"])] {
