@@ -127,21 +127,27 @@ fn spare_letter(name: Name, reserved: Set<Char>, taken: Set<Char>) -> Char {
   ) else '#'
 }
 
-// A mains feed gets its own letter, unless an earlier one has the same.
-fn badges_of(shown: Room) -> Map<Name, Badge> {
-  claim every name: Name { result.has(name) == shown.is_mains(name) }
-
-  // No two share a letter.
-  claim every name, badge in result {
-    every other, its in result {
+// Whether no two feeds share a letter, apart from #.
+spec fn are_distinct(badges: Map<Name, Badge>) -> Bool {
+  every name, badge in badges {
+    every other, its in badges {
       name == other or badge.letter != its.letter or badge.letter == '#'
     }
   }
+}
+
+// A mains feed gets its own letter, unless an earlier one has the same.
+fn badges_of(shown: Room) -> Map<Name, Badge> {
+  claim every name: Name { result.has(name) == shown.is_mains(name) }
+  claim are_distinct(result)
 
   mains = shown.feeds.keys().filter(name => shown.is_mains(name))
   reserved = Set.of(mains.filter_map(name => own_letter(name)))
   var badges = Map<Name, Badge>(), taken = Set<Char>()
   for name in mains {
+    invariant every _, badge in badges { taken.has(badge.letter) }
+    invariant are_distinct(badges)
+
     letter = if own_letter(name) is some(own) and not taken.has(own) {
       own
     } else {
