@@ -43,6 +43,7 @@ pub fn Analysis.new(
 
   // Outside a test nothing trips, so that an overload can be seen and mended.
   outcome = outage.cut(grid, cuts)
+  prove if cuts.is_empty() { outcome.trips.is_empty() and outcome.off.is_empty() }
   lines = if cuts.is_empty() {
     report.problems(built, grid, surveyed)
   } else {
