@@ -7,7 +7,8 @@ dark. It fills the terminal, and looks best at 80 by 24 or larger.
     tmp/main            # keeps the room in room.json
     tmp/main hall.json  # or in a file of your choice
 
-If the file isn't there yet, you get a made-up room. Changes are saved as you make them. A save
+If the file isn't there yet, you get a made-up room. Each change is saved before you see it, so
+it's kept if the terminal closes, though keys that are still waiting then are dropped. A save
 replaces the file even if it's marked read-only, when you run as root. For any other user that save
 is refused, and the title says `NOT SAVED`.
 
@@ -96,7 +97,9 @@ These proofs stop short of the keys. That `w` surveys your present plan and cuts
 Esc only move and close, and that Enter cuts the row you chose, are only tested.
 
 **What's to be shown**
-- During a test, the screen is worked out from the plan itself and your cuts.
+- During a test, the screen is worked out from the plan itself and your cuts. The findings are kept
+  between frames, and are always those of the present plan and cuts.
+- Each mains feed has a letter or `#`, and no two share a letter. Which one it gets is only tested.
 - The headline's counts of dark machines, machines on one cord and overloads are right.
 - A test's report covers every trip, every dark machine, every machine left on one cord and, if there
   are several cuts, all of them. It gives the all clear exactly when nothing trips or dies.
@@ -124,11 +127,14 @@ complete is only tested,** as is the title's count of them.
 - The JSON that's written for any plan opens as that plan. The made-up room stands in only for a
   missing file.
 - Only saving the room and writing the report change any file. Which files they pick is only tested.
+- Once a key has been handled, the plan has been saved, or a save of that very plan has failed,
+  unless it hasn't changed. That the screen is only drawn after that is only tested.
 - The check before a save refuses to replace changes made elsewhere, unless you ask to overwrite and
   the file still holds a room. That every save makes this check, remembers what it wrote and puts
   the right text on the disk is only tested.
 - Writing the report answers `Wrote` only if a file was saved without an error. That the file has the
-  whole report, and that the answer reaches the bottom row, are only tested.
+  whole report, that it warns of a failed save, and that the answer reaches the bottom row, are only
+  tested.
 - The report is written only after two checks pass. One is for the room's own file, and the other
   for text that doesn't begin as a report does. **That they really keep `p` off your room and your
   other files is only tested.**
@@ -142,14 +148,18 @@ hang. Indexes and overflow are checked at run time where the compiler can't rule
   read back from its cells. That takes in the title, each face and its marks, the feed tree, the
   report, the list of problems, the survey, the details' word on redundancy, their worst loads and
   warnings, the gauges, and the red of racks and of cables along their routes. Cables are checked
-  only with the whole room in view. The model also checks which strip a cord is offered first.
+  only with the whole room in view. The model also checks which strip a cord is offered first,
+  and the letters of mains feeds with drawn names.
 - **On random rooms or keys:** what keys and renaming change, undo and redo, and that keys do
   nothing on a screen that's too small. Also that faces keep their whole names from 80 columns up,
   that details which are cut short end in `…`, that the title keeps both of its warnings, and that
   the counts of racks out of view are whole. The report's file is compared with the full report on a
-  screen that's large enough for all of it.
+  screen that's large enough for all of it, and its `NOT SAVED` line with what the room's file holds.
+  No key adds a mains feed unless it's meant to.
 - **By examples and simulation:** the rest of the screen, the report's lists of machines and slots,
   the forms, and saving the room and writing the report, including crashes, disk errors and two
   planners on one file. A hall of 4,000 machines is run through the built program, with up to 40
   cuts, and its report is written. In another, where each cut trips circuits all round the hall, an
-  edit and `w` have to take under a second.
+  edit and `w` have to take under a second. During a test, the first hall has to keep up with a held
+  key on the main screen, in the survey and in the full report. It's also stopped while keys are
+  waiting, by closing its terminal and by SIGTERM, and its file has to have each edit that was shown.
