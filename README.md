@@ -1,60 +1,80 @@
 # Rack and Power Planner
 
-Arrange servers, switches and power strips in racks, plug them in, and cut a feed to see what goes
-dark. It fills the terminal, and looks best at 80 by 24 or larger.
+This planner tells a data center operator what will go dark before a maintenance window. You arrange
+servers, switches and power strips in racks, plug them in, and cut a feed to see which machines die
+and which survive on one cord. It also checks each rack's weight and power, and each cable's reach.
+
+## Running it
 
     stet build          # writes tmp/main
     tmp/main            # keeps the room in room.json
     tmp/main hall.json  # or in a file of your choice
 
-If the file isn't there yet, you get a made-up room. Each change is saved before you see it, so
-it's kept if the terminal closes, though keys that are still waiting then are dropped. A save
-replaces the file even if it's marked read-only, when you run as root. For any other user that save
-is refused, and the title says `NOT SAVED`.
+It fills the terminal, and looks best at 80 by 24 or larger. If the file isn't there yet, you get a
+made-up room. Try a failure test on that:
 
-**To try it,** press Tab, go down to A3 and press `c`. The GPU servers' load shifts to B3, which
-trips and takes `console` with it. Press Esc, and then cut UPS A: `billing` dies although it has two
-cords, since both lead there. Press Esc again, and `N` to start a room of your own.
+1. Press Tab, go down to A3 and press `c` to cut it. The title says `3 dark, 0 on one cord,
+   1 overload`. The GPU servers' load has shifted to B3, which trips and takes `console` with it.
+2. Press `v` to read all that the test found, and Esc to close that. Press Esc again to end the test.
+3. Go up to UPS A and press `c`. `billing` dies although it has two cords, since both lead there.
+4. Press Esc to end the test. Then press `N` and `y` to start a room of your own, or `q` to quit.
 
-**To find the weak points without cutting anything,** press `w`. The survey tries each feed and strip
-for you, and lists the worst first. Enter makes the cut that you choose. During a test, it shows what
-one more failure would do. The plan also tells you unasked: a feed's or a strip's details give its
-worst load in any single cut, one that a single cut would trip counts as a problem, and a redundant
-machine that a single cut would darken has a warning.
-
-**The order of your cuts matters.** They're made in turn, and a breaker that has tripped stays
-tripped. Cut A3 and then pdu-3b, and `console` is dark. Cut pdu-3b first, and B3 never trips. Press
-`c` on a cut to take it out: the test is then what the other cuts give, in their order.
-
-**To attach the findings to a change request,** press `p`. It writes the full report as plain text
-beside the room's file, so `plans/hall.json` gets `plans/hall.txt`. That replaces the last report
-without asking, along with any notes that you added to it. It never replaces the room, or text that
-doesn't begin as a report does. The bottom row says whether it was written, and if not, why. If
-saving the room has failed, the report's third line says `NOT SAVED`.
+## Using it
 
 | Key | What it does |
 |-|-|
 | arrows or `hjkl`, Tab | Move, and switch between the racks and the feeds |
 | `c`, Esc | Cut a feed or a strip or take its cut out, and end the test |
 | `w` | Survey what each cut, or one more, would do. Choose a row with the arrows or `j` and `k`, and press Enter to make that cut, or Esc to close the list |
-| `v` | List the plan's problems, or all that a test found. The arrows, `j`, `k`, Page Up and Page Down scroll it. A finding with more than eight machines counts them, and they're listed further down |
+| `v` | List the plan's problems, or all that a test found. The arrows, `j`, `k`, Page Up and Page Down scroll it |
 | `p` | Write that report to a file, from the main screen or while it's open |
 | Space | Pick a device up, and put it down after sliding it with the arrows |
 | `1` `2` `3` | Take a cord or the network cable. Aim with the arrows or the same key, set its length with `+` and `-`, and plug it in with Space or leave it out with `x` |
 | `a` `r` `f` `F` | Add equipment, a rack, a feed below this one, or a mains feed |
 | `e` `E` `d` | Edit what's under the cursor, edit its rack, or delete it |
-| `u` `U` | Undo and redo |
+| `u` `U` | Undo and redo, for up to 200 steps, until you quit |
 | `N` `s` `?` `q` | Start an empty room, save now, show help, and quit |
 
 Each device shows the mains feed that each of its cords leads to, so `AB` is redundant and `AA`
-isn't. If the letters run out, further mains feeds are all `#`, and the details tell them apart. In a
-test, a machine that dies says `DARK`, and one that survives on one cord turns yellow.
+isn't. In a test, a machine that dies says `DARK`, and one that survives on one cord turns yellow.
+
+**To find the weak points without cutting anything,** press `w`. The survey tries each feed and strip
+for you, and lists the worst first. During a test, it shows what one more failure would do. The plan
+also tells you unasked: a feed's or a strip's details give its worst load in any single cut, one that
+a single cut would trip counts as a problem, and a redundant machine that a single cut would darken
+has a warning.
+
+**The order of your cuts matters.** They're made in turn, and a breaker that has tripped stays
+tripped. Cut A3 and then pdu-3b, and `console` is dark. Cut pdu-3b first, and B3 never trips. Press
+`c` on a cut to take it out: the test is then what the other cuts give, in their order.
+
+**To attach the findings to a change request,** press `p`. It writes the full report as plain text
+beside the room's file, so `plans/hall.json` gets `plans/hall.txt`. It never replaces the room, or
+text that doesn't begin as a report does. The bottom row says whether it was written, and if not, why.
+
+**Each change is saved before you see it,** so it's kept if the terminal closes, though keys that are
+still waiting then are dropped. If a save fails, the title and any report say `NOT SAVED`. Saving also
+stops in that way if the file was changed elsewhere. `S` then overwrites it, if it still holds a room.
 
 **To choose a mains feed's letter,** put that letter or digit by itself in the feed's name, set off by
 spaces, hyphens or underscores. `Mains-A`, `A side` and `mains_a` all get `A`. If a name has several,
 the last counts, so `Hall 1 feed B` gets `B`. Only A to Z and 0 to 9 will do. If two feeds ask for the
 same one, the earlier has it, so `East A` and `West A` are `A` and `B`. Feeds that are left without
 one then get a free letter, from the last word of their name if they can.
+
+## Limits to know about
+
+- **"Redundant" is about wiring, and not capacity.** It's said even of a machine whose other feed
+  can't take the load, such as gpu-1.
+- **A cord that's too short still carries power.** It stays red, but a test can say "Nothing goes
+  dark", and only then warn of each survivor that depends on such a cord.
+- **`p` replaces the last report without asking,** along with any notes that you added to it.
+- **Edits under `NOT SAVED` are easily lost.** Closing the terminal loses them. `q` doesn't ask, and
+  prints the only copy of the room.
+- **The planner looks at its file only when it saves.** If the file is deleted or replaced after your
+  last edit, the title still says "saved".
+- **As root, a save replaces a file that's marked read-only.** For any other user, that save fails.
+- **If the letters run out,** further mains feeds are all `#`, and only the details tell them apart.
 
 ## How far it can be trusted
 
