@@ -68,13 +68,23 @@ one then get a free letter, from the last word of their name if they can.
   can't take the load, such as gpu-1.
 - **A cord that's too short still carries power.** It stays red, but a test can say "Nothing goes
   dark", and only then warn of each survivor that depends on such a cord.
+- **An unplugged network cable isn't counted as a problem.** Deleting a switch adds none to the list.
+- **An unplugged strip is first offered the mains itself.** If you take that offer, it bypasses your
+  UPS, and a cut of the UPS no longer affects it.
+- **Some edits are easy to miss.** Setting "Power cords" to 1 drops cord 2, even if it's the only one
+  that's plugged in. Alt-D deletes as `d` does, and `u` doesn't say what it undid.
+- **Things can look alike.** Two racks can share a name, and at 80 columns the tree can shorten two
+  feeds' names to the same text. If the letters run out, further mains feeds are all `#`.
 - **`p` replaces the last report without asking,** along with any notes that you added to it.
+  `hall.east` and `hall.west` share `hall.txt`. If `p` fails, the old report stays, and has no date.
+- **A private room can get a public report,** since a new report doesn't take the room's permissions.
+- **`N` keeps no copy of the old room.** Once you quit, it's gone.
 - **Edits under `NOT SAVED` are easily lost.** Closing the terminal loses them. `q` doesn't ask, and
   prints the only copy of the room.
 - **The planner looks at its file only when it saves.** If the file is deleted or replaced after your
   last edit, the title still says "saved".
-- **As root, a save replaces a file that's marked read-only.** For any other user, that save fails.
-- **If the letters run out,** further mains feeds are all `#`, and only the details tell them apart.
+- **A save replaces the file,** so a hard link to it keeps the old room. As root, a save or a report
+  also replaces a file that's marked read-only. For any other user, that fails.
 
 ## How far it can be trusted
 
