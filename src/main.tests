@@ -1,4 +1,5 @@
 // These tests run the real main on a fake terminal. Time is simulated, so waiting takes no time.
+import json
 import sim
 import sockets { FakeSignals }
 import system { FakeDisk, FakeEnv, FakeLog, FakeStdin, FakeStdout }
@@ -7,6 +8,7 @@ import unix { FakeTerminal }
 import extra/tui
 import ./driver { Driver }
 import ./edits
+import ./room { Room }
 import ./sample
 
 with Env = FakeEnv.new(),
@@ -16,6 +18,69 @@ with Env = FakeEnv.new(),
   Stdin = FakeStdin { input: [], stays_open: true },
   Stdout, Console = FakeStdout.new(),
   Terminal = FakeTerminal.new()
+
+// What the operator has at one moment: the screen's rows, and the files.
+data Seen { rows: List<Text>, files: Map<Text, List<u8>> }
+
+fn Seen.title(self) -> Text { @rows[0] }
+fn Seen.bottom_row(self) -> Text { @rows[@rows.size - 1].trim() }
+fn Seen.shows(self, text: Str) -> Bool { @rows.any(row => row.contains(text)) }
+
+fn Seen.lines_of(self, file: Str) -> List<Text> {
+  @files[file].utf8_lossy().lines().map(line => Text(line))
+}
+
+// Returns the room that's in room.json, or none if there's no such file.
+fn Seen.saved_room(self) -> Room? { json.decode_saved<Room>(try @files.get("room.json")) }
+
+// The operator presses some keys, or something else changes room.json.
+type Step = press(Text) | replace_file(Text) | remove_file
+
+// `seen` has an entry for each step.
+data Played { seen: List<Seen>, exit_code: u8 }
+
+// Runs the planner, takes one step at each beat, looks halfway to the next, and then quits.
+fn play(steps: [Step], beat: Duration = 2s, quit_key: Str = "q") -> Played {
+  run_as_written()
+  Stdout.out.clear()
+
+  // The fake keyboard has to be given its keys before the planner waits for them.
+  for at, step in steps {
+    if step is :press(keys) { Stdin.after(beat * (at + 1), keys) }
+  }
+
+  Stdin.after(beat * (steps.size + 1), quit_key)
+  (exit_code, seen) = tasks.all(() => main(), () => watch(steps, beat))
+  Played { seen, exit_code }
+}
+
+fn watch(steps: [Step], beat: Duration) -> List<Seen> {
+  _ = tasks.sleep(beat / 2)
+  steps.map(step => {
+    _ = tasks.sleep(beat / 2)
+    match step {
+      :press(_) => {}
+      :replace_file(text) => io.save("room.json", text)
+      :remove_file => io.remove("room.json")
+    }
+
+    _ = tasks.sleep(beat / 2)
+    look()
+  })
+}
+
+fn look() -> Seen {
+  var screen = tui.Pane.new(Terminal.columns, Terminal.rows, 0)
+  _ = screen.push(Stdout.out)
+  Seen { rows: screen.frame(0).text().lines().map(row => Text(row)), files: Fs.files }
+}
+
+// Plays bursts of keys, after which the planner has to quit cleanly from the main screen.
+fn session(bursts: [Str]) -> List<Seen> {
+  played = play(bursts.map(keys => Step.press(keys)))
+  expect played.exit_code == 0
+  played.seen
+}
 
 test "q quits, and the terminal is put back" {
   // If the q were lost, the program would rightly keep running.
@@ -66,31 +131,24 @@ test "a change just before a hangup is saved" {
 }
 
 // All but the last two are edits, if the cursor is in the right place.
-const steps: List<Text> = ["d", "F", "r", "u", "U", "Ny", "a\r\r", "Ex\r", "\tf\t", "j", "l"]
+const editing_keys: List<Text> = ["d", "F", "r", "u", "U", "Ny", "a\r\r", "Ex\r", "\tf\t", "j", "l"]
 
 type FewSteps = List<u8> where it.size <= 8
 
 test "whatever the edits, they're in the file as soon as they're on the screen" (
   choices: FewSteps,
 ) {
-  run_as_written()
   set_time_limit(120s)
   sim.set_max_delay(0ms)
-  bursts = choices.map(choice => copy steps[choice % steps.size])
-  for at, keys in bursts { Stdin.after(10ms * at + 1s, keys) }
-  Stdin.after(2s, "\x03")
-  _ = tasks.all(
-    () => main(),
-    () => {
-      var driver = Driver.new()
-      _ = tasks.sleep(995ms)
-      for keys in bursts {
-        _ = tasks.sleep(10ms)
-        expect screen_text().lines()[1..] == driver.press(keys).lines()[1..]
-        expect storage.open("room.json").1 == driver.state.work.plan
-      }
-    },
-  )
+  bursts = choices.map(choice => copy editing_keys[choice % editing_keys.size])
+
+  // The keys may leave a dialog open, so it takes Ctrl-C to quit.
+  played = play(bursts.map(keys => Step.press(keys)), beat: 10ms, quit_key: "\x03")
+  var driver = Driver.new()
+  for at, seen in played.seen {
+    expect seen.rows[1..].join("\n") == driver.press(bursts[at]).lines()[1..].join("\n")
+    expect (seen.saved_room() else sample.made_up_room()) == driver.state.work.plan.room.value
+  }
 }
 
 test "testing neither creates the file nor changes it" {
@@ -132,21 +190,12 @@ test "the screen's size stops neither the save of an earlier change, nor Ctrl-C"
 }
 
 test "a failed save doesn't put off the next edit's" {
-  run_as_written()
   sim.set_max_delay(0ms)
   Fs.failing_changes = [0]
-  Stdin.after(1s, "d")
-  Stdin.after(1020ms, "jd")
-  Stdin.after(2s, "q")
-  _ = tasks.all(
-    () => main(),
-    () => {
-      _ = tasks.sleep(1010ms)
-      expect title().starts_with(" NOT SAVED")
-      _ = tasks.sleep(20ms)
-      expect title().contains("saved in room.json") and not has_saved_device("pdu-1b")
-    },
-  )
+  seen = play([:press("d"), :press("jd")], beat: 20ms).seen
+  expect seen[0].title().starts_with(" NOT SAVED")
+  expect seen[1].title().contains("saved in room.json")
+  expect seen[1].saved_room() is some(saved) and not saved.devices.has("pdu-1b")
 }
 
 test "a failed save is tried again by itself" {
@@ -162,34 +211,14 @@ test "a room that can't be saved is printed at the end" {
   expect main() == 1 and Stdout.out.contains("NOT SAVED") and Stdout.out.contains(`"racks"`)
 }
 
-// Returns what's on the screen just now.
-fn screen_text() -> Text {
-  var screen = tui.Pane.new(Terminal.columns, Terminal.rows, 0)
-  _ = screen.push(Stdout.out)
-  screen.frame(0).text()
-}
-
-fn title() -> Text { screen_text().cut('\n').0 }
-
 test "a refused save doesn't hide a test, or its counts" {
-  run_as_written()
-  Stdin.after(1s, "s")
-  Stdin.after(3s, "ex\r")
-  Stdin.after(5s, "\tjjjjc")
-  Stdin.after(7s, "q")
   other_room = storage.to_json(edits.empty_room().room)
-  (exit_code, _) = tasks.all(
-    () => main(),
-    () => {
-      _ = tasks.sleep(2s)
-      Fs.files["room.json"] = copy other_room.bytes
-      _ = tasks.sleep(2s)
-      expect title().starts_with(" NOT SAVED: the file was changed elsewhere, and S overwrites it")
-      _ = tasks.sleep(2s)
-      expect title()
-        .starts_with(" NOT SAVED · FAILURE TEST · 3 dark, 0 on one cord, 1 overload · cut A3")
-    },
-  )
+  Played { seen, exit_code } =
+    play([:press("s"), :replace_file(other_room), :press("ex\r"), :press("\tjjjjc")])
+  expect seen[2].title()
+    .starts_with(" NOT SAVED: the file was changed elsewhere, and S overwrites it")
+  expect seen[3].title()
+    .starts_with(" NOT SAVED · FAILURE TEST · 3 dark, 0 on one cord, 1 overload · cut A3")
   expect exit_code == 1 and Fs.files["room.json"] == other_room
 }
 
@@ -206,33 +235,6 @@ test "a file that it may not read isn't taken for a missing one" {
   Fs.denied = ["room.json"]
   expect main() == 1 and Fs.files["room.json"] == "private"
   expect Log.lines.any(line => line.contains("can't read"))
-}
-
-// What the operator has after typing some keys: the screen's rows, and the files.
-data Seen { rows: List<Text>, files: Map<Text, List<u8>> }
-
-fn Seen.bottom_row(self) -> Text { @rows[@rows.size - 1].trim() }
-fn Seen.shows(self, text: Str) -> Bool { @rows.any(row => row.contains(text)) }
-
-fn Seen.lines_of(self, file: Str) -> List<Text> {
-  @files[file].utf8_lossy().lines().map(line => Text(line))
-}
-
-// Runs the planner, looks after each burst of keys, and then quits from the main screen.
-fn session(bursts: [Str]) -> List<Seen> {
-  run_as_written()
-  Stdout.out.clear()
-  for at, keys in bursts { Stdin.after(2s * at + 1s, keys) }
-  Stdin.after(2s * bursts.size + 1s, "q")
-  (exit_code, seen) = tasks.all(
-    () => main(),
-    () => bursts.map(_ => {
-      _ = tasks.sleep(2s)
-      Seen { rows: screen_text().lines().map(row => Text(row)), files: Fs.files }
-    }),
-  )
-  expect exit_code == 0
-  seen
 }
 
 test "f in the racks adds nothing, and says where it works" {
@@ -278,7 +280,7 @@ test "p writes the plan's problems, and no other file" {
 test "p writes what a test found over the last report, at any size, and the test stays on" {
   (Terminal.columns, Terminal.rows) = each((80, 24), (44, 14))
   seen = session(["p", "\tjjjjcp", "vpq"])
-  expect seen[1].rows[0].starts_with(" FAILURE TEST · 3 dark") and seen[1].shows("CUT")
+  expect seen[1].title().starts_with(" FAILURE TEST · 3 dark") and seen[1].shows("CUT")
   expect seen[1].files["room.txt"] == a3_report
   expect Fs.files.keys() == ["room.txt"] and Fs.files["room.txt"] == a3_report
 }
@@ -326,7 +328,7 @@ test "a report that can't be written says why, and isn't a failed save" {
   Terminal.columns = each(80, 44)
   seen = session(["\tjjjjcp"])[0]
   expect seen.bottom_row() == "Report not written: no such file or folder"
-  expect seen.rows[0].starts_with(" FAILURE TEST · 3 dark") and seen.files.is_empty()
+  expect seen.title().starts_with(" FAILURE TEST · 3 dark") and seen.files.is_empty()
 }
 
 test "p is just a letter in a form, and writes nothing with something in hand or a list open" {
@@ -362,30 +364,23 @@ const unsaved_report = """
   """
 
 test "a report says that its plan wasn't saved, even of an edit just before p, until it is" {
-  run_as_written()
-  Stdin.after(1s, "s")
-  Stdin.after(3s, "j".repeat(10) + each("dp", "dvpq"))
-  Stdin.after(5s, "Sp")
-  Stdin.after(7s, "q")
-  (exit_code, _) = tasks.all(
-    () => main(),
-    () => {
-      _ = tasks.sleep(2s)
-      io.save("room.json", io.read_text("room.json").replace("Spare", "Extra"))
-      _ = tasks.sleep(2s)
-      expect io.read_text("room.txt") == unsaved_report
-    },
-  )
+  Played { seen, exit_code } = play([
+    :press("s"),
+    :replace_file(storage.to_json(sample.made_up_room()).replace("Spare", "Extra")),
+    :press("j".repeat(10) + each("dp", "dvpq")),
+    :press("Sp"),
+  ])
+  expect seen[2].files["room.txt"] == unsaved_report
   expect exit_code == 0 and io.read_text("room.txt") == unsaved_report.replace(unsaved_line, "")
 }
 
 // Has the next save fail or work, in one of the ways that it can.
-fn meddle(choice: u8) {
+fn meddling(choice: u8) -> Step {
   match choice % 5 {
-    0 => io.save("room.json", storage.to_json(edits.empty_room().room))
-    1 => io.save("room.json", "shopping list")
-    2 => io.remove("room.json")
-    else => {}
+    0 => :replace_file(storage.to_json(edits.empty_room().room))
+    1 => :replace_file("shopping list")
+    2 => :remove_file
+    else => :press("")
   }
 }
 
@@ -396,24 +391,17 @@ type FewRounds = List<(u8, u8)> where it.size <= 6
 test "after any save, a report warns exactly if the file doesn't hold its plan" (
   rounds: FewRounds,
 ) {
-  run_as_written()
   set_time_limit(120s)
   bursts = rounds.map(((_, choice)) => copy saving_keys[choice % saving_keys.size])
-  for at, keys in bursts { Stdin.after(2s * at + 1s, keys + "p") }
-  Stdin.after(2s * bursts.size + 1s, "q")
-  _ = tasks.all(
-    () => main(),
-    () => {
-      var driver = Driver.new()
-      _ = tasks.sleep(500ms)
-      for at, keys in bursts {
-        meddle(rounds[at].0)
-        _ = tasks.sleep(2s)
-        driver.press(keys)
-        is_saved = Fs.files["room.json"] == storage.to_json(driver.state.work.plan.room)
-        third_line = io.read_text("room.txt").lines()[2] + "\n"
-        expect third_line == if is_saved { "\n" } else { unsaved_line }
-      }
-    },
-  )
+  var steps = List<Step>()
+  for at, keys in bursts { steps += [meddling(rounds[at].0), :press(keys + "p")] }
+  played = play(steps)
+
+  var driver = Driver.new()
+  for at, keys in bursts {
+    driver.press(keys)
+    seen = played.seen[2 * at + 1]
+    is_saved = seen.files["room.json"] == storage.to_json(driver.state.work.plan.room)
+    expect seen.lines_of("room.txt")[2] + "\n" == if is_saved { "\n" } else { unsaved_line }
+  }
 }
