@@ -97,6 +97,18 @@ test "the line for a lone cut comes after the findings, and all the machines sti
   expect rows[at + 2].contains("On one cord (9 machines):") and rows[at + 11].contains(": gpu-2")
 }
 
+test "that line goes and comes back as the screen is resized with the report open" {
+  var driver = Driver.new(size: (50, 40))
+  driver.cut(["Feed B"])
+  narrow = driver.press("v")
+  expect text_of(Screen.new(driver.frame()).dialog_rows("2 dark")[2]) == "Cuts, in order: Feed B."
+  driver.session.resize((80, 40))
+  expect driver.press().contains(" · cut Feed B ─")
+    and not driver.press().contains("Cuts, in order")
+  driver.session.resize((50, 40))
+  expect driver.press() == narrow
+}
+
 test "the help says that order matters" { expect screen_after("?").contains("Order matters") }
 
 fn check_nothing_is_taken_back(before: Scene, now: Scene) {

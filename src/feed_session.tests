@@ -1,6 +1,6 @@
 // Adding feeds with f and F in the running planner.
-import ./sample
 import ./main { type_keys }
+import ./sample
 import ./storage
 
 with main

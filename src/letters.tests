@@ -39,6 +39,15 @@ test "a letter or a digit that stands alone in a name comes first" {
   expect text.contains("{letters[..1]} {first} ") and text.contains("{letters[1..]} {second} ")
 }
 
+test "the letters follow a rename, and its undo" {
+  var driver = with_mains("East A", "West A")
+  driver.session.resize((80, 24))
+  expect driver.press().contains("web-1    AB•")
+  driver.go_to("East A")
+  expect driver.press("e\x15East\r").contains("web-1    EA•")
+  expect driver.press("u").contains("web-1    AB•")
+}
+
 const parts: List<Text> = [
   "A", "a", "B", "b", "z", "1", "7", "12", "AB", "Mains", "east", "é", "#", "",
 ]

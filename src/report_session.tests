@@ -2,8 +2,8 @@
 import io
 import ./driver { Driver }
 import ./edits
-import ./sample
 import ./main { Played, Step, has_saved_device, play, type_keys }
+import ./sample
 import ./storage
 
 with main
@@ -60,6 +60,12 @@ test "p writes the plan's problems, and no other file" {
   expect Fs.files.keys() == ["room.txt"] and Fs.files["room.txt"] == problems_report
 }
 
+test "s and S leave the notice from p, and another key clears it" {
+  seen = type_keys(["psS", "j"])
+  expect seen[0].title().contains("saved in room.json") and seen[0].bottom_row() == "Wrote room.txt"
+  expect seen[1].bottom_row().starts_with("? help")
+}
+
 test "p writes what a test found over the last report, at any size, and the test stays on" {
   (Terminal.columns, Terminal.rows) = each((80, 24), (44, 14))
   seen = type_keys(["p", "\tjjjjcp", "vpq"])
@@ -95,6 +101,14 @@ test "the file has the lists of machines, and is the same on a small screen" {
 
   (Terminal.columns, Terminal.rows) = (80, 24)
   expect type_keys(["p", "\tjjjjjcp"])[1].files == small.files
+}
+
+test "the file has no line for a lone cut, even while a narrow screen has" {
+  (Terminal.columns, Terminal.rows) = (50, 40)
+  seen = type_keys(["\tjjjjjcvp", "\x1b"])[0]
+  expect seen.shows("Cuts, in order: Feed B.")
+  expect seen.lines_of("room.txt")[1].ends_with("cut Feed B")
+  expect not seen.files["room.txt"].contains("Cuts, in order")
 }
 
 test "the report goes beside the file that's named" {

@@ -2,8 +2,9 @@
 import sim
 import ./driver { Driver }
 import ./edits
-import ./sample
 import ./main { Played, Step, has_saved_device, play, run_planner, type_keys }
+import ./plan { Plan }
+import ./sample
 import ./storage
 
 with main
@@ -63,6 +64,12 @@ test "testing neither creates the file nor changes it" {
   expect run_planner() == 0 and Fs.files["room.json"] == before
 }
 
+test "a device in hand changes the problems, but not the file" {
+  seen = type_keys(["jjjjj l", "\x1b"])
+  expect seen[0].title().contains("· 6 problems") and seen[0].files.is_empty()
+  expect seen[1].title().contains("· 3 problems") and seen[1].files.is_empty()
+}
+
 test "s and S in a form are just letters" {
   run_as_written()
   Stdin.after(1s, "esS")
@@ -99,6 +106,18 @@ test "a failed save doesn't put off the next edit's" {
 test "a failed save is tried again by itself" {
   Fs.failing_changes = [0]
   expect type_keys(["d"])[0].shows("saved in room.json") and Stdout.out.contains("NOT SAVED")
+}
+
+test "S leaves what isn't a room alone, and once that's gone the edit is saved with no key" {
+  seen =
+    play([:press("s"), :replace_file("shopping list"), :press("d"), :press("S"), :remove_file]).seen
+  for refused in seen[2..4] {
+    expect refused.title().trim() == "NOT SAVED: the file no longer holds a room"
+    expect refused.files["room.json"] == "shopping list"
+  }
+
+  expect seen[4].title().contains("· 7 problems · saved in room.json")
+  expect seen[4].saved_room() == edits.remove(Plan.new(sample.made_up_room()), "pdu-1a").room.value
 }
 
 test "a room that can't be saved is printed at the end" {

@@ -1,8 +1,8 @@
+import ./driver { Driver, red_text, screen_after }
 import ./edits
+import ./hall { twelve_racks }
 import ./plan { Plan }
 import ./room
-import ./driver { Driver, red_text, screen_after }
-import ./hall { twelve_racks }
 import ./sample { made_up_room }
 
 test "each rack shows its devices, and its weight and power against their limits" {
@@ -200,6 +200,14 @@ test "after a test, the screen is as it was" {
   expect screen_after("\tjjjjc" + each("c", "\x1b")) == screen_after("\tjjjj")
 }
 
+test "Enter cuts a feed and restores it, and then Delete deletes it" {
+  var driver = Driver.new()
+  expect driver.press("\tjjjj\r").contains("3 dark, 0 on one cord, 1 overload · cut A3")
+  expect driver.press("\r") == screen_after("\tjjjj")
+  text = driver.press("\x1b[3~")
+  expect text.contains("\nDeleted A3. u undoes that.") and text.contains("· 6 problems")
+}
+
 test "as a device is carried, the racks' loads follow it and its cords turn red" {
   var driver = Driver.new()
   text = driver.press("jjjjj \x1b[C")
@@ -215,10 +223,23 @@ test "while a cable is aimed, the screen shows where it would lead" {
   expect text.contains("12▶pdu-1a")
 }
 
+test "= lengthens a cord in hand, and x leaves it out" {
+  text = screen_after("jjjjj1=x")
+  expect text.contains("1 cord 1.5 m, unplugged") and text.contains("web-1    -B•")
+  expect text.contains("· 4 problems")
+}
+
 test "equipment is added from the catalog" {
   expect screen_after("a").contains("GPU server    4U  62 kg  2400 W 2 cords")
   expect screen_after("a\x1b[B\r ").contains(" 9▶srv-1    ---")
   expect screen_after("a\x1b[B\r ").contains("114/200 kg")
+}
+
+test "j stops at the catalog's last model, and Space adds the one that's chosen" {
+  var driver = Driver.new()
+  expect driver.press("a" + "j".repeat(12) + "k  ").contains("· 4 problems")
+  strip = driver.state.work.plan.room.devices["pdu-1"]
+  expect strip.model == "16 A strip" and strip.place == room.Place { rack: 0, slot: 9 }
 }
 
 test "an empty room is only started after a yes, and can be undone" {
