@@ -1,17 +1,14 @@
 // All that one frame shows, gathered once for the parts of the screen to share.
-import extra/tui { Color, Style }
 import ./analysis
 import ./app { App }
 import ./cursor { Cursor }
+import ./letters { Badge }
 import ./loads { Grid }
 import ./outage { Outage }
 import ./power
 import ./report { Line }
 import ./room { Name, Room }
 import ./survey { Survey }
-
-// The letter and color that stand for a mains feed, on each cord that leads to it.
-pub data Badge { letter: Char, color: Color }
 
 pub data Scene {
   room: Frozen<Room>,
@@ -55,7 +52,7 @@ pub fn Scene.new(state: App) -> Scene {
     counts: found.counts,
     lines: found.lines,
     full_report: found.full_report,
-    badges: badges_of(shown),
+    badges: letters.badges_of(shown),
     cursor: state.cursor,
     selected: if state.mode is :plugging(lead) { lead.device } else { state.cursor.target(shown) },
     held: match state.mode {
@@ -97,72 +94,5 @@ pub fn Scene.headline(self) -> Text {
   "{@counts} · cut {@outage.cuts.join(", ")}"
 }
 
-// Red and yellow are left out, since they mean trouble.
-const badge_colors: [Color; 4] = [:numbered(51), :numbered(213), :numbered(120), :numbered(147)]
-
-const name_separators = ascii_set(" -_")
-
-fn can_be_letter(char: Char) -> Bool { char is 'A'..='Z' | '0'..='9' }
-
-// Returns the last letter or digit that stands alone in a name.
-fn own_letter(name: Name) -> Char? {
-  name.upper_ascii()
-    .split_in(name_separators)
-    .filter_map(part => if part.char_list() is [char] and can_be_letter(char) {
-      char
-    } else {
-      none
-    })
-    .last()
-}
-
-// Returns the first free letter from the last word of a name, or else from the alphabet.
-fn spare_letter(name: Name, reserved: Set<Char>, taken: Set<Char>) -> Char {
-  claim result == '#' or not (reserved.has(result) or taken.has(result))
-
-  word = name.words().last() else panic("a name isn't blank")
-  choices = "{word.upper_ascii()}ABCDEFGHIJKLMNOPQRSTUVWXYZ".char_list()
-  choices.first_where(
-    char => can_be_letter(char) and not reserved.has(char) and not taken.has(char)
-  ) else '#'
-}
-
-// Whether no two feeds share a letter, apart from #.
-spec fn are_distinct(badges: Map<Name, Badge>) -> Bool {
-  every name, badge in badges {
-    every other, its in badges {
-      name == other or badge.letter != its.letter or badge.letter == '#'
-    }
-  }
-}
-
-// A mains feed gets its own letter, unless an earlier one has the same.
-fn badges_of(shown: Room) -> Map<Name, Badge> {
-  claim every name: Name { result.has(name) == shown.is_mains(name) }
-  claim are_distinct(result)
-
-  mains = shown.feeds.keys().filter(name => shown.is_mains(name))
-  reserved = Set.of(mains.filter_map(name => own_letter(name)))
-  var badges = Map<Name, Badge>(), taken = Set<Char>()
-  for name in mains {
-    invariant every _, badge in badges { taken.has(badge.letter) }
-    invariant are_distinct(badges)
-
-    letter = if own_letter(name) is some(own) and not taken.has(own) {
-      own
-    } else {
-      spare_letter(name, reserved, taken)
-    }
-
-    taken.add(letter)
-    color = badge_colors[badges.size % badge_colors.size]
-    badges[name] = Badge { letter, color }
-  }
-
-  badges
-}
-
 // Returns the badge of the mains feed at the end of a chain, or none if the chain is empty.
 pub fn Scene.badge(self, chain: [Name]) -> Badge? { @badges[try chain.last()] }
-
-pub fn Badge.style(self) -> Style { Style { color: @color, bold: true } }
