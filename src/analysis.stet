@@ -16,7 +16,7 @@ pub type Analysis {
 }
   claim identical(@grid.value, Grid.new(@room))
   claim identical(@outage.value, outage.cut(@grid, @outage.cuts))
-  claim @survey.room == @room and @survey.grid == @grid.value
+  claim @survey.tried_on == @grid.value
   claim @counts == report.headline(@grid, @outage)
   claim if @outage.cuts.is_empty() {
     @outage.off.is_empty() and @lines.value == report.problems(@room, @grid, @survey)
@@ -26,20 +26,16 @@ pub type Analysis {
 
   claim @full_report.value == report.in_full(@room, @lines.value)
 
-// It reuses what it can of an earlier survey.
+// It reuses what it can of an earlier analysis's survey.
 pub fn Analysis.new(
   built: Frozen<Room>,
   cuts: [Name],
-  earlier: Frozen<Survey>?,
+  earlier: Frozen<Analysis>?,
 ) -> Frozen<Analysis> {
   claim identical(result.room, built) and result.outage.cuts == cuts
 
   grid = Grid.new(built)
-  surveyed = if earlier is some(kept) {
-    survey.updated(kept, built, grid)
-  } else {
-    Survey.new(built, grid)
-  }
+  surveyed = survey_of(built, grid, earlier)
 
   // Outside a test nothing trips, so that an overload can be seen and mended.
   outcome = outage.cut(grid, cuts)
@@ -61,11 +57,21 @@ pub fn Analysis.new(
   })
 }
 
+fn survey_of(built: Frozen<Room>, grid: Grid, earlier: Frozen<Analysis>?) -> Frozen<Survey> {
+  claim result.tried_on == grid
+
+  if earlier is some(kept) and kept.grid.value == grid {
+    if built == kept.room { kept.survey } else { kept.survey.ranked_for(built) }
+  } else {
+    Survey.new(built, grid)
+  }
+}
+
 // Returns the analysis of a room and its cuts, which is the earlier one unless they've changed.
 pub fn updated(earlier: Frozen<Analysis>, built: Frozen<Room>, cuts: [Name]) -> Frozen<Analysis> {
   claim result.room == built and result.outage.cuts == cuts
   claim if built == earlier.room and cuts == earlier.outage.cuts { identical(result, earlier) }
 
   if built == earlier.room and cuts == earlier.outage.cuts { return earlier }
-  Analysis.new(built, cuts, earlier.survey)
+  Analysis.new(built, cuts, earlier)
 }

@@ -263,7 +263,7 @@ fn App.toggle_cut(edit self, source: Name) {
   proved require @mode is :browsing
 
   @work.toggle_cut(source)
-  @analysis = Analysis.new(@work.plan.room, @work.cuts, @analysis.survey)
+  @analysis = Analysis.new(@work.plan.room, @work.cuts, @analysis)
 }
 
 fn App.pick_up(edit self) {

@@ -32,6 +32,7 @@ fn press_all(choices: [u8], size: (Int, Int)) -> Int {
   var driver = Driver.new(size: size), edit_count = 0
   for choice in choices {
     before = copy driver.state.work
+    was_shown = driver.state.shown().room
     key = keys[choice % keys.size]
     may_add_mains = asks_for_mains(driver.state.dialog, key)
     driver.press(key)
@@ -39,12 +40,14 @@ fn press_all(choices: [u8], size: (Int, Int)) -> Int {
 
     // The analysis that's kept is up to date, so no frame has to make it again.
     kept = driver.state.analysis
-    expect kept.room == driver.state.shown().room and kept.survey.room == kept.room
-    expect kept.outage.cuts == now.cuts
+    expect kept.room == driver.state.shown().room and kept.outage.cuts == now.cuts
+    if kept.room != was_shown or now.plan != before.plan {
+      expect kept.survey.rows == survey.rows(kept.room, [])
+    }
+
     if now.plan == before.plan { continue }
     expect not before.is_testing() and not now.is_testing()
     expect json.decode_saved<Room>(storage.to_json(now.plan.room)) == now.plan.room.value
-    expect kept.survey.rows == survey.rows(now.plan.room, [])
     expect may_add_mains or mains_in(before.plan.room).has_all(mains_in(now.plan.room))
     edit_count += 1
   }

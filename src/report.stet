@@ -19,12 +19,12 @@ fn caution(take text: Text) -> Line { Line { tone: :caution, text } }
 
 // Returns what's wrong with a plan while nothing is cut, with the alarms first.
 pub fn problems(built: Room, grid: Grid, surveyed: Survey) -> List<Line> {
+  proved require surveyed.tried_on == grid
   claim every source: Name {
     if surveyed.is_at_risk(source) { result.size > 0 }
   }
 
-  var lines =
-    surveyed.grid.limits.filter_map((source, limit) => load_problem(surveyed, source, limit))
+  var lines = grid.limits.filter_map((source, limit) => load_problem(surveyed, source, limit))
   prove every source: Name {
     if surveyed.is_at_risk(source) { lines.size > 0 }
   }
@@ -51,7 +51,7 @@ pub fn problems(built: Room, grid: Grid, surveyed: Survey) -> List<Line> {
 }
 
 fn load_problem(surveyed: Survey, source: Name, limit: Int) -> Line? {
-  claim if surveyed.grid.limits.get(source) == limit {
+  claim if surveyed.tried_on.limits.get(source) == limit {
     (result is not none) == surveyed.is_at_risk(source)
   }
 
@@ -67,9 +67,9 @@ fn load_problem(surveyed: Survey, source: Name, limit: Int) -> Line? {
 
 // The plan never has "0 problems" if a single cut would trip something.
 pub proof fn a_trip_is_always_a_problem(built: Room, grid: Grid, surveyed: Survey, source: Name) {
-  require surveyed.grid.limits.has(source)
-  claim if outage.cut(surveyed.grid, []) returns _
-      and outage.cut(surveyed.grid, [source]) returns found
+  require surveyed.tried_on == grid, grid.limits.has(source)
+  claim if outage.cut(surveyed.tried_on, []) returns _
+      and outage.cut(surveyed.tried_on, [source]) returns found
       and problems(built, grid, surveyed) returns lines {
     found.trips.size == 0 or lines.size > 0
   }

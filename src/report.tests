@@ -5,7 +5,7 @@ import ./sample { made_up_room }
 
 fn problems_of(built: Room) -> List<Text> {
   grid = Grid.new(built)
-  problems(built, grid, Survey.new(Frozen.of(built), grid)).map(line => line.text)
+  problems(built, grid, Survey.new(built, grid)).map(line => line.text)
 }
 
 fn findings_of(built: Room, cuts: [Name]) -> List<Text> {

@@ -27,7 +27,7 @@ pub data Scene {
 pub fn Scene.new(state: App) -> Scene {
   claim result.room == state.shown().room
   claim identical(result.grid.value, Grid.new(result.room))
-  claim result.survey.room == result.room and result.survey.grid == result.grid.value
+  claim result.survey.tried_on == result.grid.value
   claim if state.work.is_testing() {
     identical(result.room, state.work.plan.room)
       and identical(result.outage.value, outage.cut(result.grid, state.work.cuts))

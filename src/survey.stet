@@ -47,45 +47,36 @@ spec fn is_worst(worst: Worst?, source: Name, tried: [Frozen<Trial>]) -> Bool {
   }) and tried.first_where(trial => trial.peaks.get(source) == found.load)?.source == found.cut
 }
 
-// The survey of a room with nothing cut. It's kept between frames, since it's slow to make.
+// The survey of a room with nothing cut. It's slow to make, so the room's analysis keeps it.
 pub type Survey {
-  pub readonly room: Frozen<Room>,
-  pub readonly grid: Grid,
+  pub readonly tried_on: ProofOnly<Grid>,  // Only for claims, to say what this is a survey of.
   pub readonly normal: Loads,
   pub readonly rows: List<Frozen<Trial>>,
   pub readonly worst: Map<Name, Worst>,  // A source whose load no cut raises has no entry.
 }
-  claim @normal.is_true_to(@grid, Set())
-  claim trials.are_true_to(@rows, @grid, outage.cut(@grid, [])) and is_worst_first(@rows)
+  claim @normal.is_true_to(@tried_on, Set())
+  claim trials.are_true_to(@rows, @tried_on, outage.cut(@tried_on, [])) and is_worst_first(@rows)
   claim every source: Name { is_worst(@worst.get(source), source, @rows) }
 
-pub fn Survey.new(built: Frozen<Room>, grid: Grid) -> Frozen<Survey> {
-  claim identical(result.room, built) and identical(result.grid, grid)
+pub fn Survey.new(built: Room, grid: Grid) -> Frozen<Survey> {
+  claim identical(result.tried_on, grid)
 
-  from_trials(built, grid, trials.try_each(grid, []))
-}
-
-// Returns the survey of a room, and reuses what it can of an earlier one. Sliding a device can
-// change the order of the rows, but not what's in them.
-pub fn updated(earlier: Frozen<Survey>, built: Frozen<Room>, grid: Grid) -> Frozen<Survey> {
-  claim result.room == built and result.grid == grid
-
-  if grid != earlier.grid { return Survey.new(built, grid) }
-  if built == earlier.room { earlier } else { from_trials(built, earlier.grid, earlier.rows) }
-}
-
-fn from_trials(built: Frozen<Room>, grid: Grid, tried: [Frozen<Trial>]) -> Frozen<Survey> {
-  proved require trials.are_true_to(tried, grid, outage.cut(grid, []))
-  claim identical(result.room, built) and identical(result.grid, grid)
-
-  sorted = ranked(built, tried)
+  sorted = ranked(built, trials.try_each(grid, []))
   Frozen.of(Survey {
-    room: built,
-    grid,
+    tried_on: proof_only(grid),
     normal: grid.loads(Set()),
     worst: worst_loads(sorted),
     rows: sorted,
   })
+}
+
+// Returns the survey of another room that has the same wiring. Sliding a device can change the
+// order of the rows, but not what's in them.
+pub fn Survey.ranked_for(self, built: Room) -> Frozen<Survey> {
+  claim identical(result.tried_on, @tried_on)
+
+  sorted = ranked(built, @rows)
+  Frozen.of(Survey { ..self, worst: worst_loads(sorted), rows: sorted })
 }
 
 fn worst_loads(tried: [Frozen<Trial>]) -> Map<Name, Worst> {
@@ -132,20 +123,20 @@ fn add_peaks(edit worst: Map<Name, Worst>, trial: Trial) {
 
 // Whether a source is over its limit now, or would be after some single cut.
 pub spec fn Survey.is_at_risk(self, source: Name) -> Bool {
-  @grid.limits.get(source) is some(limit)
+  @tried_on.limits.get(source) is some(limit)
     and (@normal.on(source) > limit or (@worst.get(source) is some(worst) and worst.load > limit))
 }
 
 // If a single cut would trip anything, the survey has a source at risk.
 pub proof fn no_trip_is_unforeseen(surveyed: Survey, source: Name) {
-  require surveyed.grid.limits.has(source)
-  claim if outage.cut(surveyed.grid, []) returns _
-      and outage.cut(surveyed.grid, [source]) returns found
+  require surveyed.tried_on.limits.has(source)
+  claim if outage.cut(surveyed.tried_on, []) returns _
+      and outage.cut(surveyed.tried_on, [source]) returns found
       and found.trips.size > 0 {
     any name: Name { surveyed.is_at_risk(name) }
   }
 
-  grid = surveyed.grid
+  grid = surveyed.tried_on
   cuts: [Name] = [source]
   if outage.cut(grid, []) returns uncut
       and outage.cut(grid, cuts) returns found
