@@ -1,6 +1,8 @@
 // All that follows from a room and its cuts. It's slow to work out, so it's kept between frames.
+import ./letters { Badge }
 import ./loads { Grid }
 import ./outage { Outage }
+import ./power
 import ./report { Line }
 import ./room { Name, Room }
 import ./survey { Survey }
@@ -13,6 +15,7 @@ pub type Analysis {
   pub readonly counts: Text,               // Of what the test found.
   pub readonly lines: Frozen<List<Line>>,  // What the test found, or else the plan's problems.
   pub readonly full_report: Frozen<List<Line>>,
+  pub readonly badges: Map<Name, Badge>,
 }
   claim identical(@grid.value, Grid.new(@room))
   claim identical(@outage.value, outage.cut(@grid, @outage.cuts))
@@ -25,6 +28,7 @@ pub type Analysis {
   }
 
   claim @full_report.value == report.in_full(@room, @lines.value)
+  claim identical(@badges, letters.badges_of(@room))
 
 // It reuses what it can of an earlier analysis's survey.
 pub fn Analysis.new(
@@ -54,6 +58,7 @@ pub fn Analysis.new(
     outage: Frozen.of(outcome),
     grid: Frozen.of(grid),
     survey: surveyed,
+    badges: letters.badges_of(built),
   })
 }
 
@@ -75,3 +80,37 @@ pub fn updated(earlier: Frozen<Analysis>, built: Frozen<Room>, cuts: [Name]) -> 
   if built == earlier.room and cuts == earlier.outage.cuts { return earlier }
   Analysis.new(built, cuts, earlier)
 }
+
+pub fn Analysis.is_testing(self) -> Bool { not @outage.cuts.is_empty() }
+
+// `dead` is a source that lost its power because of something upstream.
+pub type SourceState = carrying(load: Int, limit: Int) | cut | tripped | dead
+
+pub fn Analysis.state_of(self, source: Name) -> SourceState {
+  claim (result is :tripped) == @outage.trips.any(trip => trip.source == source)
+  claim (result is :cut) == (@outage.cuts.has(source) and result is not :tripped)
+  claim if result is :carrying(load, limit) {
+    load == @outage.loads.on(source) and @grid.limits.get(source) == limit
+  }
+
+  // Of those that had power, just the ones that still have it show a load.
+  claim if power.chain_from(@room, source) returns chain and chain.size > 0 {
+    (result is :carrying(_, _))
+      == (loads.is_live(chain, @outage.off)
+        and not @outage.cuts.has(source)
+        and not @outage.has_tripped(source))
+  }
+
+  if @outage.has_tripped(source) { return :tripped }
+  if @outage.cuts.has(source) { return :cut }
+  if power.chain_from(@room, source).any(name => @outage.off.has(name)) { return :dead }
+  :carrying(@outage.loads.on(source), @grid.limits[source])
+}
+
+pub fn Analysis.headline(self) -> Text {
+  if not @is_testing() { return @lines.size.with_noun("problem", "problems") }
+  "{@counts} · cut {@outage.cuts.join(", ")}"
+}
+
+// Returns the badge of the mains feed at the end of a chain, or none if the chain is empty.
+pub fn Analysis.badge(self, chain: [Name]) -> Badge? { @badges[try chain.last()] }

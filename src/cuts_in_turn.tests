@@ -1,5 +1,6 @@
 // Makes several cuts from the keyboard, and takes some of them out again.
 import random
+import ./analysis { Analysis }
 import ./driver { Driver, screen_after }
 import ./model
 import ./outage
@@ -111,7 +112,7 @@ test "that line goes and comes back as the screen is resized with the report ope
 
 test "the help says that order matters" { expect screen_after("?").contains("Order matters") }
 
-fn check_nothing_is_taken_back(before: Scene, now: Scene) {
+fn check_nothing_is_taken_back(before: Analysis, now: Analysis) {
   expect now.outage.trips.first_items(before.outage.trips.size) == before.outage.trips
   for _, supply in now.grid.supplies {
     expect outage.is_running(supply, before.outage.off)
@@ -129,9 +130,9 @@ fn check_presses(seed: Int) {
   var driver = Driver.new(made), cuts = List<Name>()
   for _ in 0..12 {
     source = sources[rng.below(sources.size)]
-    before = Scene.new(driver.state)
+    before = Scene.new(driver.state).analysis
     driver.cut([source])
-    now = Scene.new(driver.state)
+    now = Scene.new(driver.state).analysis
     if cuts.has(source) {
       cuts.retain(other => other != source)
     } else {
@@ -141,7 +142,7 @@ fn check_presses(seed: Int) {
 
     var afresh = Driver.new(made)
     afresh.cut(cuts)
-    direct = Scene.new(afresh.state)
+    direct = Scene.new(afresh.state).analysis
     expect now.headline() == direct.headline() and now.lines == direct.lines
     expect now.outage.off == Set.of(model.outcome(made, cuts).off)
     expect now.is_testing() == not cuts.is_empty() and now.room.value == made

@@ -1,6 +1,7 @@
 // The dialogs. While one is open, it takes every key.
 import extra/term_ui as ui
 import extra/tui
+import ./analysis { Analysis }
 import ./app { App }
 import ./catalog { Model }
 import ./form { Form }
@@ -77,14 +78,14 @@ fn fits_in_report(text: Str, columns: Size) -> Bool {
 }
 
 fn show_report(edit state: App, columns: Size) {
-  shown = Scene.new(state)
-  title = if shown.is_testing() { shown.headline() } else { "Problems in the plan" }
+  found = Scene.new(state).analysis
+  title = if found.is_testing() { found.headline() } else { "Problems in the plan" }
 
   // The findings leave a lone cut for the title to name, so it's added here if that's too long.
-  adds_cut = shown.outage.cuts.size == 1 and not fits_in_report(title, columns)
+  adds_cut = found.outage.cuts.size == 1 and not fits_in_report(title, columns)
   ui.dialog("report", title, width: :percent(report_percent), height: :percent(80), () => {
-    ui.scroll_list("lines", shown.full_report.size + Int(adds_cut), at => {
-      ui.styled_text([paint.line_run(report_line(shown, at, adds_cut))])
+    ui.scroll_list("lines", found.full_report.size + Int(adds_cut), at => {
+      ui.styled_text([paint.line_run(report_line(found, at, adds_cut))])
     })
 
     if ui.is_pressed(:char('j')) { ui.scroll_by("lines", 1) }
@@ -98,9 +99,9 @@ fn show_report(edit state: App, columns: Size) {
 }
 
 // The line for the cut goes between the findings and the lists of machines.
-fn report_line(shown: Scene, at: Size, adds_cut: Bool) -> report.Line {
-  if not adds_cut or at < shown.lines.size { return shown.full_report[at] }
-  if at == shown.lines.size { report.cuts_line(shown.outage) } else { shown.full_report[at - 1] }
+fn report_line(found: Analysis, at: Size, adds_cut: Bool) -> report.Line {
+  if not adds_cut or at < found.lines.size { return found.full_report[at] }
+  if at == found.lines.size { report.cuts_line(found.outage) } else { found.full_report[at - 1] }
 }
 
 const survey_columns = 60

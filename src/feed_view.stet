@@ -9,7 +9,7 @@ pub fn draw(edit frame: Frame, shown: Scene) {
   width = frame.columns - 1
   frame.put(1, 0, "FEEDS", paint.strong)
   frame.put(width - 12, 0, "load/limit W", paint.faint)
-  tree = shown.room.feed_tree()
+  tree = shown.analysis.room.feed_tree()
   if tree.is_empty() { frame.put(1, 1, "None yet.", paint.faint) }
 
   rows = frame.rows - 2
@@ -25,9 +25,10 @@ pub fn draw(edit frame: Frame, shown: Scene) {
 }
 
 fn draw_feed(edit frame: Frame, row: Int, width: Int, shown: Scene, branch: Branch) {
+  found = shown.analysis
   badge =
-    shown.badge(power.chain_from(shown.room, branch.name)) else panic("a feed leads to the mains")
-  (status, status_style) = paint.source_status(shown.state_of(branch.name))
+    found.badge(power.chain_from(found.room, branch.name)) else panic("a feed leads to the mains")
+  (status, status_style) = paint.source_status(found.state_of(branch.name))
   is_selected = shown.cursor.feed == branch.name
   if is_selected { frame.put(0, row, "▶", paint.strong) }
 

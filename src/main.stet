@@ -52,7 +52,9 @@ fn show(room_file: system.Setting, edit state: State) {
   if not state.file.has_seen_to(edited) { state.file.save(path, edited) }
   if state.app.wants_report {
     is_unsaved = state.file.is_behind(edited)
-    state.app.tell_of_report(report_file.write(room_file, Scene.new(state.app), is_unsaved))
+    state.app.tell_of_report(
+      report_file.write(room_file, Scene.new(state.app).analysis, is_unsaved)
+    )
   }
 }
 

@@ -1,9 +1,9 @@
 // The styles and small drawings that the parts of the screen share.
 import unicode
 import extra/tui { Style }
+import ./analysis { SourceState }
 import ./report { Line, Tone }
 import ./room
-import ./scene { SourceState }
 
 pub const plain = Style {}
 pub const faint = Style { dim: true }

@@ -59,9 +59,10 @@ fn Layout.base_row(self) -> Int { @row(@bottom_slot - 1) }
 fn Layout.face_width(self) -> Int { @width - 6 }
 
 pub fn draw(edit frame: Frame, shown: Scene) {
-  layout = Layout.new(shown.room, shown.cursor.place, frame.columns, frame.rows)
-  for rack in layout.racks { draw_cabinet(edit frame, layout, shown.room, rack) }
-  for name, device in shown.room.devices {
+  built = shown.analysis.room
+  layout = Layout.new(built, shown.cursor.place, frame.columns, frame.rows)
+  for rack in layout.racks { draw_cabinet(edit frame, layout, built, rack) }
+  for name, device in built.devices {
     if layout.racks.has(device.place.rack) { draw_device(edit frame, layout, shown, name, device) }
   }
 
@@ -71,8 +72,9 @@ pub fn draw(edit frame: Frame, shown: Scene) {
 
 // Lights up the numbers of the slots that the cursor covers.
 fn draw_cursor(edit frame: Frame, layout: Layout, shown: Scene) {
+  built = shown.analysis.room
   place = shown.cursor.place
-  device = shown.room.device_at(place).map(name => shown.room.devices[name])
+  device = built.device_at(place).map(name => built.devices[name])
   top = min(device?.top_slot() else place.slot, layout.top_slot)
   bottom = max(device?.place.slot else place.slot, layout.bottom_slot)
   left = layout.left(place.rack) + 1
@@ -148,19 +150,20 @@ fn draw_device(edit frame: Frame, layout: Layout, shown: Scene, name: Name, devi
 
 // Draws the cables at either end of what's selected, and over them all that are too short.
 fn draw_cables(edit frame: Frame, layout: Layout, shown: Scene) {
+  built = shown.analysis.room
   frame.put(0, tray_row, "┄".repeat(layout.racks.size * layout.width - 1), paint.faint)
   var lines = Wires.new(), short_routes = List<List<Point>>()
-  for name, device in shown.room.devices {
+  for name, device in built.devices {
     for jack in Jack.all {
       cable = device.cable(jack) else continue
       target = cable.to else continue
-      if cables.is_short(shown.room, device, cable) {
-        short_routes.push(layout.route(device, shown.room.devices.get(target)))
+      if cables.is_short(built, device, cable) {
+        short_routes.push(layout.route(device, built.devices.get(target)))
       } else if shown.selected == name or shown.selected == target {
         badge =
-          shown.badge(if jack is :network { [] } else { power.chain_from(shown.room, target) })
+          shown.analysis.badge(if jack is :network { [] } else { power.chain_from(built, target) })
         style = Style { color: badge?.color else :usual }
-        lines.add(layout.route(device, shown.room.devices.get(target)), style, is_heavy: false)
+        lines.add(layout.route(device, built.devices.get(target)), style, is_heavy: false)
       }
     }
   }

@@ -2,12 +2,12 @@
 import io
 import printf
 import system
+import ./analysis { Analysis }
 import ./plan { Refusal }
-import ./scene { Scene }
 
 const heading = "Rack and Power Planner report on "
 
-fn text_of(room_name: Str, shown: Scene, is_unsaved: Bool = false) -> Text {
+fn text_of(room_name: Str, shown: Analysis, is_unsaved: Bool = false) -> Text {
   var text = "{heading}{room_name}\n{shown.headline()}\n"
   if is_unsaved { text.add("NOT SAVED: {room_name} may not hold this plan.\n") }
   text.add("\n")
@@ -37,7 +37,7 @@ fn is_replaceable(path: Path) -> Bool {
   found.kind is :file and (found.size == 0 or io.open(path).read_exact(0, heading.size) == heading)
 }
 
-fn save(path: Path, room_path: Path, shown: Scene, is_unsaved: Bool) {
+fn save(path: Path, room_path: Path, shown: Analysis, is_unsaved: Bool) {
   claim if succeeds {
     io.save(path, text_of(name_of(room_path), shown, is_unsaved).bytes, true) returned _
   }
@@ -55,7 +55,7 @@ fn save(path: Path, room_path: Path, shown: Scene, is_unsaved: Bool) {
 
 // Writes the report beside the room's file, and returns what to tell the operator. That leaves out
 // the folder, which could crowd the rest off the screen.
-pub fn write(room_file: system.Setting, shown: Scene, is_unsaved: Bool = false) -> Text {
+pub fn write(room_file: system.Setting, shown: Analysis, is_unsaved: Bool = false) -> Text {
   // The operator is never told that a report was written when it wasn't.
   claim if result.starts_with("Wrote") { save(shown: shown) returned _ }
   claim never uses files except [files.read, save]

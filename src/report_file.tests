@@ -10,12 +10,13 @@ import ./model
 import ./random_room { wordy_room }
 import ./room { Name, Room }
 import ./sample { made_up_room }
+import ./scene { Scene }
 import ./screen { Screen }
 import ./storage
 
 with Fs, Disk, FileInfo, FileControl = FakeDisk.new()
 
-fn Driver.report_text(self) -> Text { text_of("room.json", Scene.new(@state)) }
+fn Driver.report_text(self) -> Text { text_of("room.json", Scene.new(@state).analysis) }
 
 test "with no problems, there's the one line None." {
   var driver = Driver.new(edits.empty_room().room)
@@ -55,10 +56,10 @@ test "it has the lists of machines too, however long" {
   check_against_screen(twelve_racks(), each(["UPS A"], ["A1", "B1", "UPS A"]), 700)
 }
 
-fn after_cuts(cuts: [Name]) -> Scene {
+fn after_cuts(cuts: [Name]) -> Frozen<Analysis> {
   var driver = Driver.new()
   driver.cut(cuts)
-  Scene.new(driver.state)
+  Scene.new(driver.state).analysis
 }
 
 test "the report takes the room's name, with its last ending changed" {
@@ -158,8 +159,8 @@ test "whatever fails, the file has one whole report, and the new one if it said 
 }
 
 test "two planners that write at once leave one whole report" {
-  scenes = [after_cuts(["Feed B"]), after_cuts(["A3"])]
-  notices = tasks.map(scenes, shown => write("room.json", shown))
+  findings = [after_cuts(["Feed B"]), after_cuts(["A3"])]
+  notices = tasks.map(findings, shown => write("room.json", shown))
   expect notices == ["Wrote room.txt", "Wrote room.txt"] and Fs.files.size == 1
-  expect scenes.any(shown => Fs.files["room.txt"] == text_of("room.json", shown))
+  expect findings.any(shown => Fs.files["room.txt"] == text_of("room.json", shown))
 }

@@ -59,11 +59,12 @@ fn show_room(edit state: App, saving: SaveStatus, columns: Size) {
 
 fn draw(edit frame: Frame, state: App, saving: SaveStatus) {
   shown = Scene.new(state)
-  draw_title(edit frame, shown, saving)
+  draw_title(edit frame, shown.analysis, saving)
 
   // The title and the keys take a row each, and the details get whatever the racks leave.
   body_rows = frame.rows - 2
-  room_rows = rack_view.rows_used(shown.room, body_rows - max(frame.rows / 6, min_detail_rows))
+  room_rows =
+    rack_view.rows_used(shown.analysis.room, body_rows - max(frame.rows / 6, min_detail_rows))
   feed_columns = (frame.columns / 5).clamp(23, 36)
   draw_part(
     edit frame,
@@ -102,14 +103,14 @@ fn draw_part(
   frame.put_frame(column, row, part)
 }
 
-fn draw_title(edit frame: Frame, shown: Scene, saving: SaveStatus) {
+fn draw_title(edit frame: Frame, found: Analysis, saving: SaveStatus) {
   (title, style) = match saving {
-    :failed(problem) if shown.is_testing() =>
-      ("NOT SAVED · FAILURE TEST · {shown.headline()} · {problem}", paint.red_block)
+    :failed(problem) if found.is_testing() =>
+      ("NOT SAVED · FAILURE TEST · {found.headline()} · {problem}", paint.red_block)
     :failed(problem) => ("NOT SAVED: {problem}", paint.red_block)
-    _ if shown.is_testing() => ("FAILURE TEST · {shown.headline()}", paint.red_block)
+    _ if found.is_testing() => ("FAILURE TEST · {found.headline()}", paint.red_block)
     :fine(status) => (
-      "Rack and Power Planner · {shown.headline()} · {status}",
+      "Rack and Power Planner · {found.headline()} · {status}",
       Style { reverse: true, bold: true },
     )
   }
