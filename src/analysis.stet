@@ -76,6 +76,7 @@ fn survey_of(built: Frozen<Room>, grid: Grid, earlier: Frozen<Analysis>?) -> Fro
 pub fn updated(earlier: Frozen<Analysis>, built: Frozen<Room>, cuts: [Name]) -> Frozen<Analysis> {
   claim result.room == built and result.outage.cuts == cuts
   claim if built == earlier.room and cuts == earlier.outage.cuts { identical(result, earlier) }
+  claim identical(result, earlier) or identical(result.room, built)
 
   if built == earlier.room and cuts == earlier.outage.cuts { return earlier }
   Analysis.new(built, cuts, earlier)

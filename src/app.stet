@@ -29,7 +29,7 @@ pub type Dialog =
 pub type App {
   pub readonly work: Workspace,
   pub readonly cursor: Cursor,
-  pub readonly analysis: Frozen<Analysis>,  // Of the plan that's shown, and the cuts.
+  kept: Frozen<Analysis>,  // The last that was asked for. Only `current_analysis` uses it.
   pub readonly mode: Mode = :browsing,
   pub readonly dialog: Dialog? = none,
   pub readonly notice: Text = "",  // A word about the last key, such as why it was refused.
@@ -39,9 +39,9 @@ pub type App {
   // Nothing is in hand during a test, so there's no draft to show in place of the plan.
   claim @work.cuts.size == 0 or @mode is :browsing
 
-  // What a test shows is about the present plan and cuts.
-  claim if @work.cuts.size > 0 {
-    identical(@analysis.room, @work.plan.room) and @analysis.outage.cuts == @work.cuts
+  // A test never reuses the analysis of another plan, even of one that differs only in its order.
+  claim if @work.cuts.size > 0 and @kept.outage.cuts == @work.cuts {
+    identical(@kept.room, @work.plan.room)
   }
 
   // No key or dialog changes the plan as a test starts, while it's on, or as it ends.
@@ -52,7 +52,7 @@ pub type App {
 pub fn App.new(take opened: Plan) -> App {
   App {
     cursor: Cursor.new(opened.room),
-    analysis: Analysis.new(opened.room, [], none),
+    kept: Analysis.new(opened.room, [], none),
     work: Workspace.new(opened),
   }
 }
@@ -71,18 +71,23 @@ pub fn App.shown(self) -> Plan {
   }
 }
 
+// Returns the analysis of the plan that's shown and the cuts. It's kept until either changes.
+pub fn App.current_analysis(edit self) -> Frozen<Analysis> {
+  claim result.room == @shown().room and result.outage.cuts == @work.cuts
+  claim result.is_testing() == @work.is_testing()
+  claim if @work.is_testing() { identical(result.room, @work.plan.room) }
+  claim identical(self, App { ..old self, kept: result })
+
+  @kept = analysis.updated(@kept, @shown().room, @work.cuts)
+  @kept
+}
+
 fn App.target(self) -> Name? { @cursor.target(@work.plan.room) }
 
 pub fn App.press(edit self, key: Key) {
   @notice.clear()
   @handle(key) catch refusal { @notice = refusal.reason }
   if @mode is :browsing { @cursor.settle(@work.plan.room) }
-  @update_analysis()
-}
-
-// A frame would still be right without this, but each one would have to work it all out again.
-fn App.update_analysis(edit self) {
-  @analysis = analysis.updated(@analysis, @shown().room, @work.cuts)
 }
 
 fn App.handle(edit self, key: Key) {
@@ -168,7 +173,6 @@ pub fn App.select_model(edit self, selected: Size) { @dialog = :catalog(selected
 pub fn App.add_device(edit self, model: Model) {
   @close_dialog()
   @pick_up_new(model) catch refusal { @notice = refusal.reason }
-  @update_analysis()
 }
 
 fn App.pick_up_new(edit self, model: Model) {
@@ -193,7 +197,6 @@ pub fn App.update_form(edit self, take typed: Form) { @dialog = :form(typed) }
 // If an entry is refused, the form stays open and says why.
 pub fn App.submit_form(edit self, typed: Form) {
   @apply_form(typed) catch refusal { @update_form(Form { ..typed, error: refusal.reason }) }
-  @update_analysis()
 }
 
 fn App.apply_form(edit self, typed: Form) {
@@ -207,7 +210,6 @@ pub fn App.start_new_room(edit self) {
   @close_dialog()
   @work.apply(edits.empty_room()) catch refusal { @notice = refusal.reason }
   @cursor = Cursor.new(@work.plan.room)
-  @update_analysis()
 }
 
 fn App.add_rack(edit self) {
@@ -262,8 +264,9 @@ fn App.cut(edit self) {
 fn App.toggle_cut(edit self, source: Name) {
   proved require @mode is :browsing
 
+  // Catching up first means that what's kept can't be left from an earlier test with the new cuts.
+  _ = @current_analysis()
   @work.toggle_cut(source)
-  @analysis = Analysis.new(@work.plan.room, @work.cuts, @analysis)
 }
 
 fn App.pick_up(edit self) {

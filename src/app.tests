@@ -22,6 +22,9 @@ fn after(keys: Str) -> App {
 
 fn room_after(keys: Str) -> Room { after(keys).work.plan.room.value }
 
+// Returns the analysis that's kept, without bringing it up to date.
+pub fn kept_analysis(state: App) -> Frozen<Analysis> { state.kept }
+
 // These keys go from the start to a device.
 const to_web_1 = "jjjjj"
 const to_gpu_1 = "lljjjj"

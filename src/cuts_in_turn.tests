@@ -7,7 +7,6 @@ import ./outage
 import ./random_room { random_room }
 import ./room { Name }
 import ./sample { made_up_room }
-import ./scene { Scene }
 import ./screen { Screen, text_of }
 
 fn screen_after_cuts(sources: [Name]) -> Text {
@@ -130,9 +129,9 @@ fn check_presses(seed: Int) {
   var driver = Driver.new(made), cuts = List<Name>()
   for _ in 0..12 {
     source = sources[rng.below(sources.size)]
-    before = Scene.new(driver.state).analysis
+    before = driver.state.current_analysis()
     driver.cut([source])
-    now = Scene.new(driver.state).analysis
+    now = driver.state.current_analysis()
     if cuts.has(source) {
       cuts.retain(other => other != source)
     } else {
@@ -142,7 +141,7 @@ fn check_presses(seed: Int) {
 
     var afresh = Driver.new(made)
     afresh.cut(cuts)
-    direct = Scene.new(afresh.state).analysis
+    direct = afresh.state.current_analysis()
     expect now.headline() == direct.headline() and now.lines == direct.lines
     expect now.outage.off == Set.of(model.outcome(made, cuts).off)
     expect now.is_testing() == not cuts.is_empty() and now.room.value == made

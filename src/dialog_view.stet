@@ -7,7 +7,6 @@ import ./catalog { Model }
 import ./form { Form }
 import ./paint
 import ./report
-import ./scene { Scene }
 import ./trials { Trial }
 import ./workspace { max_undo_steps }
 
@@ -78,7 +77,7 @@ fn fits_in_report(text: Str, columns: Size) -> Bool {
 }
 
 fn show_report(edit state: App, columns: Size) {
-  found = Scene.new(state).analysis
+  found = state.current_analysis()
   title = if found.is_testing() { found.headline() } else { "Problems in the plan" }
 
   // The findings leave a lone cut for the title to name, so it's added here if that's too long.

@@ -11,7 +11,6 @@ import extra/term_ui as ui
 import ./app { App }
 import ./plan { Refusal }
 import ./report_file
-import ./scene { Scene }
 import ./storage { RoomFile }
 import ./view
 
@@ -52,9 +51,7 @@ fn show(room_file: system.Setting, edit state: State) {
   if not state.file.has_seen_to(edited) { state.file.save(path, edited) }
   if state.app.wants_report {
     is_unsaved = state.file.is_behind(edited)
-    state.app.tell_of_report(
-      report_file.write(room_file, Scene.new(state.app).analysis, is_unsaved)
-    )
+    state.app.tell_of_report(report_file.write(room_file, state.app.current_analysis(), is_unsaved))
   }
 }
 

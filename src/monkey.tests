@@ -39,7 +39,7 @@ fn press_all(choices: [u8], size: (Int, Int)) -> Int {
     now = driver.state.work
 
     // The analysis that's kept is up to date, so no frame has to make it again.
-    kept = driver.state.analysis
+    kept = app.kept_analysis(driver.state)
     expect kept.room == driver.state.shown().room and kept.outage.cuts == now.cuts
     if kept.room != was_shown or now.plan != before.plan {
       expect kept.survey.rows == survey.rows(kept.room, [])

@@ -66,9 +66,8 @@ test "the problems and the warning follow a cord that's being aimed" {
   driver.go_to("gpu-1")
   aimed = driver.press("2j")
   expect aimed.contains("unplugged") and not aimed.contains("Warning")
-  expect not driver.state.analysis.survey.worst.any(
-    (name, worst) => name == "B3" and worst.load > 4600
-  )
+  expect not driver.state.current_analysis().survey.worst
+    .any((name, worst) => name == "B3" and worst.load > 4600)
   expect driver.press("\x1b").contains("Warning: cutting Feed A")
 }
 
@@ -79,9 +78,9 @@ test "sliding a strip changes its place among rows that tie" {
   built.devices["pdu-5"].place.slot = 11
   var driver = Driver.new(built)
   driver.go_to("pdu-4")
-  expect driver.state.analysis.survey.rows.last()?.source == "pdu-5"
+  expect driver.state.current_analysis().survey.rows.last()?.source == "pdu-5"
   driver.press(" j")
-  expect driver.state.analysis.survey.rows.last()?.source == "pdu-4"
+  expect driver.state.current_analysis().survey.rows.last()?.source == "pdu-4"
 }
 
 test "the longest names leave the warning whole" {

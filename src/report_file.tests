@@ -10,13 +10,12 @@ import ./model
 import ./random_room { wordy_room }
 import ./room { Name, Room }
 import ./sample { made_up_room }
-import ./scene { Scene }
 import ./screen { Screen }
 import ./storage
 
 with Fs, Disk, FileInfo, FileControl = FakeDisk.new()
 
-fn Driver.report_text(self) -> Text { text_of("room.json", Scene.new(@state).analysis) }
+fn Driver.report_text(edit self) -> Text { text_of("room.json", @state.current_analysis()) }
 
 test "with no problems, there's the one line None." {
   var driver = Driver.new(edits.empty_room().room)
@@ -59,7 +58,7 @@ test "it has the lists of machines too, however long" {
 fn after_cuts(cuts: [Name]) -> Frozen<Analysis> {
   var driver = Driver.new()
   driver.cut(cuts)
-  Scene.new(driver.state).analysis
+  driver.state.current_analysis()
 }
 
 test "the report takes the room's name, with its last ending changed" {

@@ -11,14 +11,11 @@ pub data Scene {
   held: Name?,      // The device that's being carried or plugged in.
 }
 
-pub fn Scene.new(state: App) -> Scene {
-  claim result.analysis.room == state.shown().room
-    and result.analysis.outage.cuts == state.work.cuts
-  claim if state.work.is_testing() {
-    identical(result.analysis.room, state.work.plan.room) and result.held is none
-  }
+pub fn Scene.new(edit state: App) -> Scene {
+  claim last App.current_analysis returned latest and identical(result.analysis, latest)
+  claim if result.analysis.is_testing() { result.held is none }
 
-  found = analysis.updated(state.analysis, state.shown().room, state.work.cuts)
+  found = state.current_analysis()
   Scene {
     analysis: found,
     cursor: state.cursor,

@@ -26,7 +26,8 @@ pub fn show(edit state: App, saving: SaveStatus) {
   claim never uses report.findings except [Analysis.new]
   claim never uses report.headline except [Analysis.new]
   claim never uses report.in_full except [Analysis.new]
-  claim never uses Analysis.new except [analysis.updated, App.toggle_cut]
+  claim never uses Analysis.new except [analysis.updated]
+  claim never uses analysis.updated except [App.current_analysis]
 
   ui.with_size((columns, rows) => if columns < min_columns or rows < min_rows {
     show_too_small()
@@ -46,7 +47,8 @@ fn show_too_small() {
 }
 
 fn show_room(edit state: App, saving: SaveStatus, columns: Size) {
-  ui.canvas((edit frame) => draw(edit frame, state, saving))
+  shown = Scene.new(edit state)
+  ui.canvas((edit frame) => draw(edit frame, shown, state, saving))
   ui.on_event(event => {
     :key(key, :plain) = event else return false
     state.press(key)
@@ -57,8 +59,7 @@ fn show_room(edit state: App, saving: SaveStatus, columns: Size) {
   dialog_view.show(edit state, columns)
 }
 
-fn draw(edit frame: Frame, state: App, saving: SaveStatus) {
-  shown = Scene.new(state)
+fn draw(edit frame: Frame, shown: Scene, state: App, saving: SaveStatus) {
   draw_title(edit frame, shown.analysis, saving)
 
   // The title and the keys take a row each, and the details get whatever the racks leave.
