@@ -30,29 +30,49 @@ claim never uses files except [files.read, storage.RoomFile.save, report_file.wr
 
 type State { app: App, file: RoomFile }
 
+// This runs several times for each key or timer, and its steps have to stay in this order.
 fn show(room_file: system.Setting, edit state: State) {
   // A frame is only painted once this has returned. So however the planner ends, each edit that was
   // shown is in the file, unless its own save failed.
-  claim state.file.has_seen_to(state.app.work.plan)
-
-  // A signal is only noticed at a wait, and there may be minutes of keys before the next one.
-  if not tasks.yield_now() { ui.quit() }
+  claim not state.file.is_save_due(state.app.work.plan)
 
   path: Path = "{room_file}"
-  current = state.app.work.plan
-  if ui.is_pressed(:char('s')) { state.file.save(path, current) }
-  if ui.is_pressed(:char('S')) { state.file.save(path, current, overwrites: true) }
-  if state.file.problem is not none and ui.every("retry", retry_interval) {
-    state.file.save(path, current)
-  }
+  quit_if_signaled()
 
+  // This comes before the view, which takes every key that's left.
+  request = save_request(state.file)
   view.show(edit state.app, save_status(path, state))
-  edited = state.app.work.plan
-  if not state.file.has_seen_to(edited) { state.file.save(path, edited) }
-  if state.app.wants_report {
-    is_unsaved = state.file.is_behind(edited)
-    state.app.tell_of_report(report_file.write(room_file, state.app.current_analysis(), is_unsaved))
+  save_if_needed(path, request, edit state)
+
+  // This comes after the save, since a report says whether that failed.
+  if state.app.wants_report { write_report(room_file, edit state) }
+}
+
+// A signal is only noticed at a wait, and there may be minutes of keys before the next one.
+fn quit_if_signaled() {
+  if not tasks.yield_now() { ui.quit() }
+}
+
+// A save that's wanted even though the plan hasn't changed.
+type SaveRequest = save | overwrite
+
+fn save_request(file: RoomFile) -> SaveRequest? {
+  is_time_to_retry = file.problem is not none and ui.every("retry", retry_interval)
+  if ui.is_pressed(:char('S')) { return :overwrite }
+  if ui.is_pressed(:char('s')) or is_time_to_retry { :save } else { none }
+}
+
+fn save_if_needed(path: Path, request: SaveRequest?, edit state: State) {
+  current = state.app.work.plan
+  if request is not none or state.file.is_save_due(current) {
+    state.file.save(path, current, overwrites: request == :overwrite)
   }
+}
+
+fn write_report(room_file: system.Setting, edit state: State) {
+  is_unsaved = state.file.problem is not none
+  notice = report_file.write(room_file, state.app.current_analysis(), is_unsaved)
+  state.app.tell_of_report(notice)
 }
 
 fn save_status(path: Path, state: State) -> view.SaveStatus {
@@ -78,7 +98,7 @@ fn run_on_screen(room_file: system.Setting, edit state: State) -> ui.Ending {
 // fails.
 fn finish_saving(path: Path, edit state: State) {
   current = state.app.work.plan
-  if state.file.is_behind(current) { state.file.save(path, current) }
+  if state.file.problem is not none { state.file.save(path, current) }
   if state.file.problem is some(problem) {
     Console.print(storage.to_json(current.room))
     fail Refusal { reason: problem }

@@ -7,7 +7,7 @@ import ./plan { Refusal }
 
 const heading = "Rack and Power Planner report on "
 
-fn text_of(room_name: Str, shown: Analysis, is_unsaved: Bool = false) -> Text {
+fn text_of(room_name: Str, shown: Analysis, is_unsaved: Bool) -> Text {
   var text = "{heading}{room_name}\n{shown.headline()}\n"
   if is_unsaved { text.add("NOT SAVED: {room_name} may not hold this plan.\n") }
   text.add("\n")
@@ -55,7 +55,7 @@ fn save(path: Path, room_path: Path, shown: Analysis, is_unsaved: Bool) {
 
 // Writes the report beside the room's file, and returns what to tell the operator. That leaves out
 // the folder, which could crowd the rest off the screen.
-pub fn write(room_file: system.Setting, shown: Analysis, is_unsaved: Bool = false) -> Text {
+pub fn write(room_file: system.Setting, shown: Analysis, is_unsaved: Bool) -> Text {
   // The operator is never told that a report was written when it wasn't.
   claim if result.starts_with("Wrote") { save(shown: shown) returned _ }
   claim never uses files except [files.read, save]

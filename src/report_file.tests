@@ -15,7 +15,14 @@ import ./storage
 
 with Fs, Disk, FileInfo, FileControl = FakeDisk.new()
 
-fn Driver.report_text(edit self) -> Text { text_of("room.json", @state.current_analysis()) }
+// These are for a plan whose save hasn't failed.
+fn saved_text(shown: Analysis) -> Text { text_of("room.json", shown, is_unsaved: false) }
+
+fn write_saved(room_file: system.Setting, shown: Analysis) -> Text {
+  write(room_file, shown, is_unsaved: false)
+}
+
+fn Driver.report_text(edit self) -> Text { saved_text(@state.current_analysis()) }
 
 test "with no problems, there's the one line None." {
   var driver = Driver.new(edits.empty_room().room)
@@ -71,12 +78,12 @@ test "the report takes the room's name, with its last ending changed" {
   )
   io.make_folders("plans")
   io.make_folders("v1.2")
-  expect write(room_file, after_cuts([])) == "Wrote {name}" and Fs.files.size == 1
+  expect write_saved(room_file, after_cuts([])) == "Wrote {name}" and Fs.files.size == 1
   expect Fs.files["{folder}{name}"].starts_with("Rack and Power Planner report on {room_name}\n")
 }
 
 test "a file's name can't add a line or a color" {
-  expect write("a\nb\x1b[31m.json", after_cuts([])) == "Wrote a�b�[31m.txt"
+  expect write_saved("a\nb\x1b[31m.json", after_cuts([])) == "Wrote a�b�[31m.txt"
   expect Fs.files["a\nb\x1b[31m.txt"].starts_with("{heading}a�b�[31m.json\n3 problems\n")
 }
 
@@ -93,15 +100,15 @@ test "the warning of an unsaved plan names the room as the first line does" {
 test "nothing is left of a longer report, and an empty file is replaced too" {
   Fs.files["room.txt"] = []
   for shown in [after_cuts(["Feed B"]), after_cuts(["pdu-4"])] {
-    expect write("room.json", shown) == "Wrote room.txt"
-    expect Fs.files["room.txt"] == text_of("room.json", shown)
+    expect write_saved("room.json", shown) == "Wrote room.txt"
+    expect Fs.files["room.txt"] == saved_text(shown)
   }
 }
 
 test "a file that isn't a report is left alone" {
   contents = each("shopping list", "Rack and Power", storage.to_json(made_up_room()))
   Fs.files["room.txt"] = copy contents.bytes
-  expect write("room.json", after_cuts([])) == "Report not written: room.txt isn't a report"
+  expect write_saved("room.json", after_cuts([])) == "Report not written: room.txt isn't a report"
   expect Fs.files["room.txt"] == contents
 }
 
@@ -112,7 +119,7 @@ test "neither a folder, a pipe nor a device takes the report" {
     else => file_details.make_symlink("/dev/null", "room.txt")
   }
 
-  expect write("room.json", after_cuts([])) == "Report not written: room.txt isn't a report"
+  expect write_saved("room.json", after_cuts([])) == "Report not written: room.txt isn't a report"
 }
 
 test "the report never takes the place of the room, even of one that's not yet saved" {
@@ -126,40 +133,41 @@ test "the report never takes the place of the room, even of one that's not yet s
 
   if each(false, true) { io.save("{room_file}", storage.to_json(made_up_room())) }
   before = copy Fs.files
-  expect write(room_file, after_cuts([])) == "Report not written: it may replace your room"
+  expect write_saved(room_file, after_cuts([])) == "Report not written: it may replace your room"
   expect Fs.files == before
 }
 
 test "a saved room gets its report if it's behind a link, or differs from it only in case" {
   io.save("hall.TXT", storage.to_json(made_up_room()))
   file_details.make_symlink("hall.TXT", "room.json")
-  expect write("room.json", after_cuts([])) == "Wrote room.txt"
-  expect write("hall.TXT", after_cuts([])) == "Wrote hall.txt"
+  expect write_saved("room.json", after_cuts([])) == "Wrote room.txt"
+  expect write_saved("hall.TXT", after_cuts([])) == "Wrote hall.txt"
 }
 
 test "it says why a report can't be written, and the last one stays whole" {
   shown = after_cuts(["A3"])
-  expect write("missing/hall.json", shown) == "Report not written: no such file or folder"
-  expect write("missing/..", shown) == "Report not written: the room's file has no name"
-  expect write("room.json", after_cuts([])) == "Wrote room.txt"
+  expect write_saved("missing/hall.json", shown) == "Report not written: no such file or folder"
+  expect write_saved("missing/..", shown) == "Report not written: the room's file has no name"
+  expect write_saved("room.json", after_cuts([])) == "Wrote room.txt"
   before = copy Fs.files
   Fs.free_bytes = 10
-  expect write("room.json", shown) == "Report not written: the disk is full" and Fs.files == before
+  expect write_saved("room.json", shown) == "Report not written: the disk is full"
+    and Fs.files == before
 }
 
 test "whatever fails, the file has one whole report, and the new one if it said so" {
   (earlier, later) = (after_cuts(["Feed B"]), after_cuts(["A3"]))
-  io.save("room.txt", text_of("room.json", earlier))
-  notice = simulate(() => sim.with_crashes(() => write("room.json", later)))
+  io.save("room.txt", saved_text(earlier))
+  notice = simulate(() => sim.with_crashes(() => write_saved("room.json", later)))
   Disk.restart(Sim.below(9))
   found = Fs.files["room.txt"]
-  expect found == text_of("room.json", later)
-    or (found == text_of("room.json", earlier) and notice.starts_with("Report not written: "))
+  expect found == saved_text(later)
+    or (found == saved_text(earlier) and notice.starts_with("Report not written: "))
 }
 
 test "two planners that write at once leave one whole report" {
   findings = [after_cuts(["Feed B"]), after_cuts(["A3"])]
-  notices = tasks.map(findings, shown => write("room.json", shown))
+  notices = tasks.map(findings, shown => write_saved("room.json", shown))
   expect notices == ["Wrote room.txt", "Wrote room.txt"] and Fs.files.size == 1
-  expect findings.any(shown => Fs.files["room.txt"] == text_of("room.json", shown))
+  expect findings.any(shown => Fs.files["room.txt"] == saved_text(shown))
 }

@@ -8,7 +8,8 @@ import ./sample
 pub type RoomFile {
   contents: List<u8>?,  // What the file held when it was last read or written, if it was there.
   unconfirmed: List<u8>? = none,  // What a save that failed may still have put in the file.
-  settled: Plan,  // The plan that was opened, or that the last save was of, even if it failed.
+  // The plan of the last save, even if it failed, or else the one that was opened.
+  last_tried: Plan,
   pub readonly problem: Text? = none,  // Why the last save failed.
 }
 
@@ -45,17 +46,13 @@ pub fn open(path: Path) -> (RoomFile, Plan) {
 
   contents: List<u8>? = io.read(path) catch io.Error { reason: :missing, .. } { none }
   opened = if contents is some(bytes) { from_json(bytes) } else { Plan.new(sample.made_up_room()) }
-  (RoomFile { contents, settled: opened }, opened)
+  (RoomFile { contents, last_tried: opened }, opened)
 }
 
 pub fn RoomFile.exists(self) -> Bool { @contents is not none }
 
-// Whether this plan needs no saving, or else it's the very one whose save failed.
-pub fn RoomFile.has_seen_to(self, current: Plan) -> Bool { current == @settled }
-
-pub fn RoomFile.is_behind(self, current: Plan) -> Bool {
-  @problem is not none or not @has_seen_to(current)
-}
+// Whether the plan has changed since a save was last tried. `problem` says whether that one failed.
+pub fn RoomFile.is_save_due(self, current: Plan) -> Bool { current != @last_tried }
 
 // What was last read or written here was a room, so that needs no second look.
 fn RoomFile.check_replaceable(self, found: [u8], bytes: [u8], overwrites: Bool) {
@@ -73,10 +70,10 @@ fn RoomFile.check_replaceable(self, found: [u8], bytes: [u8], overwrites: Bool) 
 // only replaced if `overwrites` is set, and then only if the file still holds a room.
 pub fn RoomFile.save(edit self, path: Path, current: Plan, overwrites: Bool = false) {
   // The plan only counts as saved once it has been written.
-  claim if @problem is none { @settled == current and io.update returned _ }
-  claim @has_seen_to(current) and io.update called
+  claim if @problem is none { @last_tried == current and io.update returned _ }
+  claim not @is_save_due(current) and io.update called
 
-  @settled = current
+  @last_tried = current
   bytes = to_json(current.room).into_bytes()
   io.update(path, wait: 2s, found => {
     if found is some(other) {
@@ -95,5 +92,5 @@ pub fn RoomFile.save(edit self, path: Path, current: Plan, overwrites: Bool = fa
     return
   }
 
-  self = RoomFile { contents: bytes, settled: current }
+  self = RoomFile { contents: bytes, last_tried: current }
 }

@@ -12,7 +12,7 @@ test "a saved room comes back as it was, in the same order" {
   var (file, opened) = open("room.json")
   edited = edits.rename(opened, "UPS A", "Zé \"1\"")
   file.save("room.json", edited)
-  expect not file.is_behind(edited)
+  expect file.problem is none and not file.is_save_due(edited)
   (_, reopened) = open("room.json")
   expect reopened == edited and reopened.room.feeds.keys() == edited.room.feeds.keys()
 }
