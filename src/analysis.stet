@@ -3,7 +3,7 @@ import ./letters { Badge }
 import ./loads { Grid }
 import ./outage { Outage }
 import ./power
-import ./report { Line }
+import ./report { FullReport, Line }
 import ./room { Name, Room }
 import ./survey { Survey }
 
@@ -14,7 +14,7 @@ pub type Analysis {
   pub readonly survey: Frozen<Survey>,
   pub readonly counts: Text,               // Of what the test found.
   pub readonly lines: Frozen<List<Line>>,  // What the test found, or else the plan's problems.
-  pub readonly full_report: Frozen<List<Line>>,
+  pub readonly full_report: FullReport,
   pub readonly badges: Map<Name, Badge>,
 }
   claim identical(@grid.value, Grid.new(@room))
@@ -27,7 +27,7 @@ pub type Analysis {
     @lines.value == report.findings(@room, @grid, @outage)
   }
 
-  claim @full_report.value == report.in_full(@room, @lines.value)
+  claim @full_report == report.in_full(@room, @lines.value, @outage)
   claim identical(@badges, letters.badges_of(@room))
 
 // It reuses what it can of an earlier analysis's survey.
@@ -53,7 +53,7 @@ pub fn Analysis.new(
   Frozen.of(Analysis {
     room: built,
     counts: report.headline(grid, outcome),
-    full_report: Frozen.of(report.in_full(built, lines)),
+    full_report: report.in_full(built, lines, outcome),
     lines: Frozen.of(lines),
     outage: Frozen.of(outcome),
     grid: Frozen.of(grid),

@@ -1,12 +1,10 @@
 // The dialogs. While one is open, it takes every key.
 import extra/term_ui as ui
 import extra/tui
-import ./analysis { Analysis }
 import ./app { App }
 import ./catalog { Model }
 import ./form { Form }
 import ./paint
-import ./report
 import ./trials { Trial }
 import ./workspace { max_undo_steps }
 
@@ -79,14 +77,10 @@ fn fits_in_report(text: Str, columns: Size) -> Bool {
 fn show_report(edit state: App, columns: Size) {
   found = state.current_analysis()
   title = if found.is_testing() { found.headline() } else { "Problems in the plan" }
-
-  // The findings leave a lone cut for the title to name, so it's added here if that's too long.
-  adds_cut = found.outage.cuts.size == 1 and not fits_in_report(title, columns)
+  full = found.full_report
+  lines = if fits_in_report(title, columns) { full.lines } else { full.with_cuts }
   ui.dialog("report", title, width: :percent(report_percent), height: :percent(80), () => {
-    ui.scroll_list("lines", found.full_report.size + Int(adds_cut), at => {
-      ui.styled_text([paint.line_run(report_line(found, at, adds_cut))])
-    })
-
+    ui.scroll_list("lines", lines.size, at => ui.styled_text([paint.line_run(lines[at])]))
     if ui.is_pressed(:char('j')) { ui.scroll_by("lines", 1) }
     if ui.is_pressed(:char('k')) { ui.scroll_by("lines", -1) }
     if ui.is_pressed(:char('p')) { state.ask_for_report() }
@@ -95,12 +89,6 @@ fn show_report(edit state: App, columns: Size) {
     foot = report_keys.join("  ")
     ui.text(if fits_in_report(foot, columns) { foot } else { report_keys.join("\n") }, paint.faint)
   })
-}
-
-// The line for the cut goes between the findings and the lists of machines.
-fn report_line(found: Analysis, at: Size, adds_cut: Bool) -> report.Line {
-  if not adds_cut or at < found.lines.size { return found.full_report[at] }
-  if at == found.lines.size { report.cuts_line(found.outage) } else { found.full_report[at - 1] }
 }
 
 const survey_columns = 60

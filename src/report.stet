@@ -185,7 +185,7 @@ pub fn findings(built: Room, grid: Grid, outcome: Outage) -> List<Line> {
 }
 
 // A title has only the cuts that fit in it, and this has them all.
-pub fn cuts_line(outcome: Outage) -> Line {
+fn cuts_line(outcome: Outage) -> Line {
   Line { tone: :plain, text: "Cuts, in order: {outcome.cuts.join(", ")}." }
 }
 
@@ -228,13 +228,24 @@ fn trip_line(trip: Trip, outcome: Outage) -> Line {
   Line { tone: :alarm, text, counted }
 }
 
-// Returns the lines of the full report, for the screen and for its file.
-pub fn in_full(built: Room, found: [Line]) -> List<Line> {
-  // It begins with every finding or problem, in order.
-  claim result.size >= found.size and result[..found.size] == found
+// The findings leave a lone cut for a title to name, so `with_cuts` is for under one that can't.
+pub data FullReport { lines: Frozen<List<Line>>, with_cuts: Frozen<List<Line>> }
 
-  if found.is_empty() { return [Line { tone: :good, text: "None." }] }
-  found + listings(built, found)
+// Returns the full report, for the screen and for its file.
+pub fn in_full(built: Room, found: [Line], outcome: Outage) -> FullReport {
+  // It begins with every finding or problem, in order.
+  claim result.lines.size >= found.size and result.lines[..found.size] == found
+  claim result.with_cuts.size >= found.size and result.with_cuts[..found.size] == found
+
+  ending = if found.is_empty() {
+    [Line { tone: :good, text: "None." }]
+  } else {
+    listings(built, found)
+  }
+
+  lines = Frozen.of(found + ending)
+  if outcome.cuts.size != 1 { return FullReport { lines, with_cuts: lines } }
+  FullReport { lines, with_cuts: Frozen.of(found + [cuts_line(outcome)] + ending) }
 }
 
 // Lists the machines of each finding that only counted them, with where they are.

@@ -11,7 +11,7 @@ fn text_of(room_name: Str, shown: Analysis, is_unsaved: Bool) -> Text {
   var text = "{heading}{room_name}\n{shown.headline()}\n"
   if is_unsaved { text.add("NOT SAVED: {room_name} may not hold this plan.\n") }
   text.add("\n")
-  for line in shown.full_report.value { text.add("{line.text}\n") }
+  for line in shown.full_report.lines.value { text.add("{line.text}\n") }
   text
 }
 
