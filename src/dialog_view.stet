@@ -29,6 +29,23 @@ fn close_on_escape(edit state: App) {
   ui.key_help()
 }
 
+// Shows a list in which j and k choose as the arrows do, and returns the row that's then chosen.
+fn choose(
+  name: Str,
+  count: Size,
+  selected: Size,
+  height: ui.Length = :fill,
+  has_hints: Bool = false,
+  row_text: fn(Size) -> Text,
+) -> Size {
+  require count > 0
+
+  chosen = ui.list(name, count, selected, height: height, at => ui.label(row_text(at)))
+  (down, up) = if has_hints { ("down", "up") } else { ("", "") }
+  step = Int(ui.is_pressed(:char('j'), help: down)) - Int(ui.is_pressed(:char('k'), help: up))
+  (chosen + step).clamp(0, count - 1)
+}
+
 const help_lines: List<(Text, Text)> = [
   ("←↑↓→ hjkl", "Move. Tab switches between the racks and the feeds."),
   ("c", "Cut a feed or a strip, or restore it. Esc restores all."),
@@ -104,14 +121,14 @@ fn show_survey(edit state: App, rows: [Frozen<Trial>], selected: Size, columns: 
       ui.text("There's no feed or strip left to cut.")
     } else {
       ui.label(paint.fit("Cut", name_columns) + count_headings, style: paint.faint)
-      chosen =
-        ui.list("cuts", rows.size, selected, at => ui.label(survey_row(rows[at], name_columns)))
+      chosen = choose(
+        "cuts",
+        rows.size,
+        selected,
+        has_hints: true,
+        at => survey_row(rows[at], name_columns),
+      )
       if chosen != selected { state.select_row(chosen) }
-      if ui.is_pressed(:char('j'), help: "down") {
-        state.select_row(min(chosen + 1, rows.size - 1))
-      }
-
-      if ui.is_pressed(:char('k'), help: "up") { state.select_row(max(chosen - 1, 0)) }
       if ui.is_pressed(:enter, help: "cut") { state.cut_from_survey(rows[chosen].source) }
     }
 
@@ -128,16 +145,9 @@ fn survey_row(trial: Trial, name_columns: Int) -> Text {
 
 fn show_catalog(edit state: App, selected: Size) {
   ui.dialog("catalog", "Add equipment", width: :fixed(60), () => {
-    chosen = ui.list(
-      "models",
-      Model.all.size,
-      selected,
-      height: :fixed(Model.all.size),
-      at => ui.label(describe(Model.all[at])),
-    )
+    count = Model.all.size
+    chosen = choose("models", count, selected, height: :fixed(count), at => describe(Model.all[at]))
     if chosen != selected { state.select_model(chosen) }
-    if ui.is_pressed(:char('j')) { state.select_model(min(chosen + 1, Model.all.size - 1)) }
-    if ui.is_pressed(:char('k')) { state.select_model(max(chosen - 1, 0)) }
     if ui.is_pressed(:enter, help: "add") or ui.is_pressed(:char(' ')) {
       state.add_device(Model.all[chosen])
     }
