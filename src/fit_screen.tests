@@ -2,7 +2,7 @@
 import random
 import ./driver { Driver }
 import ./model
-import ./random_room { wordy_room }
+import ./random_room { random_cuts, wordy_room }
 import ./room { Rack, Room }
 import ./screen { Screen, text_of }
 
@@ -59,14 +59,9 @@ test "the title has each warning that applies, and from 80 columns up a test's c
   set_time_limit(120s)
   var rng = random.new(seed)
   made = wordy_room(edit rng)
-  var cuts = model.limits(made).keys()
-  rng.shuffle(edit cuts)
-  cuts.truncate(rng.below(5))
-  outcome = model.outcome(made, cuts)
-  machines = made.devices.values().filter(device => device.kind is not :strip)
-  fates = machines.map(machine => model.fate(made, machine, outcome.off))
-  (dark, survivors) = (fates.count(fate => fate is :dark), fates.count(fate => fate is :lost_cord))
-  counts = "{dark} dark, {survivors} on one cord, {outcome.overloads.size.with_noun("overload", "overloads")}"
+  cuts = random_cuts(edit rng, made, [0, 1, 2, 3, 4])
+  (dark, survivors, overloads) = model.counts(made, cuts)
+  counts = "{dark} dark, {survivors} on one cord, {overloads.with_noun("overload", "overloads")}"
 
   var driver = Driver.new(made)
   driver.cut(cuts)

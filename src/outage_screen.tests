@@ -4,7 +4,7 @@ import random
 import ./driver { Driver }
 import ./model { Outcome, Overload }
 import ./outage { Fate }
-import ./random_room { random_room }
+import ./random_room { random_cuts, random_room }
 import ./room { Cable, Device, Name, Room }
 import ./screen { Cell, Face, Screen, text_of }
 
@@ -18,9 +18,7 @@ data Case { made: Room, cuts: List<Name>, outcome: Outcome }
 fn Case.new(seed: Int) -> Case {
   var rng = random.new(seed)
   made = random_room(edit rng)
-  var cuts = model.limits(made).keys()
-  rng.shuffle(edit cuts)
-  cuts.truncate(rng.below(3) + 1)
+  cuts = random_cuts(edit rng, made, [1, 2, 3])
   Case { outcome: model.outcome(made, cuts), made, cuts }
 }
 

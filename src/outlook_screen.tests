@@ -5,7 +5,7 @@ import ./driver { Driver }
 import ./edits
 import ./model
 import ./plan { Plan }
-import ./random_room { random_room, wordy_room }
+import ./random_room { random_cuts, random_room, wordy_room }
 import ./room { Name, Room }
 import ./sample { made_up_room }
 import ./screen { Screen }
@@ -126,9 +126,7 @@ fn check(made: Room, cuts: [Name]) -> Int {
 fn check_seed(seed: Int) -> Int {
   var rng = random.new(seed)
   made = if rng.below(2) == 0 { random_room(edit rng) } else { wordy_room(edit rng) }
-  var cuts = model.limits(made).keys()
-  rng.shuffle(edit cuts)
-  check(made, cuts[..rng.below(3)])
+  check(made, random_cuts(edit rng, made, [0, 1, 2]))
 }
 
 test "at 80 columns, each worst load and warning is the model's" (seed: Int) {

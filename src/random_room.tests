@@ -45,6 +45,14 @@ pub fn wordy_room(edit rng: Rng) -> Room {
   renamed.room.value
 }
 
+// Draws some feeds and strips to cut, in any order. Their number is one of `counts`.
+pub fn random_cuts(edit rng: Rng, made: Room, counts: [Int]) -> List<Name> {
+  var cuts = model.limits(made).keys()
+  rng.shuffle(edit cuts)
+  cuts.truncate(counts[rng.below(counts.size)])
+  cuts
+}
+
 fn lengthened(edit rng: Rng, name: Name) -> Name {
   Name.of("x".repeat(rng.below(25 - name.size)) + name) else panic("it has at most 24 characters")
 }

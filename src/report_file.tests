@@ -6,8 +6,7 @@ import tasks
 import ./driver { Driver }
 import ./edits
 import ./hall { twelve_racks }
-import ./model
-import ./random_room { wordy_room }
+import ./random_room { random_cuts, wordy_room }
 import ./room { Name, Room }
 import ./sample { made_up_room }
 import ./screen { Screen }
@@ -53,9 +52,7 @@ test "the text has the title's counts and the full report's lines, whole" (seed:
   set_time_limit(120s)
   var rng = random.new(seed)
   made = wordy_room(edit rng)
-  var cuts = model.limits(made).keys()
-  rng.shuffle(edit cuts)
-  check_against_screen(made, cuts.first_items(rng.below(5)), 70)
+  check_against_screen(made, random_cuts(edit rng, made, [0, 1, 2, 3, 4]), 70)
 }
 
 test "it has the lists of machines too, however long" {

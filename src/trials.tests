@@ -1,6 +1,6 @@
 import random
 import ./model
-import ./random_room { random_room }
+import ./random_room { random_cuts, random_room }
 import ./room { Room }
 import ./sample { made_up_room }
 
@@ -27,9 +27,7 @@ fn compare(seed: Int) -> Int {
   var rng = random.new(seed), cascades = 0
   made = random_room(edit rng)
   sources = model.limits(made).keys()
-  var cuts = copy sources
-  rng.shuffle(edit cuts)
-  cuts.truncate(max(rng.below(5) - 1, 0))
+  cuts = random_cuts(edit rng, made, [0, 0, 1, 2, 3])
   tried = try_each(Grid.new(made), cuts)
   off = model.outcome(made, cuts).off
   expect tried.map(trial => trial.source) == sources.filter(source => not off.has(source))
