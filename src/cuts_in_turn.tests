@@ -77,7 +77,7 @@ test "the full report gives every cut in its order, however narrow the screen" {
   var driver = Driver.new(built, (each(44, 80), 70))
   cuts = model.limits(built).keys().reversed()
   driver.cut(cuts)
-  rows = Screen.new(driver.frame("v")).dialog_rows("13 dark")
+  rows = Screen.new(driver.frame("v")).dialog_lines("13 dark")
   expect text_of(rows[rows.size - 1]) == "Cuts, in order: {cuts.join(", ")}."
 }
 
@@ -101,7 +101,7 @@ test "that line goes and comes back as the screen is resized with the report ope
   var driver = Driver.new(size: (50, 40))
   driver.cut(["Feed B"])
   narrow = driver.press("v")
-  expect text_of(Screen.new(driver.frame()).dialog_rows("2 dark")[2]) == "Cuts, in order: Feed B."
+  expect text_of(Screen.new(driver.frame()).dialog_lines("2 dark")[2]) == "Cuts, in order: Feed B."
   driver.session.resize((80, 40))
   expect driver.press().contains(" · cut Feed B ─")
     and not driver.press().contains("Cuts, in order")

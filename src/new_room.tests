@@ -11,7 +11,7 @@ const long_session = 300
 
 // Replaces the room. Returns the most edits after which, by the question, u still brings it back.
 fn replace_room(edit driver: Driver) -> Int {
-  question = Screen.new(driver.frame("N")).dialog_rows("Start").map(row => text_of(row)).join(" ")
+  question = Screen.new(driver.frame("N")).dialog_lines("Start").map(row => text_of(row)).join(" ")
   driver.press("y")
   expect question.contains("u can bring this one back")
   (before, some(_)) = question.cut_text(" more edits") else return long_session

@@ -186,7 +186,7 @@ fn Case.check(self) {
   panel = driver.press().words().list().join(" ")
   driver.session.resize(large)
   @check_screen(Screen.new(driver.frame()), shows_all: true)
-  report = Screen.new(driver.frame("v")).dialog_rows("{@machines([:dark]).size} dark")
+  report = Screen.new(driver.frame("v")).dialog_lines("{@machines([:dark]).size} dark")
   @check_report(report)
 
   // The panel below the racks never drops a finding without saying so.

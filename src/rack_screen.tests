@@ -140,7 +140,7 @@ fn check_problems(made: Room, seen: Screen) {
     red + would_trip(made) + made.devices.filter_map((name, device) => warning(made, name, device))
   expect text_of(seen.rows[0]).contains(" · {expected.size} problem")
   if expected.is_empty() { return }
-  rows = seen.dialog_rows("Problems")
+  rows = seen.dialog_lines("Problems")
   expect rows.size == expected.size
   for at, row in rows {
     expect text_of(row).starts_with(expected[at]) and row[0].is_red() == (at < red.size)

@@ -37,13 +37,11 @@ fn check_against_screen(made: Room, cuts: [Name], rows: Int) {
   text = driver.report_text()
 
   driver.session.resize((600, rows))
-  seen = Screen.new(driver.frame()).rows.map(row => screen.text_of(row))
-  counts = seen[0].split_text(" · ").list()[1..].filter(part => part.trim() != "saved").join(" · ")
-  top = seen.find_where(row => row.contains("╭ ")) else panic("the report is open")
-  foot = seen.find_where(row => row.contains("PgUp")) else panic("it has a foot")
-  left = seen[top].char_list().find('╭') else panic("it has a corner")
-  lines = Screen.new(driver.frame()).rows[top + 1..foot]
-    .map(row => Text(screen.text_of(row[left + 2..left + 530]).trim_end()))
+  seen = Screen.new(driver.frame())
+  title = screen.text_of(seen.rows[0])
+  counts = title.split_text(" · ").list()[1..].filter(part => part.trim() != "saved").join(" · ")
+  inside = seen.dialog_rows("").map(row => screen.text_of(row))
+  lines = inside[..inside.find_where(row => row.contains("PgUp")) else panic("it has a foot")]
   expect text
     == "Rack and Power Planner report on room.json\n{counts.trim()}\n\n{lines.join("\n").trim_end()}\n"
 }

@@ -81,22 +81,31 @@ pub fn Screen.feed_status(self, name: Str) -> List<Cell>? {
   copy row[(try row[..end].find_last_where(cell => cell.char == ' ')) + 1..end]
 }
 
-// Returns the lines of the dialog whose title begins so, down to the first that's blank. A row that
-// has no full stop at its end was wrapped, and is joined to the next.
+// Returns each row inside the dialog whose title begins so, less the margin on its left and the
+// blanks on its right.
 pub fn Screen.dialog_rows(self, title: Str) -> List<List<Cell>> {
   (left, top) = @find("╭ {title}") else panic("the dialog isn't open")
   box = @outline(left, top, '╮', '╰')
-  var rows = List<List<Cell>>()
-  for row in @rows[box.top + 1..box.bottom] {
+  @rows[box.top + 1..box.bottom].map(row => {
     cells = row[box.left + 2..box.right]
-    last = cells.find_last_where(cell => cell.char != ' ') else break
-    if edit rows.last() is some(line) and line[line.size - 1].char != '.' {
+    last = cells.find_last_where(cell => cell.char != ' ') else return List<Cell>()
+    copy cells[..last + 1]
+  })
+}
+
+// Returns a dialog's lines, down to the first that's blank. A row that has no full stop at its end
+// was wrapped, and is joined to the next.
+pub fn Screen.dialog_lines(self, title: Str) -> List<List<Cell>> {
+  var lines = List<List<Cell>>()
+  for row in @dialog_rows(title) {
+    if row.is_empty() { break }
+    if edit lines.last() is some(line) and line[line.size - 1].char != '.' {
       line.push(Cell { char: ' ', style: Style {} })
-      line.extend(cells[..last + 1])
+      line.extend(row)
     } else {
-      rows.push(copy cells[..last + 1])
+      lines.push(row)
     }
   }
 
-  rows
+  lines
 }

@@ -11,13 +11,11 @@ import ./screen { Screen, text_of }
 // Every row is in view at this size.
 const tall = (80, 70)
 
-// Opens the survey, and leaves it open.
+// Opens the survey, and leaves it open. Its rows lie between the headings and the keys.
 fn read_survey(edit driver: Driver) -> List<Row> {
-  seen = Screen.new(driver.frame("w"))
-  (left, top) = seen.find("╭ Weak points") else panic("the survey isn't open")
   var rows = List<Row>()
-  for cells in seen.rows[top + 2..] {
-    text = text_of(cells[left + 1..left + 57])
+  for cells in Screen.new(driver.frame("w")).dialog_rows("Weak points")[1..] {
+    text = text_of(cells)
     words = text.words().list()
     [dark, survivors, overloads] = words.last_items(3).filter_map(word => word.to_int()) else break
     rows.push((words[..words.size - 3].join(" "), dark, survivors, overloads))
