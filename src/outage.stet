@@ -34,6 +34,11 @@ pub fn is_running(supply: Supply, off: Set<Name>) -> Bool {
   fate_of(supply, off) is :unaffected | :lost_cord
 }
 
+// How many machines meet this fate while these are off.
+pub spec fn count_of(fate: Fate, grid: Grid, off: Set<Name>) -> Int {
+  grid.supplies.values().count(supply => fate_of(supply, off) == fate)
+}
+
 // A feed or a strip that went off because it was overloaded.
 pub data Trip {
   source: Name,

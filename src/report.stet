@@ -116,13 +116,9 @@ spec fn has_fate(name: Name, fate: Fate, grid: Grid, outcome: Outage) -> Bool {
   grid.supplies.get(name) is some(supply) and outage.fate_of(supply, outcome.off) == fate
 }
 
-pub spec fn count_of(fate: Fate, grid: Grid, outcome: Outage) -> Int {
-  grid.supplies.values().count(supply => outage.fate_of(supply, outcome.off) == fate)
-}
-
 fn machines_that(fate: Fate, grid: Grid, outcome: Outage) -> List<Name> {
   claim every name: Name { result.has(name) == has_fate(name, fate, grid, outcome) }
-  claim result.size == count_of(fate, grid, outcome)
+  claim result.size == outage.count_of(fate, grid, outcome.off)
 
   grid.supplies.filter_map((name, supply) => if outage.fate_of(supply, outcome.off) == fate {
     copy name
@@ -133,9 +129,9 @@ fn machines_that(fate: Fate, grid: Grid, outcome: Outage) -> List<Name> {
 
 pub fn headline(grid: Grid, outcome: Outage) -> Text {
   claim result
-    == signed_decimal(count_of(:dark, grid, outcome))
+    == signed_decimal(outage.count_of(:dark, grid, outcome.off))
       + " dark, "
-      + signed_decimal(count_of(:lost_cord, grid, outcome))
+      + signed_decimal(outage.count_of(:lost_cord, grid, outcome.off))
       + " on one cord, "
       + outcome.trips.size.with_noun("overload", "overloads")
 
@@ -173,7 +169,12 @@ pub fn findings(built: Room, grid: Grid, outcome: Outage) -> List<Line> {
     on_short_cords(built, grid, outcome),
   )
   add_names(edit lines, :caution, "On one cord", machines_that(:lost_cord, grid, outcome))
-  add_names(edit lines, :caution, "Running, but the switch is dark", cut_off(built, grid, outcome))
+  add_names(
+    edit lines,
+    :caution,
+    "Running, but the switch is dark",
+    on_dark_switches(built, grid, outcome),
+  )
   add_names(
     edit lines,
     :plain,
@@ -325,7 +326,8 @@ fn has_dark_switch(machine: Device, grid: Grid, off: Set<Name>) -> Bool {
   machine.network?.to is some(switch) and outage.fate_of(grid.supplies[switch], off) is :dark
 }
 
-fn cut_off(built: Room, grid: Grid, outcome: Outage) -> List<Name> {
+// Returns the running machines whose switch is dark.
+fn on_dark_switches(built: Room, grid: Grid, outcome: Outage) -> List<Name> {
   grid.supplies.filter_map((name, supply) => {
     if is_running(supply, outcome.off) and has_dark_switch(built.devices[name], grid, outcome.off) {
       copy name

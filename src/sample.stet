@@ -1,5 +1,6 @@
 // The made-up room that the planner opens with. Its racks are short enough for a 24-row terminal,
-// and it has one of each mistake that the planner can find.
+// and it has three problems: a short cable, a circuit that a cut would trip, and a machine whose
+// two cords lead to one UPS.
 import ./catalog { Model }
 import ./room { Cable, Centimeters, Device, Feed, Name, Place, Rack, Room, Units }
 

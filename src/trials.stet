@@ -9,7 +9,6 @@ import ./cascade
 import ./loads { Grid, is_live, load_on }
 import ./outage { Fate, Outage }
 import ./power { Chain, Supply }
-import ./report
 import ./room { Name, Watts }
 
 // What a test would show with this source as its last cut.
@@ -25,17 +24,13 @@ pub data Trial {
 // Whether a trial has what the test finds when its source is cut after those of `earlier`.
 pub spec fn is_true_to(trial: Trial, grid: Grid, earlier: Outage) -> Bool {
   outage.is_end(trial.off, trial.overloads, grid, earlier, trial.source)
-    and trial.dark == count_of(:dark, grid, trial.off)
-    and trial.on_one_cord == count_of(:lost_cord, grid, trial.off)
+    and trial.dark == outage.count_of(:dark, grid, trial.off)
+    and trial.on_one_cord == outage.count_of(:lost_cord, grid, trial.off)
     and every name: Name {
       most = cascade.peak(grid, name, earlier.off.keys() + [trial.source])
       is_raised = grid.limits.has(name) and most > load_on(grid, name, earlier.off)
       if trial.peaks.get(name) is some(load) { is_raised and load == most } else { not is_raised }
     }
-}
-
-pub spec fn count_of(fate: Fate, grid: Grid, off: Set<Name>) -> Int {
-  grid.supplies.values().count(supply => outage.fate_of(supply, off) == fate)
 }
 
 // A true trial has just what the test finds once that cut is made.
@@ -44,8 +39,8 @@ pub proof fn a_trial_is_what_the_cut_shows(trial: Trial, grid: Grid, cuts: [Name
   claim if outage.cut(grid, cuts[..cuts.size - 1]) returns earlier
       and is_true_to(trial, grid, earlier)
       and outage.cut(grid, cuts) returns shown {
-    trial.dark == report.count_of(:dark, grid, shown)
-      and trial.on_one_cord == report.count_of(:lost_cord, grid, shown)
+    trial.dark == outage.count_of(:dark, grid, shown.off)
+      and trial.on_one_cord == outage.count_of(:lost_cord, grid, shown.off)
       and trial.overloads == shown.trips.size
       and every name: Name { trial.off.has(name) == shown.off.has(name) }
   }

@@ -119,5 +119,5 @@ proof fn a_loss_is_followed(
 
 proof fn fates_are_counted(flow: Flow, grid: Grid, fate: Fate) {
   require flow.has_true_cords(grid)
-  claim flow.cords.count(cords => cords.fate == fate) == count_of(fate, grid, flow.off)
+  claim flow.cords.count(cords => cords.fate == fate) == outage.count_of(fate, grid, flow.off)
 }
