@@ -6,6 +6,7 @@ import ./catalog { Model }
 import ./cursor { Cursor, Direction }
 import ./edits
 import ./form { Form, Subject }
+import ./offers
 import ./plan { Plan, Refusal }
 import ./room { Cable, Centimeters, Jack, Name }
 import ./survey
@@ -279,7 +280,7 @@ fn App.carry(edit self, key: Key, name: Name, draft: Plan) {
   proved require not @work.is_testing()
 
   if direction_of(key) is some(direction) {
-    place = edits.next_place(draft.room, name, direction)
+    place = offers.next_place(draft.room, name, direction)
       else fail Refusal { reason: "There's no room for {name} that way." }
     @mode = :carrying(name, edits.move(draft, name, place))
   } else if key is :char(' ') | :enter | :escape {
@@ -307,7 +308,7 @@ fn App.take_cable(edit self, jack: Jack) {
   cable = built.devices[name].cable(jack)
     else fail Refusal { reason: "{name} has no {jack.title}." }
   @mode = :plugging(Lead { device: name, jack, cm: cable.cm })
-  if (cable.to else edits.first_offer(built, name, jack)) is some(target) {
+  if (cable.to else offers.first_offer(built, name, jack)) is some(target) {
     @cursor.point_at(built, target)
   }
 }
@@ -343,7 +344,7 @@ fn App.let_go(edit self, lead: Lead) {
 }
 
 fn App.point_at_next_socket(edit self, lead: Lead) {
-  sockets = edits.sockets_for(@work.plan.room, lead.device, lead.jack)
+  sockets = offers.sockets_for(@work.plan.room, lead.device, lead.jack)
   if sockets.is_empty() {
     fail Refusal { reason: "There's no free socket for it. Esc cancels." }
   }

@@ -5,6 +5,7 @@ import random
 import ./app { App }
 import ./form { Form, Subject }
 import ./model
+import ./offers
 import ./random_room { random_room }
 
 fn random_plan(seed: Int) -> Plan {
@@ -27,7 +28,7 @@ test "a device can be moved to just the places where it fits" (seed: Int) {
   start = random_plan(seed)
   name = start.room.devices.keys().last() else panic("a random room has a device")
   for rack, cabinet in start.room.racks {
-    offered = free_places(start.room, rack, start.room.devices[name].units, name)
+    offered = offers.free_places(start.room, rack, start.room.devices[name].units, name)
     for slot in 1..=cabinet.units {
       place = Place { rack, slot }
       moved: Plan? = move(start, name, place) catch _ { none }
@@ -49,26 +50,6 @@ test "anything can be deleted but a feed that others hang from" (seed: Int) {
   for name in start.room.feeds.keys() + start.room.devices.keys() {
     removed: Plan? = remove(start, name) catch _ { none }
     expect (removed is none) == start.room.feeds.any((_, feed) => feed.upstream == name)
-  }
-}
-
-test "the first offer is the nearest socket, unless one in the rack gives redundancy" (seed: Int) {
-  built = random_plan(seed).room
-  for name, device in built.devices {
-    for jack in Jack.all {
-      if device.cable(jack) is none { continue }
-      sockets = sockets_for(built, name, jack)
-      better = sockets.filter(target => {
-        var plugged = copy device
-        plugged.set_cable(jack, Cable { cm: 1, to: target })
-        built.devices.get(target) is some(strip)
-          and strip.kind is :strip
-          and strip.place.rack == device.place.rack
-          and model.survives_any_loss(built, plugged)
-      })
-
-      expect first_offer(built, name, jack) == (better + sockets).first()
-    }
   }
 }
 
