@@ -86,110 +86,52 @@ one then get a free letter, from the last word of their name if they can.
 - **A save replaces the file,** so a hard link to it keeps the old room. As root, a save or a report
   also replaces a file that's marked read-only. For any other user, that fails.
 
-## How far it can be trusted
+## What's proved
 
-### Proved
+The compiler proves these for every room.
 
-**The failure test**
-- Two cords that lead to the same feed are never called redundant, however far upstream they meet.
-  The letters on a face, such as `AB`, are only tested.
-- "Redundant" is about wiring, and not capacity. One cut can still darken such a machine, as A3 does
-  gpu-1, but only by a trip upstream of it that the test lists.
-- A machine counts as running exactly when one of its cords leads to the mains through nothing
-  that's off.
-- A feed's or a strip's load is the sum of what passes through it, and a running machine's whole
-  draw is on its live cords.
-- A test makes the cuts that were asked for in their order, and comes to an end. After each cut, no
-  feed or strip is left over its limit. Whatever else goes off is listed as a trip, once.
-- A trip gives the real load at that moment, which is over the limit. It names exactly the machines
-  whose load moved there, and the cuts and trips that took their other cords. If it names none, the
-  overload was there before the test.
-- A further cut never brings a machine back, removes a trip, or changes its figures or causes.
-- A new cut goes last, and taking one out leaves the others in their order. The findings depend on
-  nothing but the plan and that list. That `c` acts on what's under the cursor is only tested.
-- No key or dialog changes the plan as a test starts, runs or ends.
-
-**The survey**
-- It has a row for each feed and strip that's neither cut nor tripped, and for nothing else. A row's
-  three counts are just what the test gives once that cut is made after yours.
-- The most dark come first, then the most overloads, then the most on one cord. The order of ties is
-  only tested.
-- A feed's or a strip's worst load is the most that it carries after any single cut, or during the
-  trips that follow. It names the first cut in the survey to bring that load. There's a worst load
-  exactly when some cut raises the load.
-- If a single cut would trip anything, the list of problems isn't empty.
-- If any single cut would darken a machine, the survey finds such a cut, and otherwise it finds
-  none. That a redundant machine's details then warn of the first one is only tested.
-- Worst loads and warnings come from a survey of the room as it's shown, and never an outdated one.
-- Opening the list, moving through it and closing it change neither the plan nor the cuts.
-
-These proofs stop short of the keys. That `w` surveys your present plan and cuts, that the arrows and
-Esc only move and close, and that Enter cuts the row you chose, are only tested.
-
-**What's to be shown**
-- During a test, the screen is worked out from the plan itself and your cuts. The findings are kept
-  between frames, and are always those of the present plan and cuts.
-- Each mains feed has a letter or `#`, and no two share a letter. Which one it gets is only tested.
-- The headline's counts of dark machines, machines on one cord and overloads are right.
-- A test's report covers every trip, every dark machine, every machine left on one cord and, if there
-  are several cuts, all of them. It gives the all clear exactly when nothing trips or dies.
-- A machine is marked `DARK` exactly when it dies, and yellow exactly when it's left on one cord. A
-  network cable is marked live exactly when power reaches its switch.
-- A feed or a strip is marked `TRIP` if it tripped, and otherwise `CUT` if it was cut. Any other that
-  had power is marked `dead` if it lost that upstream, and otherwise shows its load.
-- A rack's weight and power are the sums of what's in it, and its outline is red exactly when one is
-  over its limit. A cable counts as short exactly when it's less than the route in NOTES.md.
-
-These proofs stop at choosing a line, a mark or a color. Wording the lines, and drawing each thing in
-its place, are only tested. So is the rest of the report: its lists of machines, its warnings of
-short cords and dark switches, and that it has no stray lines. **That the list of problems is
-complete is only tested,** as is the title's count of them.
-
-**Edits and files**
-- Every edit, and every file that's opened, goes through one check. It lets through exactly the
-  rooms that have a rack and in which devices fit and don't overlap, each cable leads to a socket of
-  the right kind, no strip or switch has too many plugs, feeds hang only from feeds, no feed has a
-  device's name, and power doesn't go in a loop.
-- Moving, plugging or adding changes nothing else in the room. Adding or deleting a rack leaves each
-  device in the rack that it was in, with the same cables. Renaming or deleting a feed or a device
-  changes only it and what led to it. That a fair edit is accepted, and that a key or a form asks
-  for the right one, are only tested.
-- The JSON that's written for any plan opens as that plan. The made-up room stands in only for a
-  missing file.
-- Only saving the room and writing the report change any file. Which files they pick is only tested.
-- Once a key has been handled, the plan has been saved, or a save of that very plan has failed,
-  unless it hasn't changed. That the screen is only drawn after that is only tested.
-- The check before a save refuses to replace changes made elsewhere, unless you ask to overwrite and
-  the file still holds a room. That every save makes this check, remembers what it wrote and puts
-  the right text on the disk is only tested.
-- Writing the report answers `Wrote` only if a file was saved without an error. That the file has the
-  whole report, that it warns of a failed save, and that the answer reaches the bottom row, are only
-  tested.
-- The report is written only after two checks pass. One is for the room's own file, and the other
-  for text that doesn't begin as a report does. **That they really keep `p` off your room and your
-  other files is only tested.**
+- **Redundancy.** Two cords that lead to the same feed are never called redundant, however far
+  upstream they meet. If one cut darkens a redundant machine, the test lists a trip upstream of it.
+- **What goes dark.** A machine counts as running exactly when one of its cords leads to the mains
+  through nothing that's off. A feed's or a strip's load is the sum of what passes through it.
+- **Overloads.** A test makes the cuts in their order, and comes to an end with no feed or strip over
+  its limit. Each trip is listed once, with its real load, the machines that moved onto it and what
+  took their other cords. A further cut never brings a machine back, or changes an earlier trip.
+- **Testing leaves the plan alone.** No key or dialog changes it as a test starts, runs or ends.
+- **The survey.** It has a row for each feed and strip that's neither cut nor tripped, with the worst
+  first and the counts that making that cut would give. A worst load is the most that any single cut
+  brings. If a single cut would trip anything, the list of problems isn't empty.
+- **The findings.** They're always those of the present plan and cuts. Their counts are right, they
+  cover every trip and every machine that's dark or on one cord, and they give the all clear exactly
+  when nothing trips or dies.
+- **The choice of marks.** Of all that had power, just the right things are `DARK`, `CUT`, `TRIP` or
+  `dead`. A rack's outline is red exactly when it's over a limit, and a cable counts as short exactly
+  when it can't reach. No two mains feeds share a letter, apart from `#`.
+- **Edits.** In every plan, devices fit and don't overlap, cables lead to sockets of the right kind,
+  no strip or switch has too many plugs, and power doesn't go in a loop. Moving, plugging, adding,
+  renaming or deleting something changes only it and what depends on its name or its position.
+- **Files.** The JSON for any plan opens as that plan, and the made-up room stands in only for a
+  missing file. Once a key has been handled, a save has been tried if the plan changed. Writing the
+  report answers `Wrote` only if a file was saved without an error.
 
 The proofs share a few small lookups with the code, such as what a strip is plugged into, and those
-are only tested. Apart from the failure test coming to an end, they don't rule out a crash or a
-hang. Indexes and overflow are checked at run time where the compiler can't rule them out.
+are only tested. Apart from the failure test coming to an end, they don't rule out a crash or a hang.
 
-### Only tested
-- **Against a separate slow model, on random rooms:** the failure test again, and the screen as it's
-  read back from its cells. That takes in the title, each face and its marks, the feed tree, the
-  report, the list of problems, the survey, the details' word on redundancy, their worst loads and
-  warnings, the gauges, and the red of racks and of cables along their routes. Cables are checked
-  only with the whole room in view. The model also checks which strip a cord is offered first,
-  and the letters of mains feeds with drawn names.
-- **On random rooms or keys:** what keys and renaming change, undo and redo, and that keys do
-  nothing on a screen that's too small. Also that faces keep their whole names from 80 columns up,
-  that details which are cut short end in `…`, that the title keeps both of its warnings, and that
-  the counts of racks out of view are whole. The report's file is compared with the full report on a
-  screen that's large enough for all of it, and its `NOT SAVED` line with what the room's file holds.
-  No key adds a mains feed unless it's meant to.
-- **By examples and simulation:** the rest of the screen, the report's lists of machines and slots,
-  the forms, and saving the room and writing the report, including crashes, disk errors and two
-  planners on one file. A hall of 4,000 machines is run through the built program, with up to 40
-  cuts, and its report is written. In another, where each cut trips circuits all round the hall, an
-  edit and `w` have to take under a second. During a test, the first hall has to keep up with a held
-  key on the main screen, in the survey and in the full report. It's also stopped while keys are
-  waiting, by closing its terminal and by SIGTERM, and its file has to have each edit that was shown.
+## What's only tested
+
+- **The list of problems.** That it's complete, and that the title counts it, are checked against a
+  separate slow model on random rooms.
+- **The screen.** The wording, and drawing each thing in its place, are checked by reading the
+  screen back, often against the model. That takes in the letters such as `AB`, the order of ties in
+  the survey, a test's lists of machines, and the warnings of short cords, of dark switches and of a
+  cut that would darken a redundant machine.
+- **The keys.** That a key or a form asks for the right cut or edit, that a fair edit is accepted, and
+  that undo takes each one back, are tested by examples and with random keys.
+- **What reaches the disk.** An edit is saved before it's drawn, a save leaves changes from elsewhere
+  alone, and the report is whole, warns of a failed save and never replaces your room or another
+  file. The tests of these include simulated crashes, disk errors and two planners on one file.
+- **Speed.** Halls of 4,000 machines are run through the built program. An edit and `w` have to take
+  under a second, a held key has to keep up during a test, and the file has to have each edit that
+  was shown if the planner is stopped while keys are waiting.
+
+To check all of this, run `stet prove --thorough` and `stet test --thorough --scripts`.

@@ -1,5 +1,5 @@
 // A slow model of the room's rules, for tests to compare the program with. It's written from the
-// words of SPEC.md and NOTES.md, and calls none of the program's functions.
+// words of SPEC.md, README.md and NOTES.md, and calls none of the program's functions.
 import ./outage { Fate }
 import ./room { Cable, Device, Name, Room }
 
