@@ -84,7 +84,7 @@ one then get a free letter, from the last word of their name if they can.
 - **The planner looks at its file only when it saves.** If the file is deleted or replaced after your
   last edit, the title still says "saved".
 - **A save replaces the file,** so a hard link to it keeps the old room. As root, a save or a report
-  also replaces a file that's marked read-only. For any other user, that fails.
+  also replaces a file that's marked read-only. For any other user, such a save fails.
 
 ## What's proved
 
@@ -105,8 +105,9 @@ The compiler proves these for every room.
   cover every trip and every machine that's dark or on one cord, and they give the all clear exactly
   when nothing trips or dies.
 - **The choice of marks.** Of all that had power, just the right things are `DARK`, `CUT`, `TRIP` or
-  `dead`. A rack's outline is red exactly when it's over a limit, and a cable counts as short exactly
-  when it can't reach. No two mains feeds share a letter, apart from `#`.
+  `dead`. A rack's outline is red exactly when it's over a limit, and a cable counts as short
+  exactly when it's less than the route in NOTES.md. No two mains feeds share a letter, apart from
+  `#`.
 - **Edits.** In every plan, devices fit and don't overlap, cables lead to sockets of the right kind,
   no strip or switch has too many plugs, and power doesn't go in a loop. Moving, plugging, adding,
   renaming or deleting something changes only it and what depends on its name or its position.
@@ -127,9 +128,10 @@ are only tested. Apart from the failure test coming to an end, they don't rule o
   cut that would darken a redundant machine.
 - **The keys.** That a key or a form asks for the right cut or edit, that a fair edit is accepted, and
   that undo takes each one back, are tested by examples and with random keys.
-- **What reaches the disk.** An edit is saved before it's drawn, a save leaves changes from elsewhere
-  alone, and the report is whole, warns of a failed save and never replaces your room or another
-  file. The tests of these include simulated crashes, disk errors and two planners on one file.
+- **What reaches the disk.** An edit is saved before it's drawn, a save leaves changes from
+  elsewhere alone, and the report is whole, warns of a failed save and never replaces your room, or
+  text that isn't a report. The tests of these include simulated crashes, disk errors and two
+  planners on one file.
 - **Speed.** Halls of 4,000 machines are run through the built program. An edit and `w` have to take
   under a second, a held key has to keep up during a test, and the file has to have each edit that
   was shown if the planner is stopped while keys are waiting.
